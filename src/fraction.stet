@@ -1,0 +1,55 @@
+// Exact fractions of any size. Verdicts turn on whether two ranges just touch, so floats won't do.
+import big { Integer }
+
+// A fraction isn't kept in its lowest terms, so compare two with `compare`, and not with `==`.
+pub data Fraction { numerator: Integer, denominator: Integer } where denominator.sign() > 0
+
+// Any rational number, for claims to range over. It's only meaningful if `bottom` is positive.
+pub spec data Rational { top: Int, bottom: Int }
+
+// A number that has the sign of x minus this fraction.
+pub spec fn Fraction.gap_to(self, x: Rational) -> Int {
+  x.top * @denominator.value() - @numerator.value() * x.bottom
+}
+
+pub fn Fraction.whole(n: Int) -> Fraction {
+  Fraction { numerator: Integer.from_int(n), denominator: Integer.from_int(1) }
+}
+
+// Returns `units` times ten to the power `exponent`.
+pub fn Fraction.decimal(units: Integer, exponent: Int) -> Fraction {
+  scale = Integer.from_int(10).pow(exponent.abs())
+  if exponent < 0 {
+    Fraction { numerator: units, denominator: scale }
+  } else {
+    Fraction { numerator: units.mul(scale), denominator: Integer.from_int(1) }
+  }
+}
+
+// Returns -1, 0 or 1, as this fraction is less than, equal to or greater than `other`.
+pub fn Fraction.compare(self, other: Fraction) -> Int {
+  @numerator.mul(other.denominator).compare(other.numerator.mul(@denominator))
+}
+
+pub fn Fraction.negated(self) -> Fraction {
+  Fraction { numerator: @numerator.neg(), denominator: @denominator }
+}
+
+pub fn Fraction.rounded(self, places: Size, rounding: Round) -> Fraction {
+  Fraction.decimal(@units(places, rounding), -places)
+}
+
+// Writes the nearest decimal that has this many places, without its trailing zeros.
+pub fn Fraction.to_decimal(self, places: Size) -> Text {
+  units = @units(places, :half_even)
+  digits = units.abs().decimal().pad_start(places + 1, '0')
+  point = digits.size - places
+  sign = if units.negative { "-" } else { "" }
+  if places == 0 { return "{sign}{digits}" }
+  "{sign}{digits[..point]}.{digits[point..]}".without_trailing_zeros()
+}
+
+fn Fraction.units(self, places: Size, rounding: Round) -> Integer {
+  scaled = @numerator.mul(Integer.from_int(10).pow(places))
+  scaled.div_rounded(@denominator, rounding) else panic("a denominator isn't zero")
+}
