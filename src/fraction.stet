@@ -1,5 +1,5 @@
 // Exact fractions of any size. Verdicts turn on whether two ranges just touch, so floats won't do.
-import big { Integer }
+import big { Integer, power }
 
 // A fraction isn't kept in its lowest terms, so compare two with `compare`, and not with `==`.
 pub data Fraction { numerator: Integer, denominator: Integer } where denominator.sign() > 0
@@ -18,6 +18,9 @@ pub fn Fraction.whole(n: Int) -> Fraction {
 
 // Returns `units` times ten to the power `exponent`.
 pub fn Fraction.decimal(units: Integer, exponent: Int) -> Fraction {
+  claim result.numerator.value() == units.value() * power(10, max(exponent, 0))
+  claim result.denominator.value() == power(10, max(-exponent, 0))
+
   scale = Integer.from_int(10).pow(exponent.abs())
   if exponent < 0 {
     Fraction { numerator: units, denominator: scale }

@@ -1,0 +1,39 @@
+fn ends(text: Str) -> Text {
+  figure = Figure.parse(text) else return "unreadable"
+  Range { low: some(low), high: some(high) } = figure.range() else return "endless"
+  "{low.value.to_decimal(20)} {high.value.to_decimal(20)}"
+}
+
+test "trailing zeros count as stated precision" {
+  expect ends("0.5") == "0.45 0.55"
+  expect ends("0.50") == "0.495 0.505"
+  expect ends("0.500") == "0.4995 0.5005"
+  expect ends("1200") == "1199.5 1200.5"
+  expect ends("1.2e3") == "1150 1250"
+  expect ends("1.20E-05") == "0.00001195 0.00001205"
+}
+
+test "figures are read as papers print them" {
+  expect ends(each("-.25", "\u{2212}0.25", "\u{2013}0.25", "-25e\u{2212}2")) == "-0.255 -0.245"
+  expect ends(each("1,234,567", "+1234567", "1234567.")) == "1234566.5 1234567.5"
+}
+
+test "a zero with a minus sign isn't positive, and one without may have lost its sign" {
+  expect ends("-0.00") == "-0.005 0"
+  expect ends("0.00") == "-0.005 0.005"
+}
+
+test "anything else is refused" {
+  expect ends(
+    each("", ".", "-", "--1", "1.2.3", "1e", "e5", "1e1000", "1 2", "NaN", ".-5", "<0.01")
+  ) == "unreadable"
+  expect ends(each("0,450", "1,23", "1234,567", ",123", "1.234,5")) == "unreadable"
+}
+
+test "a number is in the range of the figure that it's rounded to" (millionths: i32, cut: u8) {
+  places = Int(cut) % 7
+  figure = Figure.parse((F64(millionths) / 1e6).to_fixed(places)) else panic("that's a figure")
+  exact = Fraction.decimal(Integer.from_int(millionths), -6)
+  expect figure.range().meets(Range.between(exact, exact))
+  expect figure.exponent == -places
+}
