@@ -38,6 +38,19 @@ pub fn Fraction.negated(self) -> Fraction {
   Fraction { numerator: @numerator.neg(), denominator: @denominator }
 }
 
+pub fn Fraction.plus(self, n: Int) -> Fraction {
+  Fraction { numerator: @numerator.add(@denominator.mul_int(n)), denominator: @denominator }
+}
+
+// The mediant lies strictly between two fractions that differ, and has fewer digits than their
+// mean.
+pub fn Fraction.mediant(self, other: Fraction) -> Fraction {
+  Fraction {
+    numerator: @numerator.add(other.numerator),
+    denominator: @denominator.add(other.denominator),
+  }
+}
+
 pub fn Fraction.rounded(self, places: Size, rounding: Round) -> Fraction {
   Fraction.decimal(@units(places, rounding), -places)
 }

@@ -27,6 +27,15 @@ pub spec fn Point.on(self, axis: Axis) -> Int {
   }
 }
 
+pub spec fn Vector.point(self) -> Point {
+  Point {
+    margin: @margin.value(),
+    estimate: @estimate.value(),
+    error: @error.value(),
+    unit: @unit.value(),
+  }
+}
+
 pub spec fn Vector.sum_at(self, point: Point) -> Int {
   @margin.value() * point.margin
     + @estimate.value() * point.estimate
@@ -48,6 +57,17 @@ pub fn Vector.of(margin: Int = 0, estimate: Int = 0, error: Int = 0, unit: Int =
     estimate: Integer.from_int(estimate),
     error: Integer.from_int(error),
     unit: Integer.from_int(unit),
+  }
+}
+
+pub fn Vector.along(axis: Axis) -> Vector {
+  claim every point: Point { result.sum_at(point) == point.on(axis) }
+
+  match axis {
+    :margin => Vector.of(margin: 1)
+    :estimate => Vector.of(estimate: 1)
+    :error => Vector.of(error: 1)
+    :unit => Vector.of(unit: 1)
   }
 }
 
@@ -76,6 +96,61 @@ pub fn mix(x: Integer, a: Vector, y: Integer, b: Vector) -> Vector {
     error: x.mul(a.error).add(y.mul(b.error)),
     unit: x.mul(a.unit).add(y.mul(b.unit)),
   }
+}
+
+// Returns a solution whose unit is positive, or none if there isn't one.
+pub fn solve(system: [Inequality]) -> Vector? {
+  claim if result is none {
+    every point: Point { not (all_hold(system, point) and point.unit > 0) }
+  }
+
+  claim if result is some(found) { all_hold(system, found.point()) }
+
+  errors = quotient_range(system, :error, :unit)
+  if errors.is_empty() { return none }
+
+  // Choose the unknowns in turn. Elimination has made sure that each leaves room for the next.
+  var found = Vector.of(unit: 1).moved(:error, errors.sample())
+  found = found.moved(:estimate, room(eliminate(system, :margin), found, :estimate).sample())
+  found = found.moved(:margin, room(system, found, :margin).sample())
+  if not system.all(inequality => inequality.allows(found)) {
+    panic("a solution was chosen wrongly")
+  }
+
+  found
+}
+
+// Returns how far the point can move along an axis and still meet the system.
+fn room(system: [Inequality], point: Vector, axis: Axis) -> Range {
+  var range = Range {}
+  for inequality in system {
+    weights = inequality.weights
+    range =
+      range.intersection(line_range(weights.on(axis), weights.dot(point), inequality.is_strict))
+  }
+
+  range
+}
+
+// Moves the point along an axis, and scales it up so that it stays whole.
+fn Vector.moved(self, axis: Axis, distance: Fraction) -> Vector {
+  mix(distance.denominator, self, distance.numerator, Vector.along(axis))
+}
+
+fn Inequality.allows(self, point: Vector) -> Bool {
+  claim result == @holds_at(point.point())
+
+  sum = @weights.dot(point)
+  is_positive(sum) or (sum.is_zero() and not @is_strict)
+}
+
+fn Vector.dot(self, point: Vector) -> Integer {
+  claim result.value() == @sum_at(point.point())
+
+  @margin.mul(point.margin)
+    .add(@estimate.mul(point.estimate))
+    .add(@error.mul(point.error))
+    .add(@unit.mul(point.unit))
 }
 
 // Returns the range of `top` divided by `bottom`, over the solutions where `bottom` is positive.

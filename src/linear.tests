@@ -35,3 +35,22 @@ test "a strict inequality leaves an open end, which can leave no room" {
   expect quotient_range(box() + [Inequality { weights: corner, is_strict: true }], :error, :unit)
     .is_empty()
 }
+
+type Weight = Int where -3 <= it <= 3
+data Drawn { weights: [Weight; 4], is_strict: Bool }
+type Few = List<Drawn> where it.size <= 7
+
+// `solve` panics if its solution is wrong, which it would be if elimination had lost a bound.
+test "any small system is solved, or has no solution at a small point" (
+  drawn: Few,
+  at: [Weight; 3],
+) {
+  var system: List<Inequality> = [Inequality { weights: Vector.along(:unit), is_strict: true }]
+  for Drawn { weights: [a, b, c, d], is_strict } in drawn {
+    system.push(Inequality { weights: Vector.of(a, b, c, d), is_strict })
+  }
+
+  if solve(system) is none {
+    expect not system.all(inequality => inequality.allows(Vector.of(at[0], at[1], at[2], 1)))
+  }
+}

@@ -50,6 +50,16 @@ pub fn Range.intersection(self, other: Range) -> Range {
 
 pub fn Range.meets(self, other: Range) -> Bool { not @intersection(other).is_empty() }
 
+// Returns some number in the range, provided that it isn't empty.
+pub fn Range.sample(self) -> Fraction {
+  match (@low, @high) {
+    (some(low), some(high)) => low.value.mediant(high.value)
+    (some(low), none) => low.value.plus(1)
+    (none, some(high)) => high.value.plus(-1)
+    (none, none) => Fraction.whole(0)
+  }
+}
+
 // Returns the end that allows less. `inward` is 1 for two low ends, and -1 for two high ones.
 fn tighter(first: End?, second: End?, inward: Int) -> End? {
   claim result == first or result == second
