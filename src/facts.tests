@@ -1,0 +1,38 @@
+import ./figure { Figure }
+
+fn printed(quantity: Quantity, text: Str) -> Fact {
+  figure = Figure.parse(text) else panic("that's a figure")
+  Fact { quantity, range: figure.range() }
+}
+
+fn is_possible(figures: [(Quantity, Str)]) -> Bool {
+  find_values(figures.map(((quantity, text)) => printed(quantity, text))) is not none
+}
+
+test "a ratio has to be reachable from the estimate and its error" {
+  // The quotient runs from 0.445 / 0.105 = 4.238 to 0.455 / 0.095 = 4.789.
+  ratio = each("4.23", "4.24", "4.79", "4.80")
+  expect is_possible([(:estimate, "0.45"), (:error, "0.10"), (:ratio, ratio)])
+    == (ratio is "4.24" | "4.79")
+}
+
+test "an absolute ratio allows either sign, and a signed one doesn't" {
+  expect is_possible([(:estimate, "-0.45"), (:error, "0.10"), (:absolute_ratio, "4.5")])
+  expect not is_possible([(:estimate, "-0.45"), (:error, "0.10"), (:ratio, "4.5")])
+}
+
+test "an error that's printed as zero allows a huge ratio, and a negative one nothing" {
+  expect is_possible([(:estimate, "0.45"), (:error, "0.00"), (:ratio, "123456.7")])
+  expect not is_possible([(:error, each("-0.01", "-0.00"))])
+}
+
+test "figures that only fit at a tie are possible" {
+  // The estimate has to be 0.15 exactly, with limits of -0.05 and 0.35.
+  expect is_possible([(:estimate, "0.1"), (:lower, "0.0"), (:upper, "0.4")])
+  expect not is_possible([(:estimate, "0.1"), (:lower, "0.0"), (:upper, "0.5")])
+}
+
+test "a limit can't be the estimate itself" {
+  expect is_possible([(:estimate, "0.5"), (:lower, "0.5")])
+  expect not is_possible([(:estimate, "0.5"), (:lower, "0.6")])
+}
