@@ -28,7 +28,13 @@ pub fn Figure.value(self) -> Fraction { Fraction.decimal(@units, @exponent) }
 pub fn Figure.range(self) -> Range {
   claim every x: Rational { result.has(x) == @can_come_from(x) }
 
-  Range.between(@plus_hundredths(-50), @plus_hundredths(if @is_negative_zero { 0 } else { 50 }))
+  Range.between(@least(), @greatest())
+}
+
+pub fn Figure.least(self) -> Fraction { @plus_hundredths(-50) }
+
+pub fn Figure.greatest(self) -> Fraction {
+  @plus_hundredths(if @is_negative_zero { 0 } else { 50 })
 }
 
 // Returns the figure plus this many hundredths of its last digit.

@@ -1,0 +1,140 @@
+// The cutoffs behind a table's stars and confidence limits.
+import unicode
+import ./critical { Freedom, Level }
+import ./figure { Figure }
+import ./fraction { Fraction }
+
+pub type Basis = level | critical_value
+
+// A critical value, which is somewhere from `low` to `high`. It was given as the number `stated`.
+pub data Cutoff { text: Text, basis: Basis, stated: Fraction, low: Fraction, high: Fraction }
+
+// A mark such as **, and the cutoff that earns it.
+pub data Grade { mark: Text, cutoff: Cutoff }
+
+pub data BadCutoff { message: Text }
+
+// Whether the two are one unrounded number, as p<0.05 and 95% are in the same entry.
+pub fn Cutoff.is_same_as(self, other: Cutoff) -> Bool {
+  @basis == other.basis and @stated.compare(other.stated) == 0
+}
+
+// Reads the cutoff for confidence limits: "95%", or a multiple of the standard error, "1.96se".
+pub fn parse_confidence(text: Str, freedom: Freedom?) -> Cutoff {
+  key = squeezed(text)
+  if key.strip_suffix("%") is some(number) and parse_percent(number) is some(coverage) {
+    return from_level(text, coverage.negated().plus(1), freedom)
+  }
+
+  if key.strip_suffix("se") is some(number) and Figure.parse(number) is some(figure) {
+    return from_critical_value(text, figure)
+  }
+
+  fail BadCutoff {
+    message: "can't read the confidence cutoff \"{text}\": write it like 95% or 1.96se",
+  }
+}
+
+// Reads a table's note, such as "*** p<0.01, ** p<0.05", and returns its grades, the weakest first.
+pub fn parse_legend(text: Str, freedom: Freedom?) -> List<Grade> {
+  var grades = List<Grade>()
+  for piece in text.split_in(ascii_set(",;")) {
+    grade = parse_grade(unicode.trim(piece), freedom)
+    if grades.any(other => other.mark == grade.mark or other.cutoff.is_same_as(grade.cutoff)) {
+      fail BadCutoff { message: "the star cutoffs \"{text}\" repeat a mark or a cutoff" }
+    }
+
+    if grades.any(other => other.cutoff.basis != grade.cutoff.basis) {
+      fail BadCutoff { message: "the star cutoffs \"{text}\" mix levels with critical values" }
+    }
+
+    grades.push(grade)
+  }
+
+  grades.sort_with((a, b) => {
+    order = a.cutoff.stated.compare(b.cutoff.stated)
+    if a.cutoff.basis == :level { order > 0 } else { order < 0 }
+  })
+
+  grades
+}
+
+// Splits the significance mark, which may be empty, off the end of a cell.
+pub fn split_mark(cell: Str) -> (Str, Text) {
+  size = leading_mark_bytes(cell.char_list().reversed())
+  (unicode.trim(cell[..cell.size - size]), plain_mark(cell[cell.size - size..]))
+}
+
+fn leading_mark_bytes(chars: [Char]) -> Int {
+  count = chars.find_where(c => c is not '*' | '\u{2217}' | '+' | '†' | '‡') else chars.size
+  chars[..count].sum(c => c.utf8_size())
+}
+
+// Text that's copied from a PDF often has the asterisk operator in place of an asterisk.
+fn plain_mark(mark: Str) -> Text { mark.replace("\u{2217}", "*") }
+
+fn parse_grade(text: Str, freedom: Freedom?) -> Grade {
+  size = leading_mark_bytes(text.char_list())
+  rule = unicode.trim(text[size..])
+  if size > 0 and parse_rule(rule, freedom) is some(cutoff) {
+    return Grade { mark: plain_mark(text[..size]), cutoff }
+  }
+
+  fail BadCutoff {
+    message: "can't read the star cutoff \"{text}\": write it like ** p<0.05, ** 5% or ** t>1.96",
+  }
+}
+
+fn parse_rule(text: Str, freedom: Freedom?) -> Cutoff? {
+  key = squeezed(text).replace("≤", "<").replace("<=", "<").replace("≥", ">").replace(">=", ">")
+  if key.strip_suffix("%") is some(number) {
+    return from_level(text, try parse_percent(number), freedom)
+  }
+
+  if key.strip_prefix("p<") is some(number) {
+    return from_level(text, (try Figure.parse(number)).value(), freedom)
+  }
+
+  ("t" | "|t|" | "z" | "|z|", some(number)) = key.cut('>') else return none
+  from_critical_value(text, try Figure.parse(number))
+}
+
+fn squeezed(text: Str) -> Text { text.lower_ascii().replace(" ", "") }
+
+fn parse_percent(number: Str) -> Fraction? {
+  figure = try Figure.parse(number)
+  Fraction.decimal(figure.units, figure.exponent - 2)
+}
+
+// A level is chosen and not measured, so it's exact.
+fn from_level(text: Str, level: Fraction, freedom: Freedom?) -> Cutoff {
+  size = level.numerator.divide_to_float(level.denominator) else fail level_out_of_range(text)
+  checked = Level.of(size) else fail level_out_of_range(text)
+  known = freedom else fail BadCutoff {
+    message: "\"{text}\" needs the degrees of freedom: give --df or a df column, such as normal, 120 or 30+",
+  }
+
+  (low, high) = critical.bracket(checked, known)
+  Cutoff { text, basis: :level, stated: level, low, high }
+}
+
+fn level_out_of_range(text: Str) -> BadCutoff {
+  BadCutoff {
+    message: "the significance level of \"{text}\" has to be at least 1e-12 and less than 1",
+  }
+}
+
+// A critical value is rounded like any other printed figure.
+fn from_critical_value(text: Str, figure: Figure) -> Cutoff {
+  if figure.units.sign() <= 0 {
+    fail BadCutoff { message: "the cutoff \"{text}\" has to be positive" }
+  }
+
+  Cutoff {
+    text,
+    basis: :critical_value,
+    stated: figure.value(),
+    low: figure.least(),
+    high: figure.greatest(),
+  }
+}

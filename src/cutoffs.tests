@@ -1,0 +1,41 @@
+fn ends(cutoff: Cutoff) -> Text { "{cutoff.low.to_decimal(9)} {cutoff.high.to_decimal(9)}" }
+
+fn legend(text: Str, freedom: Freedom? = :normal) -> Text {
+  grades = parse_legend(text, freedom) catch e { return e.message }
+  grades.map(grade => "{grade.mark} {ends(grade.cutoff)}").join(", ")
+}
+
+test "a table's note is read in any order and in the usual spellings" {
+  note = each("** p<0.05, * p<0.1", "*p < .10; \u{2217}\u{2217}P ≤ .05", "* 10%, ** 5 %")
+  expect legend(note) == "* 1.644 1.645, ** 1.959 1.96"
+  expect legend("* p<0.05, † p<0.10") == "† 1.644 1.645, * 1.959 1.96"
+}
+
+test "a critical value is a rounded figure, and needs no degrees of freedom" {
+  expect legend("** |t|>=2.576, * t>1.96", none) == "* 1.955 1.965, ** 2.5755 2.5765"
+  expect ends(parse_confidence("2 SE", none)) == "1.5 2.5"
+}
+
+test "a confidence level is the same cutoff as the significance level that it leaves" {
+  confidence = parse_confidence("95%", :normal)
+  grades = parse_legend("* p<0.1, ** p<0.050", :normal)
+  expect grades.map(grade => grade.cutoff.is_same_as(confidence)) == [false, true]
+  expect not parse_confidence("0.05se", none).is_same_as(confidence)
+}
+
+test "a cutoff that could be misread is refused" {
+  expect legend(each("", "p<0.05", "* 0.05", "* p>0.05", "* t<2", "* p<0.05,"))
+    .starts_with("can't read")
+  expect legend(each("* p<0", "* p<5", "* 100%", "* p<1e999")).contains("less than 1")
+  expect legend(each("* p<0.1, * p<0.05", "* p<0.1, ** 10%")).contains("repeat")
+  expect legend("* p<0.1, ** t>2").contains("mix")
+  expect legend("* t>0").contains("positive")
+  expect legend("* p<0.1", none).contains("needs the degrees of freedom")
+  expect parse_confidence(each("95", "0.95", "1.96", "100%", "0%"), :normal) fails BadCutoff { .. }
+}
+
+test "a mark is split off the end of a cell" {
+  expect split_mark("0.45 \u{2217}\u{2217}") == ("0.45", "**")
+  expect split_mark("1e+05†") == ("1e+05", "†")
+  expect split_mark("+0.45") == ("+0.45", "")
+}
