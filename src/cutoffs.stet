@@ -14,13 +14,35 @@ pub data Grade { mark: Text, cutoff: Cutoff }
 
 pub data BadCutoff { message: Text }
 
+// The cutoffs as an editor writes them, in options or in cells. Empty text means not given.
+pub data Settings { stars: Text = "", confidence: Text = "", freedom: Text = "" }
+
+// A cutoff is none if it wasn't given, or was given as "none".
+pub data Cutoffs { legend: Frozen<List<Grade>>?, confidence: Cutoff? }
+
+pub fn Settings.parse(self) -> Cutoffs {
+  freedom = Freedom.parse(squeezed(@freedom))
+  if freedom is none and not @freedom.is_empty() {
+    fail BadCutoff {
+      message: "can't read the degrees of freedom \"{@freedom}\": write them like normal, 120, 12..13 or 30+",
+    }
+  }
+
+  Cutoffs {
+    legend: if is_unused(@stars) { none } else { Frozen.of(parse_legend(@stars, freedom)) },
+    confidence: if is_unused(@confidence) { none } else { parse_confidence(@confidence, freedom) },
+  }
+}
+
+fn is_unused(setting: Str) -> Bool { squeezed(setting) is "" | "none" }
+
 // Whether the two are one unrounded number, as p<0.05 and 95% are in the same entry.
 pub fn Cutoff.is_same_as(self, other: Cutoff) -> Bool {
   @basis == other.basis and @stated.compare(other.stated) == 0
 }
 
 // Reads the cutoff for confidence limits: "95%", or a multiple of the standard error, "1.96se".
-pub fn parse_confidence(text: Str, freedom: Freedom?) -> Cutoff {
+fn parse_confidence(text: Str, freedom: Freedom?) -> Cutoff {
   key = squeezed(text)
   if key.strip_suffix("%") is some(number) and parse_percent(number) is some(coverage) {
     return from_level(text, coverage.negated().plus(1), freedom)
@@ -36,7 +58,7 @@ pub fn parse_confidence(text: Str, freedom: Freedom?) -> Cutoff {
 }
 
 // Reads a table's note, such as "*** p<0.01, ** p<0.05", and returns its grades, the weakest first.
-pub fn parse_legend(text: Str, freedom: Freedom?) -> List<Grade> {
+fn parse_legend(text: Str, freedom: Freedom?) -> List<Grade> {
   var grades = List<Grade>()
   for piece in text.split_in(ascii_set(",;")) {
     grade = parse_grade(unicode.trim(piece), freedom)
@@ -71,7 +93,7 @@ fn leading_mark_bytes(chars: [Char]) -> Int {
 }
 
 // Text that's copied from a PDF often has the asterisk operator in place of an asterisk.
-fn plain_mark(mark: Str) -> Text { mark.replace("\u{2217}", "*") }
+pub fn plain_mark(mark: Str) -> Text { mark.replace("\u{2217}", "*") }
 
 fn parse_grade(text: Str, freedom: Freedom?) -> Grade {
   size = leading_mark_bytes(text.char_list())

@@ -1,7 +1,10 @@
 // One entry of a regression table, and the verdict on it.
+import ./cutoffs { Cutoff, Grade }
 import ./facts { Fact, Quantity, is_result }
 import ./figure { Figure }
+import ./fraction { Fraction }
 import ./linear { Point }
+import ./range { End, Range }
 
 pub table Column | quantity: Quantity | label: Str {
   estimate       | :estimate          | "estimate"
@@ -12,12 +15,47 @@ pub table Column | quantity: Quantity | label: Str {
   upper          | :upper             | "upper limit"
 }
 
-pub data Entry { figures: Map<Column, Figure> }
+// `rank` counts the grades that the entry has earned, so it's 0 for an entry with no mark.
+pub data Stars { legend: Frozen<List<Grade>>, rank: Size } where rank <= legend.size
+
+// What's missing says nothing: the stars are none if the table doesn't use them.
+pub data Entry { figures: Map<Column, Figure>, stars: Stars? = none, confidence: Cutoff? = none }
 
 // Whether these unrounded values could have been printed as this entry.
 pub spec fn Entry.can_come_from(self, point: Point) -> Bool {
   is_result(point)
     and every column, figure in @figures { figure.can_come_from(column.quantity.at(point)) }
+    and (if @confidence is some(cutoff) { has_margin(point, cutoff) } else { true })
+    and (if @stars is some(stars) { @has_stars(point, stars) } else { true })
+}
+
+spec fn has_margin(point: Point, cutoff: Cutoff) -> Bool {
+  multiplier = Quantity.multiplier.at(point)
+  cutoff.low.gap_to(multiplier) >= 0 and cutoff.high.gap_to(multiplier) <= 0
+}
+
+// The ratio reaches its mark's cutoff, and doesn't pass the next. A tie may go either way.
+spec fn Entry.has_stars(self, point: Point, stars: Stars) -> Bool {
+  (stars.rank == 0 or @reaches(point, stars.legend[stars.rank - 1].cutoff))
+    and (stars.rank == stars.legend.size or @stays_within(point, stars.legend[stars.rank].cutoff))
+}
+
+spec fn Entry.reaches(self, point: Point, cutoff: Cutoff) -> Bool {
+  leaves_out_zero = point.estimate - point.margin >= 0 or point.estimate + point.margin <= 0
+  cutoff.low.gap_to(Quantity.absolute_ratio.at(point)) >= 0
+    and (not @sets_limits(cutoff) or leaves_out_zero)
+}
+
+spec fn Entry.stays_within(self, point: Point, cutoff: Cutoff) -> Bool {
+  includes_zero = point.estimate - point.margin <= 0 <= point.estimate + point.margin
+  cutoff.high.gap_to(Quantity.absolute_ratio.at(point)) <= 0
+    and (not @sets_limits(cutoff) or includes_zero)
+}
+
+// If a star's cutoff is also the one for the limits, then however roughly it's known, the star says
+// whether the limits leave zero out.
+fn Entry.sets_limits(self, cutoff: Cutoff) -> Bool {
+  @confidence is some(confidence) and confidence.is_same_as(cutoff)
 }
 
 pub fn Entry.is_possible(self) -> Bool {
@@ -37,5 +75,54 @@ pub fn Entry.is_possible(self) -> Bool {
 pub fn Entry.facts(self) -> List<Fact> {
   claim every point: Point { facts.all_fit(result, point) == @can_come_from(point) }
 
-  @figures.map((column, figure) => Fact { quantity: column.quantity, range: figure.range() })
+  var known =
+    @figures.map((column, figure) => Fact { quantity: column.quantity, range: figure.range() })
+  if @confidence is some(cutoff) {
+    known.push(Fact { quantity: :multiplier, range: Range.between(cutoff.low, cutoff.high) })
+  }
+
+  if @stars is some(stars) { known.append(@star_facts(stars)) }
+  known
+}
+
+fn Entry.star_facts(self, stars: Stars) -> List<Fact> {
+  claim every point: Point {
+    if is_result(point) { facts.all_fit(result, point) == @has_stars(point, stars) }
+  }
+
+  one = End { value: Fraction.whole(1) }
+  var reach = Range {}
+  if stars.reached() is some(cutoff) and @sets_limits(cutoff) { reach.low = one }
+  if stars.missed() is some(cutoff) and @sets_limits(cutoff) { reach.high = one }
+  [
+    Fact { quantity: :absolute_ratio, range: stars.range() },
+    Fact { quantity: :reach, range: reach },
+  ]
+}
+
+// A coefficient that was fixed or dropped has an error of exactly zero, and so no ratio to earn
+// stars with.
+pub fn Entry.may_be_fixed(self) -> Bool {
+  if @figures.has(:ratio) or @figures.has(:absolute_ratio) { return false }
+  if @figures.get(:error) is some(error) { return error.units.is_zero() }
+  @figures.get(:lower) is some(lower)
+    and @figures.get(:upper) is some(upper)
+    and lower.range().meets(upper.range())
+}
+
+// The absolute ratios that can earn these stars.
+pub fn Stars.range(self) -> Range {
+  Range {
+    low: @reached().map(cutoff => End { value: cutoff.low }),
+    high: @missed().map(cutoff => End { value: cutoff.high }),
+  }
+}
+
+fn Stars.reached(self) -> read Cutoff? { @legend.get(@rank - 1)?.cutoff }
+fn Stars.missed(self) -> read Cutoff? { @legend.get(@rank)?.cutoff }
+
+// Returns none if the legend has no such mark.
+pub fn Stars.marked(legend: Frozen<List<Grade>>, mark: Str) -> Stars? {
+  rank = if mark.is_empty() { 0 } else { try legend.find_where(grade => grade.mark == mark) + 1 }
+  Stars { legend, rank }
 }

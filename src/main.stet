@@ -1,25 +1,32 @@
-// regcheck [FILE]
+// regcheck [FILE] [--stars NOTE] [--confidence CUTOFF] [--df DEGREES]
 //
 // Exits with 0 if every entry is possible, 1 if any is impossible, 2 if the input can't be read,
 // and 3 if the report can't be written.
 import cli
 import io
 import system
+import ./cutoffs { Settings }
 import ./report
 import ./sheet
 
 // Tests whether the rounded figures in a regression table could have come from the same numbers.
 data Options {
   file: cli.FileOrDash?,  // a CSV file with a row for each estimate, or standard input if left out
+  stars: Text = "",  // what the marks mean, as in "* p<0.1, ** p<0.05" or "* t>1.645, ** t>1.96"
+  confidence: Text = "",  // how the limits were set, as in 95% or 1.96se
+  df: Text = "",  // the degrees of freedom behind a level, as in normal, 120, 12..13 or 30+
 }
 
-Options is cli.Cli { file as "FILE" }
+Options is cli.Cli {
+  file as "FILE", stars as "--stars NOTE", confidence as "--confidence CUTOFF", df as "--df DEGREES"
+}
 
 fn main() -> u8 {
   options = cli.read<Options>("regcheck") catch e { return cli.report(e) }
   input = io.reader_or_stdin(options.file?.path()).read_all() catch e { return complain(2, "{e}") }
   text = input.utf8() else return complain(2, "the table isn't UTF-8 text")
-  rows = sheet.read(text) catch e {
+  defaults = Settings { stars: options.stars, confidence: options.confidence, freedom: options.df }
+  rows = sheet.read(text, defaults) catch e {
     for problem in e.problems { _ = complain(2, "line {problem.line}: {problem.message}") }
     return 2
   }

@@ -1,7 +1,8 @@
 // Reads an editor's file, which has a header and then a row for each entry.
 import csv
 import unicode
-import ./entry { Column, Entry }
+import ./cutoffs { BadCutoff, Cutoffs, Settings }
+import ./entry { Column, Entry, Stars }
 import ./figure { Figure }
 
 pub data Row { line: Int, table_name: Text, model: Text, term: Text, entry: Entry }
@@ -13,7 +14,16 @@ pub data Unreadable { problems: List<Problem> }
 data BadCell { message: Text }
 
 // What a column of the file holds.
-type Field = figure(Column) | table_name | model | term | note
+type Field =
+  | figure(Column)
+  | stars
+  | star_cutoffs
+  | confidence
+  | freedom
+  | table_name
+  | model
+  | term
+  | note
 
 // Names are compared in lower case, without their spaces, points, hyphens and underscores.
 table field_named(key: Str) -> Field? {
@@ -23,6 +33,10 @@ table field_named(key: Str) -> Field? {
   "absratio" or "|t|" or "|z|"          => :figure(:absolute_ratio)
   "lower"                               => :figure(:lower)
   "upper"                               => :figure(:upper)
+  "stars"                               => :stars
+  "starcutoffs"                         => :star_cutoffs
+  "confidence"                          => :confidence
+  "df"                                  => :freedom
   "table"                               => :table_name
   "model"                               => :model
   "term" or "variable"                  => :term
@@ -30,31 +44,28 @@ table field_named(key: Str) -> Field? {
   else                                  => none
 }
 
-pub fn read(text: Str) -> List<Row> {
+// A row's own cutoffs take the place of the defaults.
+pub fn read(text: Str, defaults: Settings) -> List<Row> {
   var reader = csv.reader(text, if text.cut('\n').0.has('\t') { '\t' } else { ',' })
-  var header: List<Field>? = none, rows = List<Row>(), problems = List<Problem>()
-  loop {
-    has_row = reader.next() catch e {
-      problems.push(Problem { line: e.line, message: "{e.kind.message()}" })
-      break
-    }
-
-    if not has_row { break }
-    cells = reader.row.map(cell => Text(unicode.trim(cell)))
-    if cells.all(cell => cell.is_empty()) { continue }
-    {
-      if header is some(fields) {
-        row = read_row(reader.line, fields, cells)
-
-        // A row with no figures is a heading, such as "Panel A".
-        if not row.entry.figures.is_empty() { rows.push(row) }
-      } else {
-        header = read_header(cells)
+  var rows = List<Row>(), problems = List<Problem>()
+  {
+    fields = read_header(next_cells(edit reader) else [])
+    var layout = Layout { fields, defaults, parsed: Map() }
+    while next_cells(edit reader) is some(cells) {
+      row = layout.read_row(reader.line, cells) catch BadCell(bad) {
+        problems.push(Problem { line: reader.line, message: bad.message })
+        continue
       }
-    } catch e {
-      problems.push(Problem { line: reader.line, message: e.message })
-      if header is none { break }
+
+      if row is some(found) { rows.push(found) }
     }
+  } catch e {
+    // Each of these would spoil the later rows too, so reading stops.
+    problems.push(match e {
+      csv.ParseError(bad) => Problem { line: bad.line, message: "{bad.kind.message()}" }
+      BadCell(bad) => Problem { line: reader.line, message: bad.message }
+      BadCutoff(bad) => Problem { line: reader.line, message: bad.message }
+    })
   }
 
   if problems.is_empty() and rows.is_empty() {
@@ -63,6 +74,16 @@ pub fn read(text: Str) -> List<Row> {
 
   if not problems.is_empty() { fail Unreadable { problems } }
   rows
+}
+
+// Returns the trimmed cells of the next row that isn't blank.
+fn next_cells(edit reader: csv.Reader) -> List<Text>? {
+  while reader.next() {
+    cells = reader.row.map(cell => Text(unicode.trim(cell)))
+    if cells.any(cell => not cell.is_empty()) { return cells }
+  }
+
+  none
 }
 
 // An unknown name is refused, since a column that was passed over would go unchecked.
@@ -82,36 +103,98 @@ fn read_header(names: [Text]) -> List<Field> {
   fields
 }
 
-const known_columns = "use table, model, term, estimate, se, ratio, abs_ratio, lower, upper or note"
+const known_columns = "use table, model, term, estimate, se, ratio, abs_ratio, lower, upper, stars, star_cutoffs, confidence, df or note"
 
-fn read_row(line: Int, fields: [Field], cells: [Text]) -> Row {
-  if cells.size != fields.size {
+// Critical values are slow to work out, so `parsed` keeps the cutoffs that have been seen.
+type Layout { fields: List<Field>, defaults: Settings, parsed: Map<Settings, Cutoffs> }
+
+// Returns none for a row with no figures, which is a heading such as "Panel A".
+fn Layout.read_row(edit self, line: Int, cells: [Text]) -> Row? {
+  if cells.size != @fields.size {
     fail BadCell {
-      message: "this row has {cells.size.with_noun("cell", "cells")}, but the header has {fields.size}",
+      message: "this row has {cells.size.with_noun("cell", "cells")}, but the header has {@fields.size}",
     }
   }
 
-  var figures = Map<Column, Figure>()
+  (figures, mark) = @read_figures(cells)
+  if figures.is_empty() and mark.is_empty() { return none }
+  settings = Settings {
+    stars: @cell(cells, :star_cutoffs) else @defaults.stars,
+    confidence: @cell(cells, :confidence) else @defaults.confidence,
+    freedom: @cell(cells, :freedom) else @defaults.freedom,
+  }
+
+  if not @parsed.has(settings) { @parsed[settings] = settings.parse() }
+  Row {
+    line,
+    table_name: @cell(cells, :table_name) else "",
+    model: @cell(cells, :model) else "",
+    term: @cell(cells, :term) else "",
+    entry: with_cutoffs(figures, mark, settings, @parsed[settings]),
+  }
+}
+
+// Returns the figures, and the mark that's in the stars column or after one of them.
+fn Layout.read_figures(self, cells: [Text]) -> (Map<Column, Figure>, Text) {
+  var figures = Map<Column, Figure>(), mark = cutoffs.plain_mark(@cell(cells, :stars) else "")
   for column in Column.all {
-    written = cell_of(:figure(column), fields, cells)
-    if written.is_empty() { continue }
-    figures[column] = Figure.parse(without_brackets(written, column))
+    written = @cell(cells, :figure(column)) else continue
+    (bracketed, attached) = cutoffs.split_mark(written)
+    number = without_brackets(bracketed, column)
+    if not attached.is_empty() {
+      if not mark.is_empty() and mark != attached {
+        fail BadCell { message: "this row has two different marks, {mark} and {attached}" }
+      }
+
+      mark = attached
+    }
+
+    if number == "." { continue }  // This is how Stata prints a missing number.
+    figures[column] = Figure.parse(number)
       else fail BadCell { message: "the {column.label} \"{written}\" isn't a number" }
   }
 
-  Row {
-    line,
-    table_name: cell_of(:table_name, fields, cells),
-    model: cell_of(:model, fields, cells),
-    term: cell_of(:term, fields, cells),
-    entry: Entry { figures },
-  }
+  (figures, mark)
 }
 
-// A column that the file leaves out is read as empty.
-fn cell_of(field: Field, fields: [Field], cells: [Text]) -> Str {
-  if fields.find(field) is some(at) { cells[at] } else { "" }
+// Returns none if the cell is empty, or the file has no such column.
+fn Layout.cell(self, cells: [Text], field: Field) -> Str? {
+  cell = cells[try @fields.find(field)]
+  if cell.is_empty() { none } else { cell }
 }
+
+fn with_cutoffs(
+  take figures: Map<Column, Figure>,
+  mark: Str,
+  settings: Settings,
+  given: Cutoffs,
+) -> Entry {
+  var entry = Entry { figures }
+  if entry.figures.has(:lower) or entry.figures.has(:upper) {
+    if settings.confidence.is_empty() {
+      fail BadCutoff {
+        message: "limits need their cutoff: give --confidence or a confidence column, such as 95%, 1.96se or none",
+      }
+    }
+
+    entry.confidence = given.confidence
+  }
+
+  if mark == unreported or (mark.is_empty() and entry.may_be_fixed()) { return entry }
+  if given.legend is some(legend) {
+    entry.stars = Stars.marked(legend, mark)
+      else fail BadCell { message: "the mark \"{mark}\" isn't one of the star cutoffs" }
+  } else if settings.stars.is_empty() and not mark.is_empty() {
+    fail BadCutoff {
+      message: "stars need their cutoffs: give --stars or a star_cutoffs column, such as \"* p<0.1, ** p<0.05\" or none",
+    }
+  }
+
+  entry
+}
+
+// In the stars column, this says that the paper doesn't report whether the entry is significant.
+const unreported = "?"
 
 // Brackets around an estimate or a limit are left to be refused, since they may mean a minus sign.
 fn without_brackets(cell: Str, column: Column) -> Str {

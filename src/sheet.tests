@@ -1,9 +1,12 @@
 fn figures_of(text: Str) -> Text {
-  read(text).map(row => row.entry.figures.map((_, figure) => figure.text).join(" ")).join("; ")
+  defaults = Settings { confidence: "none" }
+  read(text, defaults)
+    .map(row => row.entry.figures.map((_, figure) => figure.text).join(" "))
+    .join("; ")
 }
 
-fn refusal(text: Str) -> Text {
-  _ = read(text) catch e {
+fn refusal(text: Str, defaults: Settings = Settings {}) -> Text {
+  _ = read(text, defaults) catch e {
     return e.problems.map(problem => "{problem.line}: {problem.message}").join("; ")
   }
 
@@ -22,7 +25,7 @@ test "brackets are dropped where they can't mean a minus sign" {
 }
 
 test "headings and blank lines aren't entries, but count as lines" {
-  rows = read("term,estimate\nPanel A,\n\n,\nage,0.1\n")
+  rows = read("term,estimate\nPanel A,\n\n,\nage,0.1\n", Settings {})
   expect rows.map(row => "{row.line} {row.term}") == ["5 age"]
 }
 
@@ -32,4 +35,40 @@ test "nothing is passed over in silence" {
   expect refusal("estimate,se\n1,234.5,2\n") == "2: this row has 3 cells, but the header has 2"
   expect refusal("estimate\n1\n\"2\n").starts_with("3: ")
   expect refusal(each("", "estimate\n")) == "1: the file has no entries"
+}
+
+const two_stars = Settings { stars: "* p<0.1, ** p<0.05", freedom: "normal" }
+
+fn ranks(text: Str) -> List<Int?> { read(text, two_stars).map(row => row.entry.stars?.rank) }
+
+test "a mark may follow a figure or have a column, and a question mark leaves it unknown" {
+  expect ranks("estimate,se,stars\n1**,1,\n1,(1)*,\n1,1,**\n1*,1,*\n1,1,\n1,1,?\n")
+    == [2, 1, 2, 1, 0, none]
+  expect refusal("estimate,stars\n1*,**\n", two_stars)
+    == "2: this row has two different marks, ** and *"
+  expect refusal("estimate\n1***\n", two_stars)
+    == "2: the mark \"***\" isn't one of the star cutoffs"
+}
+
+test "a coefficient that may be fixed needs no stars" {
+  expect ranks("estimate,se,t\n1.00,0.00,\n1.00,0.00,500\n1.00**,0.00,\n0,(.),\n")
+    == [none, 0, 2, 0]
+}
+
+test "a row's cutoffs replace the defaults" {
+  expect ranks("estimate,star_cutoffs\n1**,\n1**,** t>3\n1**,none\n") == [2, 1, none]
+  rows = read("lower,confidence,df\n1,,\n1,,10\n1,90%,\n", Settings {
+    confidence: "95%",
+    freedom: "normal",
+  })
+
+  expect rows.filter_map(row => row.entry.confidence?.high.to_decimal(3))
+    == ["1.96", "2.229", "1.645"]
+}
+
+test "no cutoff is guessed, and a missing one is reported once" {
+  expect refusal("estimate\n1\n1*\n1*\n").starts_with("3: stars need their cutoffs")
+  expect refusal("lower\n1\n1\n").starts_with("2: limits need their cutoff")
+  expect refusal("lower\n1\n1\n", Settings { confidence: "95%" }).count("degrees of freedom") == 1
+  expect refusal("estimate,df\n1,lots\n").starts_with("2: can't read the degrees of freedom")
 }

@@ -1,0 +1,65 @@
+import ./cutoffs { Settings }
+import ./helpers { entry_of, usual }
+
+test "trailing zeros can make an entry impossible" {
+  expect entry_of("0.5***,0.1,4.00,,").is_possible()
+  expect not entry_of("0.50***,0.10,4.00,,").is_possible()
+}
+
+test "limits have to lie the stated number of errors from the estimate" {
+  expect entry_of("0.450***,0.100,,0.254,0.646").is_possible()
+  expect not entry_of("0.450***,0.100,,0.286,0.614").is_possible()
+  expect entry_of("0.450***,0.100,,0.286,0.614", Settings {
+    ..usual,
+    confidence: each("90%", "none"),
+  }).is_possible()
+
+  expect not entry_of("0.450***,,,0.286,0.714", Settings { ..usual, confidence: "none" })
+    .is_possible()
+}
+
+test "stars have to be earned, and so does their absence" {
+  (sign, mark) = (each("", "-"), each("", "*", "**", "***"))
+  expect entry_of("{sign}0.210{mark},0.100,,,").is_possible() == (mark == "**")
+  expect entry_of("{sign}0.196{mark},0.100,,,").is_possible() == (mark is "*" | "**")
+  expect entry_of("{sign}0.010{mark},0.100,,,").is_possible() == (mark == "")
+}
+
+test "a star agrees with limits at the same level, however little is known of the cutoff" {
+  rough = Settings { ..usual, freedom: "5+" }
+  expect not entry_of("0.300**,,,-0.010,0.610", rough).is_possible()
+  expect not entry_of("-0.300*,,,-0.590,-0.010", rough).is_possible()
+  expect entry_of("0.300*,,,-0.010,0.610", rough).is_possible()
+  expect entry_of("0.300**,,,-0.010,0.610", Settings { ..rough, confidence: "99%" }).is_possible()
+}
+
+// Rounds to the nearest, with a tie going either way.
+fn printed(top: Int, bottom: Int, places: Size, is_tie_up: Bool) -> Text {
+  scale = 10.pow(places)
+  units = top.abs().mul_div(scale, bottom, if is_tie_up { :half_up } else { :half_down })
+    else panic("it fits")
+  "{if top < 0 { "-" } else { "" }}{units}e-{places}"
+}
+
+type Places = Int where 0 <= it <= 4
+type Error = Int where 1 <= it <= 30_000
+
+test "an honest author is never accused" (
+  estimate: i16,
+  error: Error,
+  places: [Places; 5],
+  is_tie_up: Bool,
+) {
+  // The values are in thousandths, and the limits are 1.96 errors away.
+  (b, size) = (Int(estimate), Int(estimate).abs())
+  mark = "*".repeat([1645, 1960, 2576].count(cutoff => size * 1000 >= cutoff * error))
+  cells = [
+    (b, 1000),
+    (error, 1000),
+    (b, error),
+    (100 * b - 196 * error, 100_000),
+    (100 * b + 196 * error, 100_000),
+  ]
+  line = List.filled_by(5, i => printed(cells[i].0, cells[i].1, places[i], is_tie_up)).join(",")
+  expect entry_of("{line}{mark}").is_possible()
+}
