@@ -54,6 +54,35 @@ pub fn find_values(facts: [Fact]) -> Vector? {
   linear.solve(inequalities(facts, :positive)) else linear.solve(inequalities(facts, :negative))
 }
 
+// Returns the values of a quantity that the facts allow, lowest first. Stars say nothing of the
+// estimate's sign, so there may be a range for each.
+pub fn narrow(facts: [Fact], quantity: Quantity) -> List<Range> {
+  ranges = Sign.all
+    .map(sign => range_for_sign(facts, quantity, sign))
+    .filter(range => not range.is_empty())
+  [first, second] = ranges else return ranges
+  if first.meets(second) { return [first.hull(second)] }
+  if first.sample().compare(second.sample()) < 0 { [first, second] } else { [second, first] }
+}
+
+fn range_for_sign(facts: [Fact], quantity: Quantity, sign: Sign) -> Range {
+  system = inequalities(facts, sign)
+  if quantity == :error { return linear.quotient_range(system, :error, :unit) }
+  if quantity == :multiplier { return linear.quotient_range(system, :margin, :error) }
+
+  // The top is k * estimate + m * margin, where k is 1 or -1. Make it an unknown in the estimate's
+  // place, by putting k * (top - m * margin) for the estimate.
+  Vector { estimate: k, margin: m, .. } = quantity.top(sign)
+  rewritten = system.map(inequality => {
+    var changed = inequality
+    changed.weights.estimate = inequality.weights.estimate.mul(k)
+    changed.weights.margin = inequality.weights.margin.sub(changed.weights.estimate.mul(m))
+    changed
+  })
+
+  linear.quotient_range(rewritten, :estimate, quantity.bottom())
+}
+
 // The estimate's sign. Zero has both.
 table Sign | factor: Int {
   positive | 1

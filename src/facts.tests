@@ -36,3 +36,38 @@ test "a limit can't be the estimate itself" {
   expect is_possible([(:estimate, "0.5"), (:lower, "0.5")])
   expect not is_possible([(:estimate, "0.5"), (:lower, "0.6")])
 }
+
+fn narrowed(figures: [(Quantity, Str)], quantity: Quantity) -> Text {
+  ranges = narrow(figures.map(((each_quantity, text)) => printed(each_quantity, text)), quantity)
+  ranges.map(range => range.rounded_outward(3).words()).join(" or ")
+}
+
+test "figures narrow one another" {
+  expect narrowed([(:estimate, "0.45"), (:error, "0.10")], :ratio) == "4.238 to 4.79"
+  expect narrowed([(:estimate, "0.45"), (:error, "0.1"), (:ratio, "4.5")], :error)
+    == "0.097 to 0.103"
+  expect narrowed([(:estimate, "-0.45"), (:upper, "-0.25")], :lower) == "-0.665 to -0.635"
+  expect narrowed([(:error, "0.10"), (:absolute_ratio, "2.0")], :estimate)
+    == "-0.216 to -0.185 or 0.185 to 0.216"
+  expect narrowed([(:error, "0.10"), (:absolute_ratio, "0.0")], :estimate) == "-0.006 to 0.006"
+  expect narrowed([], :error) == "more than 0"
+}
+
+type Small = Int where -4 <= it <= 8
+data Drawn { quantity: Quantity, low: Small, width: Small }
+type Few = List<Drawn> where it.size <= 4
+
+test "a value is in a narrowed range just if it fits the facts" (
+  drawn: Few,
+  quantity: Quantity,
+  value: Small,
+) {
+  known = drawn.map(one => Fact {
+    quantity: one.quantity,
+    range: Range.between(Fraction.whole(one.low), Fraction.whole(one.low + one.width.abs())),
+  })
+
+  exactly = Range.between(Fraction.whole(value), Fraction.whole(value))
+  fits = find_values(known + [Fact { quantity, range: exactly }]) is not none
+  expect narrow(known, quantity).any(range => range.meets(exactly)) == fits
+}

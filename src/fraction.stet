@@ -65,6 +65,13 @@ pub fn Fraction.to_decimal(self, places: Size) -> Text {
   "{sign}{digits[..point]}.{digits[point..]}".without_trailing_zeros()
 }
 
+// Writes a fraction whose denominator is a power of ten.
+pub fn Fraction.to_exact_decimal(self) -> Text {
+  digits = @denominator.decimal()
+  if digits.trim_chars("0") != "1" { panic("only a decimal can be written exactly") }
+  @to_decimal(digits.size - 1)
+}
+
 fn Fraction.units(self, places: Size, rounding: Round) -> Integer {
   scaled = @numerator.mul(Integer.from_int(10).pow(places))
   scaled.div_rounded(@denominator, rounding) else panic("a denominator isn't zero")

@@ -50,6 +50,47 @@ pub fn Range.intersection(self, other: Range) -> Range {
 
 pub fn Range.meets(self, other: Range) -> Bool { not @intersection(other).is_empty() }
 
+// Returns the least range that covers both.
+pub fn Range.hull(self, other: Range) -> Range {
+  Range { low: looser(@low, other.low, 1), high: looser(@high, other.high, -1) }
+}
+
+// Returns a range that covers this one, and whose ends have at most this many decimal places.
+pub fn Range.rounded_outward(self, places: Size) -> Range {
+  Range {
+    low: @low.map(end => end.rounded(places, :floor)),
+    high: @high.map(end => end.rounded(places, :ceiling)),
+  }
+}
+
+fn End.rounded(self, places: Size, rounding: Round) -> End {
+  value = @value.rounded(places, rounding)
+  End { value, is_open: @is_open and value.compare(@value) == 0 }
+}
+
+// The ends have to be decimals, as those of a figure or a rounded range are.
+pub fn Range.words(self) -> Text {
+  if @low is some(low) and @high is some(high) and not low.is_open and not high.is_open {
+    (first, last) = (low.value.to_exact_decimal(), high.value.to_exact_decimal())
+    return if first == last { "exactly {first}" } else { "{first} to {last}" }
+  }
+
+  var limits = List<Text>()
+  if @low is some(low) {
+    limits.push(
+      "{if low.is_open { "more than" } else { "at least" }} {low.value.to_exact_decimal()}"
+    )
+  }
+
+  if @high is some(high) {
+    limits.push(
+      "{if high.is_open { "less than" } else { "at most" }} {high.value.to_exact_decimal()}"
+    )
+  }
+
+  if limits.is_empty() { "anything" } else { limits.join(" and ") }
+}
+
 // Returns some number in the range, provided that it isn't empty.
 pub fn Range.sample(self) -> Fraction {
   match (@low, @high) {
@@ -68,6 +109,10 @@ fn tighter(first: End?, second: End?, inward: Int) -> End? {
   b = second else return first
   order = a.value.compare(b.value)
   if order == inward or (order == 0 and a.is_open) { first } else { second }
+}
+
+fn looser(first: End?, second: End?, inward: Int) -> End? {
+  if tighter(first, second, inward) == first { second } else { first }
 }
 
 spec fn are_in_order(low: End, high: End) -> Bool {

@@ -12,3 +12,18 @@ test "ranges that touch don't meet at an open end" {
   expect not closed(1, 1).meets(Range { high: open_end(1) })
   expect Range {}.meets(closed(1, 1))
 }
+
+test "a hull covers both ranges" {
+  expect closed(0, 2).hull(closed(1, 3)).words() == "0 to 3"
+  expect closed(0, 2).hull(Range { low: open_end(0) }).words() == "at least 0"
+  expect Range { high: open_end(2) }.hull(closed(0, 1)).words() == "less than 2"
+}
+
+test "rounding outward only widens a range, and keeps an open end that it doesn't move" {
+  third = Fraction.whole(1).mediant(Fraction.whole(0)).mediant(Fraction.whole(0))
+  expect Range.between(third.negated(), third).rounded_outward(2).words() == "-0.34 to 0.34"
+  open = Range { low: open_end(0), high: End { value: third, is_open: true } }
+  expect open.rounded_outward(1).words() == "more than 0 and at most 0.4"
+  expect closed(1, 1).words() == "exactly 1"
+  expect Range {}.words() == "anything"
+}
