@@ -118,6 +118,8 @@ pub fn Stars.range(self) -> Range {
   }
 }
 
+pub fn Stars.mark(self) -> Text? { @legend.get(@rank - 1)?.mark }
+
 fn Stars.reached(self) -> read Cutoff? { @legend.get(@rank - 1)?.cutoff }
 fn Stars.missed(self) -> read Cutoff? { @legend.get(@rank)?.cutoff }
 
