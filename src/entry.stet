@@ -6,13 +6,13 @@ import ./fraction { Fraction }
 import ./linear { Point }
 import ./range { End, Range }
 
-pub table Column | quantity: Quantity | label: Str {
-  estimate       | :estimate          | "estimate"
-  error          | :error             | "standard error"
-  ratio          | :ratio             | "ratio"
-  absolute_ratio | :absolute_ratio    | "absolute ratio"
-  lower          | :lower             | "lower limit"
-  upper          | :upper             | "upper limit"
+pub table Column | quantity: Quantity {
+  estimate       | :estimate
+  error          | :error
+  ratio          | :ratio
+  absolute_ratio | :absolute_ratio
+  lower          | :lower
+  upper          | :upper
 }
 
 // `rank` counts the grades that the entry has earned, so it's 0 for an entry with no mark.
@@ -98,6 +98,13 @@ fn Entry.star_facts(self, stars: Stars) -> List<Fact> {
     Fact { quantity: :absolute_ratio, range: stars.range() },
     Fact { quantity: :reach, range: reach },
   ]
+}
+
+// Whether the stars say more about the limits than the two cutoffs' ranges do.
+pub fn Entry.shares_cutoff(self) -> Bool {
+  stars = @stars else return false
+  (stars.reached() is some(reached) and @sets_limits(reached))
+    or (stars.missed() is some(missed) and @sets_limits(missed))
 }
 
 // A coefficient that was fixed or dropped has an error of exactly zero, and so no ratio to earn

@@ -7,15 +7,18 @@ import ./fraction { Fraction, Rational }
 import ./linear { Axis, Inequality, Point, Vector, all_hold }
 import ./range { End, Range }
 
-pub type Quantity =
-  | estimate
-  | error
-  | ratio
-  | absolute_ratio
-  | lower
-  | upper
-  | multiplier  // how many standard errors lie between the estimate and a limit
-  | reach       // the estimate's size in margins, which passes 1 as the limits leave zero out
+// The multiplier is how many standard errors lie between the estimate and a limit. The reach is the
+// estimate's size in margins, which passes 1 as the limits leave zero out.
+pub table Quantity | label: Str {
+  estimate         | "estimate"
+  error            | "standard error"
+  ratio            | "ratio"
+  absolute_ratio   | "absolute ratio"
+  lower            | "lower limit"
+  upper            | "upper limit"
+  multiplier       | "margin"
+  reach            | "reach"
+}
 
 pub data Fact { quantity: Quantity, range: Range }
 

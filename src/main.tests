@@ -19,7 +19,18 @@ test "an impossible entry is named, and exits with 1" with scenarios {
   with_tool(() => {
     outcome = run_command("", input: "{good}tenure,0.45,0.10,3.10\n")
     expect outcome.exit_code == 1
-    expect outcome.stdout.starts_with("Line 3, tenure: impossible\n")
+    expect outcome.stdout == """
+      Line 3, tenure: impossible
+        Contradiction:
+          estimate 0.45        means 0.445 to 0.455
+          standard error 0.10  means 0.095 to 0.105
+          so the ratio         must be 4.238 to 4.79
+          but ratio 3.10       means 3.095 to 3.105
+        One change could remove this, to the estimate or the standard error or the ratio.
+
+      2 entries: 1 impossible, 1 possible.
+
+      """
   })
 }
 

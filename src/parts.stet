@@ -14,7 +14,7 @@ const cutoff_places = 3
 
 pub fn Part.label(self) -> Str {
   match self {
-    :figure(column) => column.label
+    :figure(column) => column.quantity.label
     :stars => "stars"
     :confidence => "confidence"
   }

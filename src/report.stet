@@ -1,5 +1,11 @@
 // Checks each row, and writes the report that an editor reads.
 import printf
+import unicode
+import ./contradiction { Contradiction }
+import ./entry { Entry }
+import ./facts { Quantity }
+import ./parts { Statement }
+import ./range { Range }
 import ./sheet { Row }
 
 pub data Report { text: Text, impossible_count: Int }
@@ -11,7 +17,7 @@ pub fn check(rows: [Row]) -> Report {
   for row in rows {
     if row.entry.is_possible() { continue }
     impossible_count += 1
-    text.add("{heading(row)}: impossible\n\n")
+    text.add("{heading(row)}: impossible\n{indented(diagnosis(row.entry))}\n")
   }
 
   text.add(
@@ -25,3 +31,50 @@ fn heading(row: Row) -> Text {
   if labels.is_empty() { return "Line {row.line}" }
   printf.replace_control_chars("Line {row.line}, {labels.join(", ")}")
 }
+
+fn diagnosis(entry: Entry) -> Text {
+  var text = ""
+  for found in contradiction.find(entry) {
+    text.add("Contradiction:\n{indented(argument(found, entry))}")
+  }
+
+  suspects = contradiction.suspects(entry).map(suspect => "the {suspect.label()}")
+  if suspects.is_empty() {
+    text.add("No single change would remove this.\n")
+  } else {
+    text.add("One change could remove this, to {suspects.join(" or ")}.\n")
+  }
+
+  text
+}
+
+fn argument(found: Contradiction, entry: Entry) -> Text {
+  Contradiction { premises, disputed, implied } = found
+  var lines: List<List<Text>> = premises.map(premise => [name(premise), "means {meaning(premise)}"])
+  if parts.restrict(entry, premises).shares_cutoff() {
+    lines.push(["the same cutoff", "sets both the stars and the limits"])
+  }
+
+  subject = "{if premises.is_empty() { "any" } else { "so the" }} {disputed.quantity.label}"
+  lines.push([subject, "must be {amount(implied, disputed.quantity)}"])
+  lines.push(["but {name(disputed)}", "means {meaning(disputed)}"])
+  unicode.format_table(lines, [])
+}
+
+fn name(statement: Statement) -> Text { "{statement.which.label()} {statement.printed}" }
+
+fn meaning(statement: Statement) -> Text {
+  stated = amount([statement.range], statement.quantity)
+  match statement.which {
+    :figure(_) => stated
+    :stars => "an absolute ratio of {stated}"
+    :confidence => "a margin of {stated}"
+  }
+}
+
+fn amount(ranges: [Range], quantity: Quantity) -> Text {
+  words = ranges.map(range => range.words()).join(" or ")
+  if quantity == :multiplier { "{words} standard errors" } else { words }
+}
+
+fn indented(text: Str) -> Text { text.lines().map(line => "  {line}\n").join("") }

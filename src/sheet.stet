@@ -151,7 +151,7 @@ fn Layout.read_figures(self, cells: [Text]) -> (Map<Column, Figure>, Text) {
 
     if number == "." { continue }  // This is how Stata prints a missing number.
     figures[column] = Figure.parse(number)
-      else fail BadCell { message: "the {column.label} \"{written}\" isn't a number" }
+      else fail BadCell { message: "the {column.quantity.label} \"{written}\" isn't a number" }
   }
 
   (figures, mark)

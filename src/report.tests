@@ -1,0 +1,46 @@
+import ./cutoffs { Settings }
+import ./helpers { entry_of, usual }
+
+fn argued(line: Str, settings: Settings = usual) -> Text {
+  entry = entry_of(line, settings)
+  argument(contradiction.find(entry)[0], entry)
+}
+
+test "stars are shown as a range of ratios" {
+  expect argued("0.210***,0.100,,,") == """
+    estimate 0.210         means 0.2095 to 0.2105
+    standard error 0.100   means 0.0995 to 0.1005
+    so the absolute ratio  must be 2.084 to 2.116
+    but stars ***          means an absolute ratio of at least 2.575
+
+    """
+}
+
+test "limits at another level are shown against the cutoff" {
+  expect argued("0.450***,0.100,4.50,0.286,0.614") == """
+    estimate 0.450        means 0.4495 to 0.4505
+    standard error 0.100  means 0.0995 to 0.1005
+    lower limit 0.286     means 0.2855 to 0.2865
+    so the margin         must be 1.621 to 1.659 standard errors
+    but confidence 95%    means a margin of 1.959 to 1.96 standard errors
+
+    """
+}
+
+test "a cutoff that the stars share with the limits is pointed out" {
+  expect argued("0.300**,,,-0.010,", Settings { ..usual, freedom: "5+" })
+    .contains("sets both the stars and the limits")
+}
+
+test "a figure that's impossible by itself needs no other" {
+  expect argued("0.45,-0.10,,,") == """
+    any standard error        must be more than 0
+    but standard error -0.10  means -0.105 to -0.095
+
+    """
+}
+
+test "a label can't send control characters to the terminal" {
+  rows = sheet.read("term,se\n\"a\u{1b}[2J\nb\",-1\n", Settings {})
+  expect check(rows).text.starts_with("Line 2, a\u{fffd}[2J\u{fffd}b: impossible\n")
+}
