@@ -1,4 +1,4 @@
-// regcheck [FILE] [--stars NOTE] [--confidence CUTOFF] [--df DEGREES]
+// regcheck [FILE] [--stars NOTE] [--confidence CUTOFF] [--df DEGREES] [--ranges]
 //
 // Exits with 0 if every entry is possible, 1 if any is impossible, 2 if the input can't be read,
 // and 3 if the report can't be written.
@@ -15,6 +15,7 @@ data Options {
   stars: Text = "",  // what the marks mean, as in "* p<0.1, ** p<0.05" or "* t>1.645, ** t>1.96"
   confidence: Text = "",  // how the limits were set, as in 95% or 1.96se
   df: Text = "",  // the degrees of freedom behind a level, as in normal, 120, 12..13 or 30+
+  ranges: Bool,  // also list the possible entries, with their narrowed ranges
 }
 
 Options is cli.Cli {
@@ -31,7 +32,7 @@ fn main() -> u8 {
     return 2
   }
 
-  outcome = report.check(rows)
+  outcome = report.check(rows, shows_ranges: options.ranges)
   io.with_stdout(print => print(outcome.text)) catch e {
     return complain(3, "the report is incomplete: {e.text()}")
   }

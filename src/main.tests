@@ -56,3 +56,20 @@ test "a reader that goes away ends the tool with 141" with scenarios {
     expect process.wait_for_exit(1m) == 141
   })
 }
+
+test "--ranges shows how the figures narrow one another" with scenarios {
+  with_tool(() => {
+    expect run_command("--ranges", input: "estimate,se,ratio\n0.45,0.1,4.5\n0.45,0.1,\n").stdout
+      == """
+        Line 2: possible
+          estimate 0.45       means 0.445 to 0.455  narrowed: 0.445 to 0.455
+          standard error 0.1  means 0.05 to 0.15    narrowed: 0.097 to 0.103
+          ratio 4.5           means 4.45 to 4.55    narrowed: 4.45 to 4.55
+
+        Line 3: too few figures to test
+
+        2 entries: 0 impossible, 1 possible, 1 with too few figures to test.
+
+        """
+  })
+}

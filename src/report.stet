@@ -10,20 +10,59 @@ import ./sheet { Row }
 
 pub data Report { text: Text, impossible_count: Int }
 
-pub fn check(rows: [Row]) -> Report {
+// With `shows_ranges`, the report lists the possible entries too.
+pub fn check(rows: [Row], shows_ranges: Bool = false) -> Report {
   claim result.impossible_count == rows.count(row => not row.entry.is_possible())
 
-  var text = "", impossible_count = 0
+  var text = "", impossible_count = 0, untested_count = 0
   for row in rows {
-    if row.entry.is_possible() { continue }
-    impossible_count += 1
-    text.add("{heading(row)}: impossible\n{indented(diagnosis(row.entry))}\n")
+    if not row.entry.is_possible() {
+      impossible_count += 1
+      text.add(section(row, "impossible", diagnosis(row.entry)))
+    } else if not can_clash(row.entry) {
+      untested_count += 1
+      if shows_ranges { text.add(section(row, untested, "")) }
+    } else if shows_ranges {
+      text.add(section(row, "possible", narrowed(row.entry)))
+    }
   }
 
-  text.add(
-    "{rows.size.with_noun("entry", "entries")}: {impossible_count} impossible, {rows.size - impossible_count} possible.\n"
-  )
+  text.add("{rows.size.with_noun("entry", "entries")}: {impossible_count} impossible, ")
+  text.add("{rows.size - impossible_count - untested_count} possible")
+  text.add(if untested_count > 0 { ", {untested_count} with {untested}.\n" } else { ".\n" })
   Report { text, impossible_count }
+}
+
+const untested = "too few figures to test"
+
+// An estimate and its error alone, for example, fit whatever they are. Counting them as possible
+// would suggest that they had passed a test.
+fn can_clash(entry: Entry) -> Bool {
+  has_ratio = entry.figures.has(:ratio) or entry.figures.has(:absolute_ratio)
+  located = entry.figures.count((column, _) => column is :estimate | :lower | :upper | :ratio)
+  if located >= 2 or (has_ratio and entry.stars is not none) { return true }
+  parts.statements(entry).count(statement => statement.which != :confidence) >= 3
+}
+
+fn section(row: Row, verdict: Str, body: Str) -> Text {
+  "{heading(row)}: {verdict}\n{indented(body)}\n"
+}
+
+fn narrowed(entry: Entry) -> Text {
+  known = entry.facts()
+  figures = parts.statements(entry).filter(statement => statement.which is :figure(_))
+  lines = figures.map(statement => {
+    ranges = facts.narrow(known, statement.quantity)
+      .map(range => range.rounded_outward(statement.places + 1))
+    line: List<Text> = [
+      name(statement),
+      "means {meaning(statement)}",
+      "narrowed: {amount(ranges, statement.quantity)}",
+    ]
+    line
+  })
+
+  unicode.format_table(lines, [])
 }
 
 fn heading(row: Row) -> Text {

@@ -44,3 +44,10 @@ test "a label can't send control characters to the terminal" {
   rows = sheet.read("term,se\n\"a\u{1b}[2J\nb\",-1\n", Settings {})
   expect check(rows).text.starts_with("Line 2, a\u{fffd}[2J\u{fffd}b: impossible\n")
 }
+
+test "entries that nothing could contradict are counted apart" {
+  rows = sheet.read("estimate,se,t,stars\n1,1,,?\n1,,,*\n,1,1,?\n1,,1,?\n,,2,*\n2,1,,*\n", usual)
+  expect rows.map(row => can_clash(row.entry)) == [false, false, false, true, true, true]
+  expect check(rows).text
+    == "6 entries: 0 impossible, 3 possible, 3 with too few figures to test.\n"
+}
