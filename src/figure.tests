@@ -37,3 +37,16 @@ test "a number is in the range of the figure that it's rounded to" (millionths: 
   expect figure.range().meets(Range.between(exact, exact))
   expect figure.exponent == -places
 }
+
+test "a figure that's made has a text that reads back the same" (units: i32, exponent: i8) {
+  made = Figure.of(Integer.from_int(units), exponent)
+  expect Figure.parse(made.text) == made
+}
+
+test "only zeros past the given place are dropped" {
+  dropped = ["0.4500", "120.0", "0.405", "-0.100", "0.000"].map(text => {
+    (Figure.parse(text) else panic("that's a figure")).without_zeros_past(0).text
+  })
+
+  expect dropped == ["0.45", "120", "0.405", "-0.1", "0.00"]
+}

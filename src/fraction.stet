@@ -23,7 +23,7 @@ pub fn Fraction.decimal(units: Integer, exponent: Int) -> Fraction {
 
   scale = Integer.from_int(10).pow(exponent.abs())
   if exponent < 0 {
-    Fraction { numerator: units, denominator: scale }
+    Fraction { numerator: copy units, denominator: scale }
   } else {
     Fraction { numerator: units.mul(scale), denominator: Integer.from_int(1) }
   }
@@ -55,14 +55,19 @@ pub fn Fraction.rounded(self, places: Size, rounding: Round) -> Fraction {
   Fraction.decimal(@units(places, rounding), -places)
 }
 
-// Writes the nearest decimal that has this many places, without its trailing zeros.
-pub fn Fraction.to_decimal(self, places: Size) -> Text {
+// Writes the nearest decimal that has this many places.
+pub fn Fraction.to_fixed(self, places: Size) -> Text {
   units = @units(places, :half_even)
   digits = units.abs().decimal().pad_start(places + 1, '0')
   point = digits.size - places
   sign = if units.negative { "-" } else { "" }
   if places == 0 { return "{sign}{digits}" }
-  "{sign}{digits[..point]}.{digits[point..]}".without_trailing_zeros()
+  "{sign}{digits[..point]}.{digits[point..]}"
+}
+
+// Does the same, but leaves off trailing zeros.
+pub fn Fraction.to_decimal(self, places: Size) -> Text {
+  @to_fixed(places).without_trailing_zeros()
 }
 
 // Writes a fraction whose denominator is a power of ten.
@@ -72,7 +77,8 @@ pub fn Fraction.to_exact_decimal(self) -> Text {
   @to_decimal(digits.size - 1)
 }
 
-fn Fraction.units(self, places: Size, rounding: Round) -> Integer {
+// Returns the fraction as a count of units in this decimal place.
+pub fn Fraction.units(self, places: Size, rounding: Round) -> Integer {
   scaled = @numerator.mul(Integer.from_int(10).pow(places))
   scaled.div_rounded(@denominator, rounding) else panic("a denominator isn't zero")
 }

@@ -26,7 +26,9 @@ test "an impossible entry is named, and exits with 1" with scenarios {
           standard error 0.10  means 0.095 to 0.105
           so the ratio         must be 4.238 to 4.79
           but ratio 3.10       means 3.095 to 3.105
-        One change could remove this, to the estimate or the standard error or the ratio.
+        One change could remove this, to the estimate, the standard error or the ratio.
+        It would be explained if:
+          - trailing zeros were added to the standard error 0.1
 
       2 entries: 1 impossible, 1 possible.
 

@@ -7,6 +7,8 @@ import ./facts { Quantity }
 import ./parts { Statement }
 import ./range { Range }
 import ./sheet { Row }
+import ./slips
+import ./wording { listed }
 
 pub data Report { text: Text, impossible_count: Int }
 
@@ -18,7 +20,7 @@ pub fn check(rows: [Row], shows_ranges: Bool = false) -> Report {
   for row in rows {
     if not row.entry.is_possible() {
       impossible_count += 1
-      text.add(section(row, "impossible", diagnosis(row.entry)))
+      text.add(section(row, "impossible", diagnosis(row.entry) + explanations(row)))
     } else if not can_clash(row.entry) {
       untested_count += 1
       if shows_ranges { text.add(section(row, untested, "")) }
@@ -81,10 +83,16 @@ fn diagnosis(entry: Entry) -> Text {
   if suspects.is_empty() {
     text.add("No single change would remove this.\n")
   } else {
-    text.add("One change could remove this, to {suspects.join(" or ")}.\n")
+    text.add("One change could remove this, to {listed(suspects, "or")}.\n")
   }
 
   text
+}
+
+fn explanations(row: Row) -> Text {
+  found = slips.find(row.entry).map(slip => slip.description)
+  if found.is_empty() { return "None of the simple explanations fits.\n" }
+  "It would be explained if:\n{found.map(description => "  - {description}\n").join("")}"
 }
 
 fn argument(found: Contradiction, entry: Entry) -> Text {
