@@ -38,7 +38,7 @@ pub fn Figure.greatest(self) -> Fraction {
 }
 
 // Returns the figure plus this many hundredths of its last digit.
-fn Figure.plus_hundredths(self, hundredths: Int) -> Fraction {
+pub fn Figure.plus_hundredths(self, hundredths: Int) -> Fraction {
   claim every x: Rational {
     result.gap_to(x) == 100 * @distance(x) - hundredths * @unit(x)
   }

@@ -2,6 +2,7 @@
 import printf
 import unicode
 import ./contradiction { Contradiction }
+import ./conventions
 import ./entry { Entry }
 import ./facts { Quantity }
 import ./parts { Statement }
@@ -90,7 +91,8 @@ fn diagnosis(entry: Entry) -> Text {
 }
 
 fn explanations(row: Row) -> Text {
-  found = slips.find(row.entry).map(slip => slip.description)
+  found =
+    slips.find(row.entry).map(slip => slip.description) + conventions.find(row.entry, row.settings)
   if found.is_empty() { return "None of the simple explanations fits.\n" }
   "It would be explained if:\n{found.map(description => "  - {description}\n").join("")}"
 }

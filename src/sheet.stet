@@ -5,7 +5,15 @@ import ./cutoffs { BadCutoff, Cutoffs, Settings }
 import ./entry { Column, Entry, Stars }
 import ./figure { Figure }
 
-pub data Row { line: Int, table_name: Text, model: Text, term: Text, entry: Entry }
+pub data Row {
+  line: Int,
+  table_name: Text,
+  model: Text,
+  term: Text,
+  settings: Settings,
+  entry: Entry,
+}
+
 pub data Problem { line: Int, message: Text }
 
 // Holds the first problem on each line, so that they can all be mended at once.
@@ -130,6 +138,7 @@ fn Layout.read_row(edit self, line: Int, cells: [Text]) -> Row? {
     table_name: @cell(cells, :table_name) else "",
     model: @cell(cells, :model) else "",
     term: @cell(cells, :term) else "",
+    settings,
     entry: with_cutoffs(figures, mark, settings, @parsed[settings]),
   }
 }

@@ -1,0 +1,88 @@
+// Tests whether an author may simply have rounded, or set cutoffs, in another way than was stated.
+import ./cutoffs { BadCutoff, Settings }
+import ./entry { Entry, Stars }
+import ./facts { Fact }
+import ./figure { Figure }
+import ./range { Range }
+
+// Describes each convention that would explain an impossible entry.
+pub fn find(entry: Entry, stated: Settings) -> List<Text> {
+  var found = Rounding.all
+    .filter(rounding => fits(entry, rounding))
+    .map(rounding => Text(rounding.description))
+  for (description, settings) in other_settings(entry, stated) {
+    if with_settings(copy entry, settings).is_possible() { found.push(description) }
+  }
+
+  found
+}
+
+// How far the true value may be from the figure, toward zero and away from it, in hundredths of the
+// last digit. Rounding twice takes 0.4445 to 0.445 and then to 0.45.
+table Rounding | toward: Int | away: Int | description: Str {
+  truncated    | 0           | 100       | "the figures were cut short, and not rounded"
+  twice        | 55          | 55        | "the figures were rounded twice"
+}
+
+fn fits(entry: Entry, rounding: Rounding) -> Bool {
+  figures = entry.figures.map((column, figure) => Fact {
+    quantity: column.quantity,
+    range: range_of(figure, rounding),
+  })
+
+  facts.find_values(figures + Entry { ..entry, figures: Map() }.facts()) is not none
+}
+
+fn range_of(figure: Figure, rounding: Rounding) -> Range {
+  below = if figure.units.sign() > 0 { rounding.toward } else { rounding.away }
+  above = if figure.is_negative_zero {
+    0
+  } else if figure.units.sign() < 0 {
+    rounding.toward
+  } else {
+    rounding.away
+  }
+
+  Range.between(figure.plus_hundredths(-below), figure.plus_hundredths(above))
+}
+
+fn other_settings(entry: Entry, stated: Settings) -> List<(Text, Settings)> {
+  var others = List<(Text, Settings)>()
+  if entry.confidence is not none {
+    freedom = if stated.freedom.is_empty() { "normal" } else { stated.freedom }
+    for confidence in ["90%", "95%", "99%"] {
+      others.push(
+        ("the limits are {confidence} limits", Settings { ..stated, confidence, freedom })
+      )
+    }
+  }
+
+  if stated.freedom.equals_no_case_ascii("normal") {
+    others.push(
+      (
+        "the cutoffs came from Student's t, with 20 or more degrees of freedom",
+        Settings { ..stated, freedom: "20+" },
+      )
+    )
+  } else if not stated.freedom.is_empty() {
+    others.push(
+      ("the cutoffs came from the normal distribution", Settings { ..stated, freedom: "normal" })
+    )
+  }
+
+  others
+}
+
+// The settings have to give the stars the same marks as before.
+fn with_settings(take entry: Entry, settings: Settings) -> Entry {
+  cutoffs = settings.parse() catch _ {
+    panic("valid settings stay valid with a usual level or distribution")
+  }
+
+  if entry.confidence is not none { entry.confidence = cutoffs.confidence }
+  if entry.stars is some(stars) and cutoffs.legend is some(legend) {
+    entry.stars = Stars { legend, rank: stars.rank }
+  }
+
+  entry
+}
