@@ -9,6 +9,7 @@ import ./parts { Statement }
 import ./range { Range }
 import ./sheet { Row }
 import ./slips
+import ./swaps
 import ./wording { listed }
 
 pub data Report { text: Text, impossible_count: Int }
@@ -17,11 +18,13 @@ pub data Report { text: Text, impossible_count: Int }
 pub fn check(rows: [Row], shows_ranges: Bool = false) -> Report {
   claim result.impossible_count == rows.count(row => not row.entry.is_possible())
 
+  is_possible = rows.map(row => row.entry.is_possible())
+  mix_ups = swaps.find(rows, is_possible)
   var text = "", impossible_count = 0, untested_count = 0
-  for row in rows {
-    if not row.entry.is_possible() {
+  for at, row in rows {
+    if not is_possible[at] {
       impossible_count += 1
-      text.add(section(row, "impossible", diagnosis(row.entry) + explanations(row)))
+      text.add(section(row, "impossible", diagnosis(row.entry) + explanations(row, mix_ups[at])))
     } else if not can_clash(row.entry) {
       untested_count += 1
       if shows_ranges { text.add(section(row, untested, "")) }
@@ -90,11 +93,13 @@ fn diagnosis(entry: Entry) -> Text {
   text
 }
 
-fn explanations(row: Row) -> Text {
-  found =
-    slips.find(row.entry).map(slip => slip.description) + conventions.find(row.entry, row.settings)
+fn explanations(row: Row, mix_ups: [Text]) -> Text {
+  found = mix_ups
+    + slips.find(row.entry).map(slip => slip.description)
+    + conventions.find(row.entry, row.settings)
   if found.is_empty() { return "None of the simple explanations fits.\n" }
-  "It would be explained if:\n{found.map(description => "  - {description}\n").join("")}"
+  lines = found.map(description => "  - {printf.replace_control_chars(description)}\n")
+  "It would be explained if:\n{lines.join("")}"
 }
 
 fn argument(found: Contradiction, entry: Entry) -> Text {
