@@ -33,9 +33,13 @@ pub fn check(rows: [Row], shows_ranges: Bool = false) -> Report {
     }
   }
 
-  text.add("{rows.size.with_noun("entry", "entries")}: {impossible_count} impossible, ")
-  text.add("{rows.size - impossible_count - untested_count} possible")
-  text.add(if untested_count > 0 { ", {untested_count} with {untested}.\n" } else { ".\n" })
+  text.add(
+    "{rows.size.with_noun("entry", "entries")}: {impossible_count.with_commas()} impossible, "
+  )
+  text.add("{(rows.size - impossible_count - untested_count).with_commas()} possible")
+  text.add(
+    if untested_count > 0 { ", {untested_count.with_commas()} with {untested}.\n" } else { ".\n" }
+  )
   Report { text, impossible_count }
 }
 

@@ -1,5 +1,5 @@
 import ./cutoffs { Settings }
-import ./helpers { entry_of, usual }
+import ./helpers { Sample, entry_of, usual }
 
 fn argued(line: Str, settings: Settings = usual) -> Text {
   entry = entry_of(line, settings)
@@ -50,4 +50,26 @@ test "entries that nothing could contradict are counted apart" {
   expect rows.map(row => can_clash(row.entry)) == [false, false, false, true, true, true]
   expect check(rows).text
     == "6 entries: 0 impossible, 3 possible, 3 with too few figures to test.\n"
+}
+
+test "any two entries get a full report, with an exact count" (first: Sample, second: Sample) {
+  rows = sheet.read(
+    "estimate,se,ratio,lower,upper,stars\n{first.line()}\n{second.line()}",
+    first.settings(),
+  )
+  report = check(rows, shows_ranges: true)
+  expect report.text.count(": impossible\n  Contradiction:\n") == report.impossible_count
+}
+
+// Changes one byte of a valid file, or cuts the file short there.
+test "a damaged file is refused or checked, and never causes a panic" (position: u16, byte: u8?) {
+  var input = copy "term,estimate,se,|t|,lower,upper,df,confidence\n\"a\",-4.5e-01***,(0.10),4.50,[-0.65,-0.25],30+,95%\n".bytes
+  at = Int(position) % input.size
+  if byte is some(other) { input[at] = other } else { input.truncate(at) }
+  rows = sheet.read(input.utf8_lossy(), usual) catch e {
+    expect not e.problems.is_empty()
+    return
+  }
+
+  expect check(rows, shows_ranges: true).text.contains(" possible")
 }
