@@ -114,9 +114,13 @@ fn with_point_moved(figure: Figure) -> List<Figure> {
   )
 }
 
+// Nobody copies out a longer figure by hand, and each pair of digits takes a test of the whole
+// entry.
+const most_typed_bytes = 30
+
 fn with_digits_transposed(figure: Figure) -> List<Figure> {
   var readings = List<Figure>()
-  for at in 1..figure.text.size {
+  for at in 1..min(figure.text.size, most_typed_bytes) {
     var bytes = copy figure.text.bytes
     if not (bytes[at - 1].is_digit() and bytes[at].is_digit()) { continue }
     bytes.swap(at - 1, at)

@@ -34,3 +34,10 @@ print_tables 1 | check || code=$?
 test "$code" = 1
 test "$(tail -n 1 out)" = '10,000 entries: 100 impossible, 9,900 possible.'
 test "$(grep -c 'have swapped the standard error$' out)" = 100
+
+# No limit is put on a figure's digits.
+digits=$(awk 'BEGIN { for (i = 0; i < 250; i++) printf "1729" }')
+code=0
+printf 'estimate,se,t\n0.%s,0.%s,1.%s\n' "$digits" "$digits" "$digits" | check || code=$?
+test "$code" = 1
+test "$(tail -n 1 out)" = '1 entry: 1 impossible, 0 possible.'
