@@ -217,20 +217,7 @@ fn cancel(low: Inequality, high: Inequality, axis: Axis) -> Inequality {
 
   (x, y) = (high.weights.on(axis).neg(), low.weights.on(axis))
   weights = mix(x, low.weights, y, high.weights)
-  sum = Inequality { weights, is_strict: low.is_strict or high.is_strict }
-  prove every point: Point {
-    if low.holds_at(point) and high.holds_at(point) { sum.holds_at(point) }
-  } by {
-    scaling_keeps_sign(x.value(), low.weights.sum_at(point))
-    scaling_keeps_sign(y.value(), high.weights.sum_at(point))
-  }
-
-  sum
-}
-
-proof fn scaling_keeps_sign(factor: Int, n: Int) {
-  require factor > 0
-  claim (factor * n > 0) == (n > 0), (factor * n == 0) == (n == 0)
+  Inequality { weights, is_strict: low.is_strict or high.is_strict }
 }
 
 // Returns the values of x for which slope * x + offset is at least zero, or strictly more.

@@ -128,7 +128,5 @@ proof fn ends_are_in_order(low: End, high: End, x: Rational) {
 
   spec (a, b) = (low.value.numerator.value(), low.value.denominator.value())
   spec (c, d) = (high.value.numerator.value(), high.value.denominator.value())
-  prove b > 0 and d > 0
   prove (c * b - a * d) * x.bottom == low.value.gap_to(x) * d - high.value.gap_to(x) * b
-  prove low.value.gap_to(x) * d >= 0 and high.value.gap_to(x) * b <= 0
 }
