@@ -107,14 +107,20 @@ pub fn Entry.shares_cutoff(self) -> Bool {
     or (stars.missed() is some(missed) and @sets_limits(missed))
 }
 
-// A coefficient that was fixed or dropped has an error of exactly zero, and so no ratio to earn
-// stars with.
+// A coefficient that was fixed or dropped has an error of exactly zero, limits that equal it, and
+// no ratio to earn stars with.
 pub fn Entry.may_be_fixed(self) -> Bool {
-  if @figures.has(:ratio) or @figures.has(:absolute_ratio) { return false }
-  if @figures.get(:error) is some(error) { return error.units.is_zero() }
-  @figures.get(:lower) is some(lower)
-    and @figures.get(:upper) is some(upper)
-    and lower.range().meets(upper.range())
+  var shared_value = Range {}
+  for column, figure in @figures {
+    match column {
+      :ratio | :absolute_ratio => return false
+      :error => if not figure.units.is_zero() { return false }
+      :estimate | :lower | :upper => shared_value = shared_value.intersection(figure.range())
+    }
+  }
+
+  shows_zero_error = @figures.has(:error) or (@figures.has(:lower) and @figures.has(:upper))
+  shows_zero_error and not shared_value.is_empty()
 }
 
 // The absolute ratios that can earn these stars.

@@ -63,3 +63,9 @@ test "an honest author is never accused" (
   line = List.filled_by(5, i => printed(cells[i].0, cells[i].1, places[i], is_tie_up)).join(",")
   expect entry_of("{line}{mark}").is_possible()
 }
+
+test "a coefficient may be fixed only if its limits could equal it" {
+  expect entry_of(each("1.00,0.00,,1.00,1.00", "1.00,,,1.00,1.00")).is_possible()
+  expect not entry_of(each("1.00,0.00,,0.80,1.20", "1.00,0.00,,0.80,", "1.00,,,0.99,1.01"))
+    .may_be_fixed()
+}
