@@ -2,9 +2,15 @@
 
 ## Open questions about the spec
 - **Are "the cutoffs used" critical values or significance levels?** Papers give either, so both
-  will be accepted.
-- **What does a table look like?** The spec gives no format. A table is a CSV file with one row for
-  each estimate.
+  are accepted. A level needs the degrees of freedom, which are never guessed, since assuming the
+  normal distribution would accuse an author who had a small sample.
+- **What does a table look like?** The spec gives no format. It's a CSV file with a row for each
+  estimate. A paper's grid, with errors under the estimates, has to be put in that form first.
+- **Does "rounded" include cutting digits off?** It's taken to mean rounding to the nearest. An
+  entry that only fits if it was cut short or rounded twice is impossible, with that explanation.
+- **Must all of a table's entries share one unrounded cutoff?** Each entry is judged by itself, so
+  with `--df 30+` two entries may pass on different degrees of freedom. That can miss a
+  contradiction between rows, but can't invent one.
 
 ## Rules that must always hold
 1. No author is wrongly accused: an entry is called impossible only when no unrounded values could
@@ -17,3 +23,27 @@
 5. An explanation is offered only if the entry would pass with that mistake undone, and it never
    changes the verdict.
 6. A cell that can't be read is never skipped or guessed at.
+
+## Other rules
+- A tie may go either way, both in rounding and at a star's cutoff.
+- -0.00 isn't positive, but 0.00 may have either sign.
+- An entry with no mark, no ratio, and an error that could be exactly zero may be a fixed
+  coefficient, so its lack of stars isn't tested.
+- A level's critical value is widened to the three-place decimals on each side, so 95% allows both
+  1.959964 and a textbook's 1.96. A level has to be at least 1e-12.
+- If the limits have the same cutoff as an entry's mark or the next one, such as 95% and p<0.05, the
+  mark has to agree with whether the limits include zero. Other cutoffs vary separately in their
+  ranges.
+- As few figures as possible are doubted, with one contradiction shown for each. In a tie, stars are
+  doubted first, then limits, ratio, error and estimate, and the confidence cutoff last.
+- A swap is looked for within a table, in the same model or the same term: with the next entry on
+  each side, and with the nearest ten impossible ones on each side. It has to leave both possible.
+- A decimal point is tried up to three places away, and transposed digits in a figure's first 30
+  characters.
+- A comma in a figure marks thousands, so 1,234 is over a thousand, and 0,450 is refused. An exponent
+  has at most three digits. A cell that's just a point is a missing figure.
+- Brackets around an estimate are refused, as are round ones around a limit, since they may mean a
+  minus sign.
+- A row with no figures is a heading, and isn't counted.
+- If any row can't be read, no entry gets a verdict. Each such row is listed, but a bad header, a
+  bad or missing cutoff, or broken quoting stops the reading there.

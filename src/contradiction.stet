@@ -18,7 +18,7 @@ pub type Contradiction {
 pub fn find(entry: Entry) -> List<Contradiction> {
   all = statements(entry)
 
-  // Ratios and stars come last, and are worked out from the rest, so they're set aside first.
+  // The later statements are worked out from the earlier ones, so they're set aside first.
   doubted =
     smallest_subset(all.reversed(), subset => restrict(entry, except(all, subset)).is_possible())
   trusted = except(all, doubted)

@@ -75,3 +75,20 @@ test "--ranges shows how the figures narrow one another" with scenarios {
         """
   })
 }
+
+const wages: [u8] = embed "../examples/wages.csv"
+
+test "the README's example finds a swap and a wrong mark" with scenarios {
+  with_tool(() => {
+    write_file("wages.csv", wages)
+    outcome =
+      run_command("wages.csv --stars '* p<0.1, ** p<0.05, *** p<0.01' --confidence 95% --df normal")
+    expect outcome.exit_code == 1
+    expect outcome.stdout.lines().filter(line => line.starts_with("    - ")) == [
+      "    - this line and line 4 (union) have swapped the standard error",
+      "    - this line and line 3 (experience) have swapped the standard error",
+      "    - the stars should be **",
+    ]
+    expect outcome.stdout.ends_with("6 entries: 3 impossible, 3 possible.\n")
+  })
+}
