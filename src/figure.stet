@@ -49,21 +49,30 @@ pub fn Figure.plus_hundredths(self, hundredths: Int) -> Fraction {
 }
 
 // Makes a figure that wasn't printed anywhere, with a text that states its precision.
-pub fn Figure.of(units: Integer, exponent: Int) -> Figure {
-  text = if exponent > 0 {
+pub fn Figure.of(units: Integer, exponent: Int, is_negative_zero: Bool = false) -> Figure {
+  number = if exponent > 0 {
     "{units}e{exponent}"
   } else {
     Fraction.decimal(units, exponent).to_fixed(-exponent)
   }
 
-  Figure { text, units, exponent }
+  Figure {
+    text: if is_negative_zero { "-{number}" } else { number },
+    units,
+    exponent,
+    is_negative_zero,
+  }
 }
 
 // Drops the trailing zeros whose places are smaller than ten to the power `exponent`.
 pub fn Figure.without_zeros_past(self, exponent: Int) -> Figure {
   dropped = min(@units.decimal().bytes.reversed().skip(0, "0"), exponent - @exponent)
   if dropped <= 0 { return self }
-  Figure.of(Fraction.decimal(@units, -dropped).units(0, :down), @exponent + dropped)
+  Figure.of(
+    Fraction.decimal(@units, -dropped).units(0, :down),
+    @exponent + dropped,
+    @is_negative_zero,
+  )
 }
 
 // Reads a figure such as 0.50, -.5, 1,234.5 or 1.20e-05.

@@ -44,9 +44,9 @@ test "a figure that's made has a text that reads back the same" (units: i32, exp
 }
 
 test "only zeros past the given place are dropped" {
-  dropped = ["0.4500", "120.0", "0.405", "-0.100", "0.000"].map(text => {
+  dropped = ["0.4500", "120.0", "0.405", "-0.100", "0.000", "-0.000"].map(text => {
     (Figure.parse(text) else panic("that's a figure")).without_zeros_past(0).text
   })
 
-  expect dropped == ["0.45", "120", "0.405", "-0.1", "0.00"]
+  expect dropped == ["0.45", "120", "0.405", "-0.1", "0.00", "-0.00"]
 }
