@@ -27,8 +27,9 @@
 ## Other rules
 - A tie may go either way, both in rounding and at a star's cutoff.
 - -0.00 isn't positive, but 0.00 may have either sign.
-- An entry with no mark, no ratio, and an error that could be exactly zero may be a fixed
-  coefficient, so its lack of stars isn't tested.
+- An entry with no mark and no ratio may be a fixed coefficient, whose error is exactly zero and
+  whose limits equal it. It passes if that would print all its figures, and the ranges in the report
+  allow for it.
 - A level's critical value is widened to the three-place decimals on each side, so 95% allows both
   1.959964 and a textbook's 1.96. A level has to be at least 1e-12.
 - If the limits have the same cutoff as an entry's mark or the next one, such as 95% and p<0.05, the

@@ -37,12 +37,12 @@ pub fn suspects(entry: Entry) -> List<Part> {
 
 // Disputes the last of these statements whose range the others miss. Stars and the confidence
 // cutoff may say more together than their ranges do, but a figure says no more, so there's always
-// one.
+// one. Figures that only fit a fixed coefficient leave a ratio no range, so that isn't disputed.
 fn show(entry: Entry, conflict: [Statement]) -> Contradiction {
   for disputed in conflict.reversed() {
     premises = except(conflict, [disputed])
     exact = facts.narrow(restrict(entry, premises).facts(), disputed.quantity)
-    if exact.any(range => range.meets(disputed.range)) { continue }
+    if exact.is_empty() or exact.any(range => range.meets(disputed.range)) { continue }
 
     // Use as many decimals as it takes for a reader to see the gap.
     var places = disputed.places

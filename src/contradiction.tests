@@ -11,7 +11,7 @@ fn summary(line: Str, settings: Settings = usual) -> List<Text> {
 test "a contradiction names only the figures that it needs" {
   expect summary("0.45***,0.10,3.10,0.25,0.65")
     == ["estimate + standard error -> ratio 4.238 to 4.79"]
-  expect summary("0.45,-0.10,,,") == [" -> standard error more than 0"]
+  expect summary("0.45,-0.10,,,") == [" -> standard error at least 0"]
 }
 
 test "one wrong figure gives one contradiction, and two give two" {
@@ -28,8 +28,14 @@ test "a narrow gap is shown with enough decimals to see it" {
 }
 
 test "ranges that only touch at an open end are a contradiction" {
-  expect summary("0.5,,,0.6,", Settings { confidence: "none" })
-    == ["estimate -> lower limit less than 0.55"]
+  expect summary("0.5,0.10,,0.6,", Settings { confidence: "none" })
+    == ["estimate + standard error -> lower limit less than 0.55"]
+}
+
+test "figures that a fixed coefficient could print aren't a contradiction by themselves" {
+  expect summary("1.00,0.00,,0.80,", Settings { ..usual, confidence: "none" })
+    == ["estimate + standard error + lower limit -> stars at least 199"]
+  expect summary(",-0.00,1.0,,") == ["ratio -> standard error more than 0"]
 }
 
 test "stars that clash with the limits are shown on a limit" {

@@ -1,6 +1,6 @@
 // One entry of a regression table, and the verdict on it.
 import ./cutoffs { Cutoff, Grade }
-import ./facts { Fact, Quantity, is_result }
+import ./facts { Fact, Quantity, is_estimated, is_fixed }
 import ./figure { Figure }
 import ./fraction { Fraction }
 import ./linear { Point }
@@ -23,10 +23,22 @@ pub data Entry { figures: Map<Column, Figure>, stars: Stars? = none, confidence:
 
 // Whether these unrounded values could have been printed as this entry.
 pub spec fn Entry.can_come_from(self, point: Point) -> Bool {
-  is_result(point)
+  (@can_be_estimated_as(point) or @can_be_fixed_as(point))
     and every column, figure in @figures { figure.can_come_from(column.quantity.at(point)) }
+}
+
+spec fn Entry.can_be_estimated_as(self, point: Point) -> Bool {
+  is_estimated(point)
     and (if @confidence is some(cutoff) { has_margin(point, cutoff) } else { true })
     and (if @stars is some(stars) { @has_stars(point, stars) } else { true })
+}
+
+// A fixed coefficient has no ratio to print, or to earn a mark with.
+spec fn Entry.can_be_fixed_as(self, point: Point) -> Bool {
+  is_fixed(point)
+    and not @figures.has(:ratio)
+    and not @figures.has(:absolute_ratio)
+    and (if @stars is some(stars) { stars.rank == 0 } else { true })
 }
 
 spec fn has_margin(point: Point, cutoff: Cutoff) -> Bool {
@@ -78,7 +90,11 @@ pub fn Entry.facts(self) -> List<Fact> {
   var known =
     @figures.map((column, figure) => Fact { quantity: column.quantity, range: figure.range() })
   if @confidence is some(cutoff) {
-    known.push(Fact { quantity: :multiplier, range: Range.between(cutoff.low, cutoff.high) })
+    known.push(Fact {
+      quantity: :multiplier,
+      range: Range.between(cutoff.low, cutoff.high),
+      spares_fixed: true,
+    })
   }
 
   if @stars is some(stars) { known.append(@star_facts(stars)) }
@@ -87,7 +103,11 @@ pub fn Entry.facts(self) -> List<Fact> {
 
 fn Entry.star_facts(self, stars: Stars) -> List<Fact> {
   claim every point: Point {
-    if is_result(point) { facts.all_fit(result, point) == @has_stars(point, stars) }
+    if is_estimated(point) { facts.all_fit(result, point) == @has_stars(point, stars) }
+  }
+
+  claim every point: Point {
+    if is_fixed(point) { facts.all_fit(result, point) == (stars.rank == 0) }
   }
 
   one = End { value: Fraction.whole(1) }
@@ -95,8 +115,8 @@ fn Entry.star_facts(self, stars: Stars) -> List<Fact> {
   if stars.reached() is some(cutoff) and @sets_limits(cutoff) { reach.low = one }
   if stars.missed() is some(cutoff) and @sets_limits(cutoff) { reach.high = one }
   [
-    Fact { quantity: :absolute_ratio, range: stars.range() },
-    Fact { quantity: :reach, range: reach },
+    Fact { quantity: :absolute_ratio, range: stars.range(), spares_fixed: stars.rank == 0 },
+    Fact { quantity: :reach, range: reach, spares_fixed: stars.rank == 0 },
   ]
 }
 
@@ -107,21 +127,7 @@ pub fn Entry.shares_cutoff(self) -> Bool {
     or (stars.missed() is some(missed) and @sets_limits(missed))
 }
 
-// A coefficient that was fixed or dropped has an error of exactly zero, limits that equal it, and
-// no ratio to earn stars with.
-pub fn Entry.may_be_fixed(self) -> Bool {
-  var shared_value = Range {}
-  for column, figure in @figures {
-    match column {
-      :ratio | :absolute_ratio => return false
-      :error => if not figure.units.is_zero() { return false }
-      :estimate | :lower | :upper => shared_value = shared_value.intersection(figure.range())
-    }
-  }
-
-  shows_zero_error = @figures.has(:error) or (@figures.has(:lower) and @figures.has(:upper))
-  shows_zero_error and not shared_value.is_empty()
-}
+pub fn Entry.may_be_fixed(self) -> Bool { facts.find_fixed_values(@facts()) is not none }
 
 // The absolute ratios that can earn these stars.
 pub fn Stars.range(self) -> Range {

@@ -69,3 +69,13 @@ test "a coefficient may be fixed only if its limits could equal it" {
   expect not entry_of(each("1.00,0.00,,0.80,1.20", "1.00,0.00,,0.80,", "1.00,,,0.99,1.01"))
     .may_be_fixed()
 }
+
+test "a fixed coefficient is never accused, whichever of its figures are printed" {
+  (error, lower, upper) = (each("", "0.000", "-0.000"), each("", "1.00"), each("", "1.0"))
+  expect entry_of("1.000,{error},,{lower},{upper}").is_possible()
+}
+
+test "a mark or a ratio shows that a coefficient isn't fixed" {
+  expect not entry_of(each("1.000*,0.000,,,", "1.000,0.000,0.00,,", "1.000***,-0.000,,,"))
+    .is_possible()
+}

@@ -20,11 +20,20 @@ pub table Quantity | label: Str {
   reach            | "reach"
 }
 
-pub data Fact { quantity: Quantity, range: Range }
+// A fixed coefficient has no ratio, multiplier or reach, so a fact about one of those rules it out,
+// unless it `spares_fixed`.
+pub data Fact { quantity: Quantity, range: Range, spares_fixed: Bool = false }
 
 // Whether these could be a regression's unrounded results.
-pub spec fn is_result(point: Point) -> Bool {
+pub spec fn is_result(point: Point) -> Bool { is_estimated(point) or is_fixed(point) }
+
+pub spec fn is_estimated(point: Point) -> Bool {
   point.unit > 0 and point.error > 0 and point.margin > 0
+}
+
+// A coefficient that was fixed or dropped has an error of exactly zero, and limits that equal it.
+pub spec fn is_fixed(point: Point) -> Bool {
+  point.unit > 0 and point.error == 0 and point.margin == 0
 }
 
 pub spec fn Quantity.at(self, point: Point) -> Rational {
@@ -40,7 +49,9 @@ pub spec fn Quantity.at(self, point: Point) -> Rational {
   }
 }
 
-pub spec fn Fact.holds_at(self, point: Point) -> Bool { @range.has(@quantity.at(point)) }
+pub spec fn Fact.holds_at(self, point: Point) -> Bool {
+  @range.has(@quantity.at(point)) or (@spares_fixed and is_fixed(point))
+}
 
 pub spec fn all_fit(facts: [Fact], point: Point) -> Bool {
   is_result(point) and every fact in facts { fact.holds_at(point) }
@@ -54,28 +65,36 @@ pub fn find_values(facts: [Fact]) -> Vector? {
 
   claim if result is some(found) { all_fit(facts, found.point()) }
 
-  linear.solve(inequalities(facts, :positive)) else linear.solve(inequalities(facts, :negative))
+  linear.solve(inequalities(facts, :positive))
+    else linear.solve(inequalities(facts, :negative))
+    else find_fixed_values(facts)
+}
+
+// Does the same, but only for a fixed coefficient.
+pub fn find_fixed_values(facts: [Fact]) -> Vector? {
+  claim if result is none {
+    every point: Point { not (is_fixed(point) and all_fit(facts, point)) }
+  }
+
+  claim if result is some(found) { is_fixed(found.point()) and all_fit(facts, found.point()) }
+
+  linear.solve(inequalities(facts, :fixed))
 }
 
 // Returns the values of a quantity that the facts allow, lowest first. Stars say nothing of the
-// estimate's sign, so there may be a range for each.
+// estimate's sign, so there may be a range for each sign, and another for a fixed coefficient.
 pub fn narrow(facts: [Fact], quantity: Quantity) -> List<Range> {
-  ranges = Sign.all
-    .map(sign => range_for_sign(facts, quantity, sign))
-    .filter(range => not range.is_empty())
-  [first, second] = ranges else return ranges
-  if first.meets(second) { return [first.hull(second)] }
-  if first.sample().compare(second.sample()) < 0 { [first, second] } else { [second, first] }
+  range.union(Case.all.map(case => range_in_case(facts, quantity, case)))
 }
 
-fn range_for_sign(facts: [Fact], quantity: Quantity, sign: Sign) -> Range {
-  system = inequalities(facts, sign)
+fn range_in_case(facts: [Fact], quantity: Quantity, case: Case) -> Range {
+  system = inequalities(facts, case)
   if quantity == :error { return linear.quotient_range(system, :error, :unit) }
   if quantity == :multiplier { return linear.quotient_range(system, :margin, :error) }
 
   // The top is k * estimate + m * margin, where k is 1 or -1. Make it an unknown in the estimate's
   // place, by putting k * (top - m * margin) for the estimate.
-  Vector { estimate: k, margin: m, .. } = quantity.top(sign)
+  Vector { estimate: k, margin: m, .. } = quantity.top(case)
   rewritten = system.map(inequality => {
     var changed = inequality
     changed.weights.estimate = inequality.weights.estimate.mul(k)
@@ -86,46 +105,77 @@ fn range_for_sign(facts: [Fact], quantity: Quantity, sign: Sign) -> Range {
   linear.quotient_range(rewritten, :estimate, quantity.bottom())
 }
 
-// The estimate's sign. Zero has both.
-table Sign | factor: Int {
+// An estimate of each sign, where zero has both, or else a fixed coefficient.
+table Case | sign: Int {
   positive | 1
   negative | -1
+  fixed    | 1
 }
 
-spec fn Sign.holds_at(self, point: Point) -> Bool {
-  if self == :positive { point.estimate >= 0 } else { point.estimate <= 0 }
+spec fn Case.holds_at(self, point: Point) -> Bool {
+  match self {
+    :positive => is_estimated(point) and point.estimate >= 0
+    :negative => is_estimated(point) and point.estimate <= 0
+    :fixed => is_fixed(point)
+  }
 }
 
-fn inequalities(facts: [Fact], sign: Sign) -> List<Inequality> {
-  claim every point: Point {
-    all_hold(result, point) == (sign.holds_at(point) and all_fit(facts, point))
+fn Case.inequalities(self) -> List<Inequality> {
+  claim every point: Point { all_hold(result, point) == @holds_at(point) }
+
+  if self == :fixed {
+    return [
+      Inequality { weights: Vector.of(unit: 1), is_strict: true },
+      Inequality { weights: Vector.of(error: 1), is_strict: false },
+      Inequality { weights: Vector.of(error: -1), is_strict: false },
+      Inequality { weights: Vector.of(margin: 1), is_strict: false },
+      Inequality { weights: Vector.of(margin: -1), is_strict: false },
+    ]
   }
 
-  var system: List<Inequality> = [
-    Inequality { weights: Vector.along(:unit), is_strict: true },
-    Inequality { weights: Vector.along(:error), is_strict: true },
-    Inequality { weights: Vector.along(:margin), is_strict: true },
-    Inequality { weights: Quantity.absolute_ratio.top(sign), is_strict: false },
+  [
+    Inequality { weights: Vector.of(unit: 1), is_strict: true },
+    Inequality { weights: Vector.of(error: 1), is_strict: true },
+    Inequality { weights: Vector.of(margin: 1), is_strict: true },
+    Inequality { weights: Vector.of(estimate: @sign), is_strict: false },
   ]
+}
 
+fn inequalities(facts: [Fact], case: Case) -> List<Inequality> {
+  claim every point: Point {
+    all_hold(result, point) == (case.holds_at(point) and all_fit(facts, point))
+  }
+
+  if case == :fixed and facts.any(fact => fact.needs_an_error()) {
+    return [Inequality { weights: Vector.of(), is_strict: true }]  // Nothing meets 0 > 0.
+  }
+
+  var system = case.inequalities()
   for at, fact in facts {
     invariant every point: Point {
-      all_hold(system, point) == (sign.holds_at(point) and all_fit(facts[..at], point))
+      all_hold(system, point) == (case.holds_at(point) and all_fit(facts[..at], point))
     }
 
-    top = fact.quantity.top(sign)
-    if fact.range.low is some(low) { system.push(above(top, fact.quantity.bottom(), low)) }
-    if fact.range.high is some(high) { system.push(below(top, fact.quantity.bottom(), high)) }
+    (top, bottom) = (fact.quantity.top(case), fact.quantity.bottom())
+    if case == :fixed and fact.spares_fixed { continue }
+    if fact.range.low is some(low) { system.push(above(top, bottom, low)) }
+    if fact.range.high is some(high) { system.push(below(top, bottom, high)) }
   }
 
   system
 }
 
-fn Quantity.top(self, sign: Sign) -> Vector {
+// Whether this rules out a fixed coefficient by itself, as some fact of most entries does.
+fn Fact.needs_an_error(self) -> Bool {
+  is_above_zero = @range.low is some(low) and low.value.numerator.sign() > 0
+  not @spares_fixed and (@quantity.bottom() != :unit or (@quantity == :error and is_above_zero))
+}
+
+fn Quantity.top(self, case: Case) -> Vector {
   match self {
     :estimate | :ratio => Vector.along(:estimate)
     :error => Vector.along(:error)
-    :absolute_ratio | :reach => Vector.of(estimate: sign.factor)
+    :absolute_ratio | :reach => Vector.of(estimate: case.sign)
     :lower => Vector.of(margin: -1, estimate: 1)
     :upper => Vector.of(margin: 1, estimate: 1)
     :multiplier => Vector.along(:margin)

@@ -23,7 +23,8 @@ test "an absolute ratio allows either sign, and a signed one doesn't" {
 
 test "an error that's printed as zero allows a huge ratio, and a negative one nothing" {
   expect is_possible([(:estimate, "0.45"), (:error, "0.00"), (:ratio, "123456.7")])
-  expect not is_possible([(:error, each("-0.01", "-0.00"))])
+  expect not is_possible([(:error, "-0.01")])
+  expect not is_possible([(:error, each("-0.01", "-0.00")), (:ratio, "4.5")])
 }
 
 test "figures that only fit at a tie are possible" {
@@ -32,9 +33,11 @@ test "figures that only fit at a tie are possible" {
   expect not is_possible([(:estimate, "0.1"), (:lower, "0.0"), (:upper, "0.5")])
 }
 
-test "a limit can't be the estimate itself" {
-  expect is_possible([(:estimate, "0.5"), (:lower, "0.5")])
-  expect not is_possible([(:estimate, "0.5"), (:lower, "0.6")])
+test "a limit can't be the estimate itself, unless the coefficient is fixed" {
+  expect is_possible([(:estimate, "0.5"), (:lower, "0.5"), (:ratio, "4.5")])
+  expect not is_possible([(:estimate, "0.5"), (:lower, "0.6"), (:ratio, "4.5")])
+  expect is_possible([(:estimate, "0.5"), (:lower, "0.6")])
+  expect not is_possible([(:estimate, "0.5"), (:lower, "0.7")])
 }
 
 fn narrowed(figures: [(Quantity, Str)], quantity: Quantity) -> Text {
@@ -50,11 +53,12 @@ test "figures narrow one another" {
   expect narrowed([(:error, "0.10"), (:absolute_ratio, "2.0")], :estimate)
     == "-0.216 to -0.185 or 0.185 to 0.216"
   expect narrowed([(:error, "0.10"), (:absolute_ratio, "0.0")], :estimate) == "-0.006 to 0.006"
-  expect narrowed([], :error) == "more than 0"
+  expect narrowed([(:ratio, "4.5")], :error) == "more than 0"
+  expect narrowed([], :error) == "at least 0"
 }
 
 type Small = Int where -4 <= it <= 8
-data Drawn { quantity: Quantity, low: Small, width: Small }
+data Drawn { quantity: Quantity, low: Small, width: Small, spares_fixed: Bool }
 type Few = List<Drawn> where it.size <= 4
 
 test "a value is in a narrowed range just if it fits the facts" (
@@ -65,6 +69,7 @@ test "a value is in a narrowed range just if it fits the facts" (
   known = drawn.map(one => Fact {
     quantity: one.quantity,
     range: Range.between(Fraction.whole(one.low), Fraction.whole(one.low + one.width.abs())),
+    spares_fixed: one.spares_fixed,
   })
 
   exactly = Range.between(Fraction.whole(value), Fraction.whole(value))

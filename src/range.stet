@@ -55,6 +55,33 @@ pub fn Range.hull(self, other: Range) -> Range {
   Range { low: looser(@low, other.low, 1), high: looser(@high, other.high, -1) }
 }
 
+// Returns the same numbers in as few ranges as will hold them, lowest first.
+pub fn union(ranges: [Range]) -> List<Range> {
+  var separate = List<Range>()
+  for range in ranges {
+    if range.is_empty() { continue }
+    var joined = range, others = List<Range>()
+    for other in separate {
+      if other.touches(range) { joined = joined.hull(other) } else { others.push(other) }
+    }
+
+    separate = others + [joined]
+  }
+
+  separate.sort_with((a, b) => a.sample().compare(b.sample()) < 0)
+  separate
+}
+
+// Whether there's no gap between the two.
+fn Range.touches(self, other: Range) -> Bool { @closed().meets(other) or @meets(other.closed()) }
+
+fn Range.closed(self) -> Range {
+  Range {
+    low: @low.map(end => End { value: end.value }),
+    high: @high.map(end => End { value: end.value }),
+  }
+}
+
 // Returns a range that covers this one, and whose ends have at most this many decimal places.
 pub fn Range.rounded_outward(self, places: Size) -> Range {
   Range {

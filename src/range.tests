@@ -1,5 +1,6 @@
 fn closed(low: Int, high: Int) -> Range { Range.between(Fraction.whole(low), Fraction.whole(high)) }
 fn open_end(n: Int) -> End { End { value: Fraction.whole(n), is_open: true } }
+fn united(ranges: [Range]) -> Text { union(ranges).map(range => range.words()).join(", ") }
 
 test "closed ranges meet if they share a number" (a: i8, b: i8, c: i8, d: i8) {
   expect closed(a, b).meets(closed(c, d)) == (max(a, c) <= min(b, d))
@@ -17,6 +18,14 @@ test "a hull covers both ranges" {
   expect closed(0, 2).hull(closed(1, 3)).words() == "0 to 3"
   expect closed(0, 2).hull(Range { low: open_end(0) }).words() == "at least 0"
   expect Range { high: open_end(2) }.hull(closed(0, 1)).words() == "less than 2"
+}
+
+test "a union joins the ranges that have no gap between them, and sorts the rest" {
+  above_one = Range { low: open_end(1) }
+  expect united([above_one, closed(1, 1)]) == "at least 1"
+  expect united([above_one, Range { high: open_end(1) }]) == "less than 1, more than 1"
+  expect united([closed(4, 5), closed(3, 2), closed(0, 1)]) == "0 to 1, 4 to 5"
+  expect united([closed(4, 5), closed(0, 1), closed(1, 4)]) == "0 to 5"
 }
 
 test "rounding outward only widens a range, and keeps an open end that it doesn't move" {

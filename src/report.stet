@@ -51,7 +51,8 @@ fn can_clash(entry: Entry) -> Bool {
   has_ratio = entry.figures.has(:ratio) or entry.figures.has(:absolute_ratio)
   located = entry.figures.count((column, _) => column is :estimate | :lower | :upper | :ratio)
   if located >= 2 or (has_ratio and entry.stars is not none) { return true }
-  parts.statements(entry).count(statement => statement.which != :confidence) >= 3
+  tests_stars = entry.stars is not none and not entry.may_be_fixed()
+  entry.figures.size + Int(tests_stars) >= 3
 }
 
 fn section(row: Row, verdict: Str, body: Str) -> Text {

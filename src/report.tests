@@ -34,7 +34,7 @@ test "a cutoff that the stars share with the limits is pointed out" {
 
 test "a figure that's impossible by itself needs no other" {
   expect argued("0.45,-0.10,,,") == """
-    any standard error        must be more than 0
+    any standard error        must be at least 0
     but standard error -0.10  means -0.105 to -0.095
 
     """
@@ -50,6 +50,14 @@ test "entries that nothing could contradict are counted apart" {
   expect rows.map(row => can_clash(row.entry)) == [false, false, false, true, true, true]
   expect check(rows).text
     == "6 entries: 0 impossible, 3 possible, 3 with too few figures to test.\n"
+}
+
+test "a fixed coefficient's range includes its error of zero, and its stars aren't tested" {
+  rows = sheet.read("estimate,se,stars\n1.00,0.00,\n1.00,0.00,?\n1.00,0.00,***\n", usual)
+  expect rows.map(row => can_clash(row.entry)) == [false, false, true]
+  for at, errors in ["exactly 0", "0 to 0.005", "more than 0 and at most 0.005"] {
+    expect narrowed(rows[at].entry).ends_with("narrowed: {errors}\n")
+  }
 }
 
 test "any two entries get a full report, with an exact count" (first: Sample, second: Sample) {

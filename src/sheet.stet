@@ -189,7 +189,7 @@ fn with_cutoffs(
     entry.confidence = given.confidence
   }
 
-  if mark == unreported or (mark.is_empty() and entry.may_be_fixed()) { return entry }
+  if mark == unreported { return entry }
   if given.legend is some(legend) {
     entry.stars = Stars.marked(legend, mark)
       else fail BadCell { message: "the mark \"{mark}\" isn't one of the star cutoffs" }

@@ -50,9 +50,10 @@ test "a mark may follow a figure or have a column, and a question mark leaves it
     == "2: the mark \"***\" isn't one of the star cutoffs"
 }
 
-test "a coefficient that may be fixed needs no stars" {
-  expect ranks("estimate,se,t\n1.00,0.00,\n1.00,0.00,500\n1.00**,0.00,\n0,(.),\n")
-    == [none, 0, 2, 0]
+test "a coefficient that may be fixed needs no stars, but its lack of them is still recorded" {
+  text = "estimate,se,t\n1.00,0.00,\n1.00,0.00,500\n1.00**,0.00,\n0,(.),\n"
+  expect ranks(text) == [0, 0, 2, 0]
+  expect read(text, two_stars).map(row => row.entry.is_possible()) == [true, false, true, true]
 }
 
 test "a row's cutoffs replace the defaults" {

@@ -51,3 +51,8 @@ test "a mark that the other row's cutoffs don't have can't be swapped in" {
   rows = sheet.read("t,star_cutoffs\n1.0†,† t>1.96\n3.0,* t>1.96\n", usual)
   expect find(rows, [false, false]).all(found => found.all(text => not text.contains("stars")))
 }
+
+test "a row that may be fixed loses that excuse when it's given another's error" {
+  rows = sheet.read("estimate,se\n3.000,(0.000)\n0.200***,(0.500)\n", usual)
+  expect find(rows, [true, false]).all(found => found.all(text => not text.contains("error")))
+}
