@@ -30,6 +30,33 @@ test "anything else is refused" {
   expect ends(each("0,450", "1,23", "1234,567", ",123", "1.234,5")) == "unreadable"
 }
 
+// The forms that README.md and NOTES.md allow, for short texts whose digits are 0 and 1.
+fn is_figure(text: Str) -> Bool {
+  (mantissa, power) = text.cut('e')
+  (whole, decimals) = unsigned(mantissa).cut('.')
+  is_grouped = whole.strip_prefix("1,") is some(group) and group.size == 3 and is_bits(group)
+  (is_grouped or is_bits(whole))
+    and is_bits(decimals else "")
+    and whole.size + (decimals else "").size > 0
+    and (if power is some(shift) {
+      is_bits(unsigned(shift)) and 1 <= unsigned(shift).size <= 3
+    } else {
+      true
+    })
+}
+
+fn unsigned(text: Str) -> Str { text.strip_prefix("-") else text.strip_prefix("+") else text }
+fn is_bits(text: Str) -> Bool { text.bytes.all(c => c is '0' | '1') }
+
+// The claims say what a text means once it's accepted, and this says which texts are.
+test "every text of up to five characters is accepted just if it's a figure" {
+  var texts: List<Text> = [""]
+  for _ in 0..5 {
+    texts = texts.flat_map(text => "01.,e-+ ".char_list().map(c => "{text}{c}"))
+    expect texts.filter(text => (Figure.parse(text) is not none) != is_figure(text)) == []
+  }
+}
+
 test "a number is in the range of the figure that it's rounded to" (millionths: i32, cut: u8) {
   places = Int(cut) % 7
   figure = Figure.parse((F64(millionths) / 1e6).to_fixed(places)) else panic("that's a figure")
