@@ -2,7 +2,8 @@
 import unicode
 import ./critical { Freedom, Level }
 import ./figure { Figure }
-import ./fraction { Fraction }
+import ./fraction { Fraction, Rational }
+import ./range { Range }
 
 pub type Basis = level | critical_value
 
@@ -148,6 +149,12 @@ fn level_out_of_range(text: Str) -> BadCutoff {
 
 // A critical value is rounded like any other printed figure.
 fn from_critical_value(text: Str, figure: Figure) -> Cutoff {
+  claim if succeeds {
+    every x: Rational {
+      Range.between(result.low, result.high).has(x) == figure.can_come_from(x)
+    }
+  }
+
   if figure.units.sign() <= 0 {
     fail BadCutoff { message: "the cutoff \"{text}\" has to be positive" }
   }

@@ -142,8 +142,14 @@ pub fn Stars.mark(self) -> Text? { @legend.get(@rank - 1)?.mark }
 fn Stars.reached(self) -> read Cutoff? { @legend.get(@rank - 1)?.cutoff }
 fn Stars.missed(self) -> read Cutoff? { @legend.get(@rank)?.cutoff }
 
+pub spec fn Stars.is_marked(self, mark: [u8]) -> Bool {
+  if mark.size == 0 { @rank == 0 } else { @rank > 0 and @legend[@rank - 1].mark == mark }
+}
+
 // Returns none if the legend has no such mark.
 pub fn Stars.marked(legend: Frozen<List<Grade>>, mark: Str) -> Stars? {
+  claim if result is some(stars) { stars.legend == legend and stars.is_marked(mark) }
+
   rank = if mark.is_empty() { 0 } else { try legend.find_where(grade => grade.mark == mark) + 1 }
   Stars { legend, rank }
 }

@@ -118,6 +118,14 @@ type Layout { fields: List<Field>, defaults: Settings, parsed: Map<Settings, Cut
 
 // Returns none for a row with no figures, which is a heading such as "Panel A".
 fn Layout.read_row(edit self, line: Int, cells: [Text]) -> Row? {
+  claim if succeeds and result is some(row) {
+    row.line == line and (old self).holds_figures(cells, row.entry.figures)
+  }
+
+  claim if succeeds and result is none {
+    every column: Column { (old self).number(cells, column) is none }
+  }
+
   if cells.size != @fields.size {
     fail BadCell {
       message: "this row has {cells.size.with_noun("cell", "cells")}, but the header has {@fields.size}",
@@ -145,11 +153,16 @@ fn Layout.read_row(edit self, line: Int, cells: [Text]) -> Row? {
 
 // Returns the figures, and the mark that's in the stars column or after one of them.
 fn Layout.read_figures(self, cells: [Text]) -> (Map<Column, Figure>, Text) {
+  claim if succeeds { @holds_figures(cells, result.0) }
+
   var figures = Map<Column, Figure>(), mark = cutoffs.plain_mark(@cell(cells, :stars) else "")
-  for column in Column.all {
+  for at, column in Column.all {
+    invariant every other: Column {
+      if Int(other) < at { @holds_figure(cells, figures, other) } else { not figures.has(other) }
+    }
+
     written = @cell(cells, :figure(column)) else continue
-    (bracketed, attached) = cutoffs.split_mark(written)
-    number = without_brackets(bracketed, column)
+    attached = cutoffs.split_mark(written).1
     if not attached.is_empty() {
       if not mark.is_empty() and mark != attached {
         fail BadCell { message: "this row has two different marks, {mark} and {attached}" }
@@ -158,12 +171,32 @@ fn Layout.read_figures(self, cells: [Text]) -> (Map<Column, Figure>, Text) {
       mark = attached
     }
 
-    if number == "." { continue }  // This is how Stata prints a missing number.
+    number = @number(cells, column) else continue
     figures[column] = Figure.parse(number)
       else fail BadCell { message: "the {column.quantity.label} \"{written}\" isn't a number" }
   }
 
   (figures, mark)
+}
+
+// Each cell's number has become its own column's figure. None is skipped, and none is made up.
+spec fn Layout.holds_figures(self, cells: [Text], figures: Map<Column, Figure>) -> Bool {
+  every column: Column { @holds_figure(cells, figures, column) }
+}
+
+spec fn Layout.holds_figure(
+  self,
+  cells: [Text],
+  figures: Map<Column, Figure>,
+  column: Column,
+) -> Bool {
+  if @number(cells, column) returns number { figures.get(column)?.text == number }
+}
+
+// Returns what's in a figure's cell, without its mark and brackets, or none if it's missing.
+fn Layout.number(self, cells: [Text], column: Column) -> Text? {
+  number = without_brackets(cutoffs.split_mark(try @cell(cells, :figure(column))).0, column)
+  if number == "." { none } else { number }  // This is how Stata prints a missing number.
 }
 
 // Returns none if the cell is empty, or the file has no such column.
@@ -178,6 +211,21 @@ fn with_cutoffs(
   settings: Settings,
   given: Cutoffs,
 ) -> Entry {
+  claim if succeeds { identical(result.figures, old figures) }
+  claim if succeeds {
+    has_limits = result.figures.has(:lower) or result.figures.has(:upper)
+    result.confidence == if has_limits { given.confidence } else { none }
+  }
+
+  // Where stars are in use, no mark escapes its test, and nor does the lack of one.
+  claim if succeeds {
+    (result.stars is not none) == (given.legend is not none and mark != "?")
+  }
+
+  claim if succeeds and result.stars is some(stars) {
+    stars.legend == given.legend and stars.is_marked(mark)
+  }
+
   var entry = Entry { figures }
   if entry.figures.has(:lower) or entry.figures.has(:upper) {
     if settings.confidence.is_empty() {

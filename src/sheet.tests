@@ -73,3 +73,33 @@ test "no cutoff is guessed, and a missing one is reported once" {
   expect refusal("lower\n1\n1\n", Settings { confidence: "95%" }).count("degrees of freedom") == 1
   expect refusal("estimate,df\n1,lots\n").starts_with("2: can't read the degrees of freedom")
 }
+
+test "a row keeps its line number after a cell that has line breaks" {
+  rows = read("term,estimate\n\"a\nb\",1\n\nc,2\n", Settings {})
+  expect rows.map(row => row.line) == [2, 5]
+}
+
+type Written = sound | heading | blank | misprinted | short
+
+test "every row is read or else listed as unreadable, wherever it stands" (lines: List<Written>) {
+  var text = "term,estimate,se\nfirst,1,1\n", sound: List<Int> = [2], unreadable = List<Int>()
+  for at, line in lines {
+    text.add(match line {
+      :sound => "a,0.45,(0.10)\n"
+      :heading => "Panel A,,\n"
+      :blank => "\n"
+      :misprinted => "a,0.45,(O.10)\n"
+      :short => "a,0.45\n"
+    })
+
+    if line == :sound { sound.push(at + 3) }
+    if line is :misprinted | :short { unreadable.push(at + 3) }
+  }
+
+  rows = read(text, Settings {}) catch e {
+    expect e.problems.map(problem => problem.line) == unreadable
+    return
+  }
+
+  expect unreadable.is_empty() and rows.map(row => row.line) == sound
+}
