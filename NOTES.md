@@ -45,6 +45,8 @@
   has at most three digits. A cell that's just a point is a missing figure.
 - Brackets around an estimate are refused, as are round ones around a limit, since they may mean a
   minus sign.
+- Spaces in a cutoff are ignored, except between digits, so `--df '30 40'` is refused. So is an
+  option of only spaces.
 - A row with no figures is a heading, and isn't counted.
 - If any row can't be read, no entry gets a verdict. Each such row is listed, but a bad header, a
   bad or missing cutoff, or broken quoting stops the reading there.

@@ -35,7 +35,7 @@ pub fn Settings.parse(self) -> Cutoffs {
   }
 }
 
-fn is_unused(setting: Str) -> Bool { squeezed(setting) is "" | "none" }
+fn is_unused(setting: Str) -> Bool { setting.is_empty() or squeezed(setting) == "none" }
 
 // Whether the two are one unrounded number, as p<0.05 and 95% are in the same entry.
 pub fn Cutoff.is_same_as(self, other: Cutoff) -> Bool {
@@ -122,7 +122,19 @@ fn parse_rule(text: Str, freedom: Freedom?) -> Cutoff? {
   from_critical_value(text, try Figure.parse(number))
 }
 
-fn squeezed(text: Str) -> Text { text.lower_ascii().replace(" ", "") }
+// Drops spaces, except between digits, so that "30 40" is refused and isn't taken for 3040.
+fn squeezed(text: Str) -> Text {
+  var key = ""
+  for word in text.split(' ') {
+    if key.bytes.last() is some('0'..='9') and word.bytes.first() is some('0'..='9') {
+      key.push(' ')
+    }
+
+    key.add(word.lower_ascii())
+  }
+
+  key
+}
 
 fn parse_percent(number: Str) -> Fraction? {
   figure = try Figure.parse(number)

@@ -34,6 +34,18 @@ test "a cutoff that could be misread is refused" {
   expect parse_confidence(each("95", "0.95", "1.96", "100%", "0%"), :normal) fails BadCutoff { .. }
 }
 
+test "two numbers aren't run together, and a setting of only spaces isn't taken for none" {
+  settings = each(
+    Settings { freedom: "30 40" },
+    Settings { confidence: "9 5%", freedom: "normal" },
+    Settings { stars: "* t>1 96" },
+    Settings { stars: " " },
+    Settings { confidence: " " },
+  )
+  expect settings.parse() fails BadCutoff { .. }
+  expect Settings { stars: " None ", freedom: "30 .. 40" }.parse() succeeds
+}
+
 test "a mark is split off the end of a cell" {
   expect split_mark("0.45 \u{2217}\u{2217}") == ("0.45", "**")
   expect split_mark("1e+05†") == ("1e+05", "†")
