@@ -3,7 +3,7 @@ import ./cutoffs { BadCutoff, Settings }
 import ./entry { Entry, Stars }
 import ./facts { Fact }
 import ./figure { Figure }
-import ./range { Range }
+import ./range { End, Range }
 
 // Describes each convention that would explain an impossible entry.
 pub fn find(entry: Entry, stated: Settings) -> List<Text> {
@@ -43,7 +43,11 @@ fn range_of(figure: Figure, rounding: Rounding) -> Range {
     rounding.away
   }
 
-  Range.between(figure.plus_hundredths(-below), figure.plus_hundredths(above))
+  // A value that's a whole unit away would have been cut to the next figure.
+  Range {
+    low: End { value: figure.plus_hundredths(-below), is_open: below == 100 },
+    high: End { value: figure.plus_hundredths(above), is_open: above == 100 },
+  }
 }
 
 fn other_settings(entry: Entry, stated: Settings) -> List<(Text, Settings)> {

@@ -1,3 +1,4 @@
+import random
 import ./cutoffs { Settings }
 import ./entry { Entry }
 import ./sheet { Row }
@@ -39,4 +40,81 @@ pub fn Sample.settings(self) -> Settings {
 
 pub fn Sample.entry(self) -> Entry {
   sheet.read("estimate,se,ratio,lower,upper,stars\n{@line()}", @settings())[0].entry
+}
+
+// A row of a file, under the names that the report gives its cells.
+pub type Cells = Map<Text, Text>
+
+pub const field_labels: List<Text> = [
+  "estimate", "standard error", "ratio", "lower limit", "upper limit", "absolute ratio", "stars",
+]
+
+pub fn cells(estimate: Str, error: Str, ratio: Str, stars: Str) -> Cells {
+  var row = Map.of(field_labels, label => (label, Text("")))
+  (row["estimate"], row["standard error"]) = (estimate, error)
+  (row["ratio"], row["stars"]) = (ratio, stars)
+  (row["confidence"], row["df"]) = ("95%", "normal")
+  row
+}
+
+pub fn read_cells(table: [Cells]) -> List<Row> {
+  lines = table.map(row => row.values().join(",")).join("\n")
+  sheet.read("estimate,se,ratio,lower,upper,abs_ratio,stars,confidence,df\n{lines}", usual)
+}
+
+// Two rows, which have most likely been spoiled in some way that an author might spoil them.
+pub fn careless_table(edit rng: random.Rng) -> List<Cells> {
+  is_printed = List.filled_by(6, at => rng.chance(if at == 5 { 0.15 } else { 0.65 }) or at == 0)
+  var table = List.filled_by(2, _ => careless_row(edit rng, is_printed))
+  label = field_labels[rng.below(field_labels.size)]
+  (first, second) = (copy table[0][label], copy table[1][label])
+  if rng.chance(0.4) { table[0][label] = second }
+  if rng.chance(0.4) and not first.is_empty() { table[1][label] = first }
+  table
+}
+
+fn careless_row(edit rng: random.Rng, is_printed: [Bool]) -> Cells {
+  error = [0.0003, 0.004, 0.1, 0.7][rng.below(4)] * (1.0 + rng.float())
+  ratio = [0.1, 1.7, 1.98, 2.6, 8.0][rng.below(5)] * (1.0 + rng.normal() / 50.0)
+  estimate = error * ratio * if rng.chance(0.5) { 1.0 } else { -1.0 }
+  margin = error * [1.96, 1.96, 1.96, 1.96, 1.96, 1.645, 2.06][rng.below(7)]
+  values = [estimate, error, estimate / error, estimate - margin, estimate + margin, ratio]
+
+  var row = cells("", "", "", "*".repeat([1.645, 1.96, 2.576].count(cutoff => ratio > cutoff)))
+  if rng.chance(0.15) { row["df"] = "25" }
+  habit = rng.below(6)
+  for at, value in values {
+    if is_printed[at] {
+      row[field_labels[at]] = rounded(value, rng.between(2, 4), habit)
+    }
+  }
+
+  (label, other) = (field_labels[rng.below(5)], field_labels[rng.below(5)])
+  text = copy row[label]
+  if text.is_empty() { return row }
+  match rng.below(12) {
+    0 => row[label] = if text.starts_with("-") { text[1..] } else { "-{text}" }
+    1 => row[label] = ((text.to_float() else panic("it's a number")) * 10.0).to_fixed(3)
+    2 => row[label] = "{text}00"
+    3 => row[label] =
+      "{text[..text.size - 2]}{text[text.size - 1..]}{text[text.size - 2..text.size - 1]}"
+    4 | 5 => (row[label], row[other]) = (copy row[other], text)
+    6 => row["stars"] = "*".repeat(rng.below(4))
+    7 => (row["standard error"], row["ratio"]) = (copy row["ratio"], copy row["standard error"])
+    else => {}
+  }
+
+  row
+}
+
+// With habit 0 the author cuts digits off, and with habit 1 rounds twice.
+fn rounded(value: F64, places: Int, habit: Int) -> Text {
+  scale = F64(10).powi(places)
+  size = match habit {
+    0 => (value.abs() * scale).floor()
+    1 => ((value.abs() * scale * 10.0).round() / 10.0).round()
+    else => (value.abs() * scale).round()
+  }
+
+  "{if value < 0.0 { "-" } else { "" }}{(size / scale).to_fixed(places)}"
 }
