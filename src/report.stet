@@ -24,7 +24,8 @@ pub fn check(rows: [Row], shows_ranges: Bool = false) -> Report {
   for at, row in rows {
     if not is_possible[at] {
       impossible_count += 1
-      text.add(section(row, "impossible", diagnosis(row.entry) + explanations(row, mix_ups[at])))
+      described = mix_ups[at].map(mix_up => mix_up.description(rows, at))
+      text.add(section(row, "impossible", diagnosis(row.entry) + explanations(row, described)))
     } else if not can_clash(row.entry) {
       untested_count += 1
       if shows_ranges { text.add(section(row, untested, "")) }

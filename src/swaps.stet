@@ -1,5 +1,5 @@
 // Tests whether figures were copied into the wrong row of a table, or under the wrong model.
-import ./entry { Entry, Stars }
+import ./entry { Column, Entry, Stars }
 import ./parts { Part }
 import ./sheet { Row }
 import ./wording { listed }
@@ -26,9 +26,42 @@ const bundles: List<List<Part>> = [
 // A row that another may have been mixed up with.
 data Partner { at: Size, is_adjacent: Bool }
 
+// The row's `bundle` belongs to the `other` row. In a swap, the reverse is true as well, and in a
+// shift, nothing is said of the other row.
+pub data MixUp { other: Size, bundle: List<Part>, is_swap: Bool }
+
+// With the mix-up undone, this row is possible. If it's a swap, so is the other.
+pub spec fn MixUp.explains(self, rows: [Row], at: Int) -> Bool {
+  opaque
+  0 <= at < rows.size
+    and @other < rows.size
+    and fits(rows[at].entry, @bundle, rows[@other].entry)
+    and (not @is_swap or fits(rows[@other].entry, @bundle, rows[at].entry))
+}
+
+pub fn MixUp.description(self, rows: [Row], at: Size) -> Text {
+  other = rows[@other]
+  place = if other.term.is_empty() or other.term == rows[at].term {
+    "line {other.line}"
+  } else {
+    "line {other.line} ({other.term})"
+  }
+
+  names = listed(@bundle.map(one => "the {one.label()}"), "and")
+  if @is_swap {
+    "this line and {place} have swapped {names}"
+  } else {
+    "a column has shifted, and {names} of {place} should be here"
+  }
+}
+
 // Returns, for each row, the mix-ups that would each explain it. A possible row has none.
-pub fn find(rows: [Row], is_possible: [Bool]) -> List<List<Text>> {
+pub fn find(rows: [Row], is_possible: [Bool]) -> List<List<MixUp>> {
   require is_possible.size == rows.size
+  claim result.size == rows.size
+  claim every at, found in result {
+    every mix_up in found { mix_up.explains(rows, at) }
+  }
 
   var partners = List.filled(rows.size, List<Partner>())
   positions = List.filled_by(rows.size, at => at)
@@ -62,64 +95,98 @@ fn add_partners(edit partners: [List<Partner>], group: [Int], is_possible: [Bool
   }
 }
 
-fn mix_ups(rows: [Row], at: Size, partners: [Partner]) -> List<Text> {
-  entry = rows[at].entry
-  all = parts.statements(entry)
+fn mix_ups(rows: [Row], at: Size, partners: [Partner]) -> List<MixUp> {
+  claim every mix_up in result { mix_up.explains(rows, at) }
 
-  // Replacing a bundle can only help if the rest of the entry is possible.
-  promising = bundles.filter(bundle => {
+  promising = promising_bundles(rows[at].entry)
+  var found = List<MixUp>()
+  for partner in partners { found.append(mix_ups_with(rows, at, partner, promising)) }
+  found
+}
+
+// Replacing a bundle can only help if the rest of the entry is possible.
+fn promising_bundles(entry: Entry) -> List<List<Part>> {
+  all = parts.statements(entry)
+  bundles.filter(bundle => {
     rest = all.filter(statement => not bundle.has(statement.which))
     rest.size + bundle.size == all.size and parts.restrict(entry, rest).is_possible()
   })
-
-  partners.flat_map(
-    partner => mix_ups_with(rows[at], rows[partner.at], partner.is_adjacent, promising)
-  )
 }
 
-fn mix_ups_with(row: Row, other: Row, is_adjacent: Bool, promising: [List<Part>]) -> List<Text> {
-  entry = row.entry
-  place = if other.term.is_empty() or other.term == row.term {
-    "line {other.line}"
-  } else {
-    "line {other.line} ({other.term})"
+fn mix_ups_with(rows: [Row], at: Size, partner: Partner, promising: [List<Part>]) -> List<MixUp> {
+  claim every mix_up in result { mix_up.explains(rows, at) }
+
+  (entry, other) = (rows[at].entry, rows[partner.at].entry)
+  fitting = promising.filter(bundle => fits(entry, bundle, other))
+  swapped = fitting.filter(bundle => fits(other, bundle, entry))
+  prove every bundle in fitting {
+    MixUp { other: partner.at, bundle, is_swap: false }.explains(rows, at)
   }
 
-  fitting = promising.filter(bundle => fits(entry, bundle, other.entry))
-  swapped = fitting.filter(bundle => fits(other.entry, bundle, entry))
+  prove every bundle in swapped {
+    MixUp { other: partner.at, bundle, is_swap: true }.explains(rows, at)
+  }
+
   if not swapped.is_empty() {
     return without_supersets(swapped)
-      .map(bundle => "this line and {place} have swapped {names(bundle)}")
+      .map(bundle => MixUp { other: partner.at, bundle, is_swap: true })
   }
 
   // A shift spoils the neighbor too. Stars take so few values that they often fit by chance.
-  if not is_adjacent or other.entry.is_possible() { return [] }
+  if not partner.is_adjacent or other.is_possible() { return [] }
   shifted = fitting.filter(bundle => bundle != [:stars])
-  without_supersets(shifted)
-    .map(bundle => "a column has shifted, and {names(bundle)} of {place} should be here")
+  without_supersets(shifted).map(bundle => MixUp { other: partner.at, bundle, is_swap: false })
 }
 
-// Whether the entry would be possible with the donor's version of these parts.
 fn fits(entry: Entry, bundle: [Part], donor: Entry) -> Bool {
+  with_parts_of(entry, bundle, donor) is some(mended) and mended.is_possible()
+}
+
+// Returns the entry with the donor's version of these parts, or none if they can't be moved.
+fn with_parts_of(entry: Entry, bundle: [Part], donor: Entry) -> Entry? {
+  claim if result is some(mended) { has_parts_of(mended, entry, bundle, donor) }
+
   var mended = copy entry
-  for moved in bundle {
+  for at, moved in bundle {
+    invariant has_parts_of(mended, entry, bundle[..at], donor)
+
     match moved {
-      :figure(column) => mended.figures[column] = donor.figures.get(column) else return false
-      :stars => {
-        (some(own), some(given)) = (entry.stars, donor.stars) else return false
-        mended.stars = Stars.marked(own.legend, given.mark() else "") else return false
-      }
+      :figure(column) => mended.figures[column] = try donor.figures.get(column)
+      :stars =>
+        mended.stars = try Stars.marked((try entry.stars).legend, (try donor.stars).mark() else "")
       :confidence => mended.confidence = donor.confidence
     }
   }
 
-  mended.is_possible()
+  mended
+}
+
+// Just the bundle has moved. A mark that moves is judged by the cutoffs of the row that it joins.
+spec fn has_parts_of(mended: Entry, entry: Entry, bundle: [Part], donor: Entry) -> Bool {
+  has_right_stars = if bundle.has(:stars) {
+    mended.stars is some(stars)
+      and entry.stars is some(own)
+      and donor.stars is some(given)
+      and stars.legend == own.legend
+      and stars.is_marked(
+        if given.rank == 0 { [] } else { given.legend[given.rank - 1].mark.bytes }
+      )
+  } else {
+    mended.stars == entry.stars
+  }
+
+  has_right_stars
+    and mended.confidence == (if bundle.has(:confidence) { donor } else { entry }).confidence
+    and every column: Column {
+      mended.figures.get(column)
+        == (if bundle.has(:figure(column)) { donor } else { entry }).figures.get(column)
+    }
 }
 
 fn without_supersets(found: [List<Part>]) -> List<List<Part>> {
+  claim every bundle in result { found.has(bundle) }
+
   found.filter(
     bundle => not found.any(other => other.size < bundle.size and other.all(one => bundle.has(one)))
   )
 }
-
-fn names(bundle: [Part]) -> Text { listed(bundle.map(one => "the {one.label()}"), "and") }

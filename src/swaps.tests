@@ -5,7 +5,10 @@ fn explained(lines: [Str]) -> List<Text> {
   rows = sheet.read("table,model,term,estimate,se,ratio\n{lines.join("\n")}", usual)
   found = find(rows, rows.map(row => row.entry.is_possible()))
   List
-    .filled_by(rows.size, at => found[at].map(text => "{rows[at].line}: {text}"))
+    .filled_by(
+      rows.size,
+      at => found[at].map(one => "{rows[at].line}: {one.description(rows, at)}"),
+    )
     .flat_map(texts => texts)
 }
 
@@ -49,10 +52,11 @@ test "a column that has slipped by a row is found" {
 
 test "a mark that the other row's cutoffs don't have can't be swapped in" {
   rows = sheet.read("t,star_cutoffs\n1.0†,† t>1.96\n3.0,* t>1.96\n", usual)
-  expect find(rows, [false, false]).all(found => found.all(text => not text.contains("stars")))
+  expect find(rows, [false, false]).all(found => found.all(one => not one.bundle.has(:stars)))
 }
 
 test "a row that may be fixed loses that excuse when it's given another's error" {
   rows = sheet.read("estimate,se\n3.000,(0.000)\n0.200***,(0.500)\n", usual)
-  expect find(rows, [true, false]).all(found => found.all(text => not text.contains("error")))
+  expect find(rows, [true, false])
+    .all(found => found.all(one => not one.bundle.has(:figure(:error))))
 }
