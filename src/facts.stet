@@ -49,6 +49,11 @@ pub spec fn Quantity.at(self, point: Point) -> Rational {
   }
 }
 
+// Whether the quantity is in one of these ranges, or else is one that a fixed coefficient lacks.
+pub spec fn Quantity.is_within(self, ranges: [Range], point: Point) -> Bool {
+  range.covers(ranges, @at(point)) or (is_fixed(point) and @at(point).bottom == 0)
+}
+
 pub spec fn Fact.holds_at(self, point: Point) -> Bool {
   @range.has(@quantity.at(point)) or (@spares_fixed and is_fixed(point))
 }
@@ -84,25 +89,63 @@ pub fn find_fixed_values(facts: [Fact]) -> Vector? {
 // Returns the values of a quantity that the facts allow, lowest first. Stars say nothing of the
 // estimate's sign, so there may be a range for each sign, and another for a fixed coefficient.
 pub fn narrow(facts: [Fact], quantity: Quantity) -> List<Range> {
-  range.union(Case.all.map(case => range_in_case(facts, quantity, case)))
+  claim every point: Point {
+    if all_fit(facts, point) { quantity.is_within(result, point) }
+  }
+
+  range.union([
+    range_in_case(facts, quantity, :positive),
+    range_in_case(facts, quantity, :negative),
+    range_in_case(facts, quantity, :fixed),
+  ])
 }
 
 fn range_in_case(facts: [Fact], quantity: Quantity, case: Case) -> Range {
+  claim every point: Point {
+    if case.holds_at(point) and all_fit(facts, point) and quantity.at(point).bottom > 0 {
+      result.has(quantity.at(point))
+    }
+  }
+
   system = inequalities(facts, case)
   if quantity == :error { return linear.quotient_range(system, :error, :unit) }
   if quantity == :multiplier { return linear.quotient_range(system, :margin, :error) }
 
-  // The top is k * estimate + m * margin, where k is 1 or -1. Make it an unknown in the estimate's
-  // place, by putting k * (top - m * margin) for the estimate.
-  Vector { estimate: k, margin: m, .. } = quantity.top(case)
-  rewritten = system.map(inequality => {
+  top = quantity.top(case)
+  rewritten = in_terms_of(top, system)
+  narrowed = linear.quotient_range(rewritten, :estimate, quantity.bottom())
+  prove every point: Point {
+    if case.holds_at(point) and all_fit(facts, point) and quantity.at(point).bottom > 0 {
+      narrowed.has(quantity.at(point))
+    }
+  } by {
+    spec moved = Point { ..point, estimate: top.sum_at(point) }
+    prove all_hold(rewritten, moved)
+    prove quantity.at(point)
+      == Rational { top: moved.on(:estimate), bottom: moved.on(quantity.bottom()) }
+  }
+
+  narrowed
+}
+
+// The top is k * estimate + m * margin, where k is 1 or -1. This makes it an unknown in the
+// estimate's place, by putting k * (top - m * margin) for the estimate.
+fn in_terms_of(top: Vector, system: [Inequality]) -> List<Inequality> {
+  proved require top.estimate.value() == 1 or top.estimate.value() == -1
+  proved require top.error.value() == 0, top.unit.value() == 0
+  claim every point: Point {
+    if all_hold(system, point) {
+      all_hold(result, Point { ..point, estimate: top.sum_at(point) })
+    }
+  }
+
+  Vector { estimate: k, margin: m, .. } = top
+  system.map(inequality => {
     var changed = inequality
     changed.weights.estimate = inequality.weights.estimate.mul(k)
     changed.weights.margin = inequality.weights.margin.sub(changed.weights.estimate.mul(m))
     changed
   })
-
-  linear.quotient_range(rewritten, :estimate, quantity.bottom())
 }
 
 // An estimate of each sign, where zero has both, or else a fixed coefficient.

@@ -12,6 +12,24 @@ pub spec fn Fraction.gap_to(self, x: Rational) -> Int {
   x.top * @denominator.value() - @numerator.value() * x.bottom
 }
 
+// A number that has the sign of this fraction minus the other.
+pub spec fn Fraction.excess(self, other: Fraction) -> Int {
+  @numerator.value() * other.denominator.value() - other.numerator.value() * @denominator.value()
+}
+
+// What's above the greater of two fractions is above the lesser, and the reverse for what's below.
+pub proof fn order_carries(lesser: Fraction, greater: Fraction, x: Rational) {
+  require x.bottom > 0, lesser.excess(greater) <= 0
+
+  spec is_apart = lesser.excess(greater) < 0
+  claim if greater.gap_to(x) >= 0 { lesser.gap_to(x) >= Int(is_apart or greater.gap_to(x) > 0) }
+  claim if lesser.gap_to(x) <= 0 { greater.gap_to(x) <= -Int(is_apart or lesser.gap_to(x) < 0) }
+
+  prove greater.gap_to(x) * lesser.denominator.value()
+      - lesser.gap_to(x) * greater.denominator.value()
+    == lesser.excess(greater) * x.bottom
+}
+
 pub fn Fraction.whole(n: Int) -> Fraction {
   Fraction { numerator: Integer.from_int(n), denominator: Integer.from_int(1) }
 }
@@ -31,6 +49,9 @@ pub fn Fraction.decimal(units: Integer, exponent: Int) -> Fraction {
 
 // Returns -1, 0 or 1, as this fraction is less than, equal to or greater than `other`.
 pub fn Fraction.compare(self, other: Fraction) -> Int {
+  claim -1 <= result <= 1
+  claim (result < 0) == (@excess(other) < 0), (result > 0) == (@excess(other) > 0)
+
   @numerator.mul(other.denominator).compare(other.numerator.mul(@denominator))
 }
 
@@ -52,6 +73,9 @@ pub fn Fraction.mediant(self, other: Fraction) -> Fraction {
 }
 
 pub fn Fraction.rounded(self, places: Size, rounding: Round) -> Fraction {
+  claim if rounding == :floor { result.excess(self) <= 0 }
+  claim if rounding == :ceiling { result.excess(self) >= 0 }
+
   Fraction.decimal(@units(places, rounding), -places)
 }
 

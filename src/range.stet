@@ -18,6 +18,10 @@ pub spec fn Range.has(self, x: Rational) -> Bool {
     and (if @high is some(high) { high.allows_below(x) } else { true })
 }
 
+pub spec fn covers(ranges: [Range], x: Rational) -> Bool {
+  any range in ranges { range.has(x) }
+}
+
 pub fn Range.between(low: Fraction, high: Fraction) -> Range {
   Range { low: End { value: low }, high: End { value: high } }
 }
@@ -48,28 +52,58 @@ pub fn Range.intersection(self, other: Range) -> Range {
   Range { low: tighter(@low, other.low, 1), high: tighter(@high, other.high, -1) }
 }
 
-pub fn Range.meets(self, other: Range) -> Bool { not @intersection(other).is_empty() }
+pub fn Range.meets(self, other: Range) -> Bool {
+  claim if not result {
+    every x: Rational { not (@has(x) and other.has(x)) }
+  }
+
+  not @intersection(other).is_empty()
+}
 
 // Returns the least range that covers both.
 pub fn Range.hull(self, other: Range) -> Range {
+  claim every x: Rational {
+    if @has(x) or other.has(x) { result.has(x) }
+  }
+
   Range { low: looser(@low, other.low, 1), high: looser(@high, other.high, -1) }
 }
 
 // Returns the same numbers in as few ranges as will hold them, lowest first.
 pub fn union(ranges: [Range]) -> List<Range> {
+  claim every x: Rational {
+    if covers(ranges, x) { covers(result, x) }
+  }
+
   var separate = List<Range>()
-  for range in ranges {
-    if range.is_empty() { continue }
-    var joined = range, others = List<Range>()
-    for other in separate {
-      if other.touches(range) { joined = joined.hull(other) } else { others.push(other) }
+  for at, range in ranges {
+    invariant every x: Rational {
+      if covers(ranges[..at], x) { covers(separate, x) }
     }
 
-    separate = others + [joined]
+    if not range.is_empty() { separate = joined_to(separate, range) }
   }
 
   separate.sort_with((a, b) => a.sample().compare(b.sample()) < 0)
   separate
+}
+
+// Adds a range to some that have gaps between them, and makes it one with those that it touches.
+fn joined_to(separate: [Range], added: Range) -> List<Range> {
+  claim every x: Rational {
+    if covers(separate, x) or added.has(x) { covers(result, x) }
+  }
+
+  var joined = added, others = List<Range>()
+  for at, other in separate {
+    invariant every x: Rational {
+      if covers(separate[..at], x) or added.has(x) { covers(others, x) or joined.has(x) }
+    }
+
+    if other.touches(added) { joined = joined.hull(other) } else { others.push(other) }
+  }
+
+  others + [joined]
 }
 
 // Whether there's no gap between the two.
@@ -84,6 +118,10 @@ fn Range.closed(self) -> Range {
 
 // Returns a range that covers this one, and whose ends have at most this many decimal places.
 pub fn Range.rounded_outward(self, places: Size) -> Range {
+  claim every x: Rational {
+    if @has(x) { result.has(x) }
+  }
+
   Range {
     low: @low.map(end => end.rounded(places, :floor)),
     high: @high.map(end => end.rounded(places, :ceiling)),
@@ -91,6 +129,9 @@ pub fn Range.rounded_outward(self, places: Size) -> Range {
 }
 
 fn End.rounded(self, places: Size, rounding: Round) -> End {
+  claim if rounding == :floor { result.allows_all_above(self) }
+  claim if rounding == :ceiling { result.allows_all_below(self) }
+
   value = @value.rounded(places, rounding)
   End { value, is_open: @is_open and value.compare(@value) == 0 }
 }
@@ -138,8 +179,49 @@ fn tighter(first: End?, second: End?, inward: Int) -> End? {
   if order == inward or (order == 0 and a.is_open) { first } else { second }
 }
 
+// Returns the end that allows more, which is none if either is missing.
 fn looser(first: End?, second: End?, inward: Int) -> End? {
-  if tighter(first, second, inward) == first { second } else { first }
+  claim if result is some(end) {
+    first is some(a)
+      and second is some(b)
+      and (inward != 1 or (end.allows_all_above(a) and end.allows_all_above(b)))
+      and (inward != -1 or (end.allows_all_below(a) and end.allows_all_below(b)))
+  }
+
+  (a, b) = (try first, try second)
+  order = a.value.compare(b.value)
+  if order == inward or (order == 0 and a.is_open) { b } else { a }
+}
+
+// Whether this low end allows all that the other does.
+spec fn End.allows_all_above(self, other: End) -> Bool {
+  @value.excess(other.value) <= -Int(@is_open and not other.is_open)
+}
+
+spec fn End.allows_all_below(self, other: End) -> Bool {
+  @value.excess(other.value) >= Int(@is_open and not other.is_open)
+}
+
+proof fn looser_low_end(loose: End, tight: End, x: Rational) {
+  about loose.allows_all_above(tight), tight.allows_above(x)
+  claim if x.bottom > 0 and loose.allows_all_above(tight) and tight.allows_above(x) {
+    loose.allows_above(x)
+  }
+
+  if x.bottom > 0 and loose.allows_all_above(tight) {
+    fraction.order_carries(loose.value, tight.value, x)
+  }
+}
+
+proof fn looser_high_end(loose: End, tight: End, x: Rational) {
+  about loose.allows_all_below(tight), tight.allows_below(x)
+  claim if x.bottom > 0 and loose.allows_all_below(tight) and tight.allows_below(x) {
+    loose.allows_below(x)
+  }
+
+  if x.bottom > 0 and loose.allows_all_below(tight) {
+    fraction.order_carries(tight.value, loose.value, x)
+  }
 }
 
 spec fn are_in_order(low: End, high: End) -> Bool {
