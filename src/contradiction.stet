@@ -1,32 +1,75 @@
 // Finds which of an impossible entry's figures contradict one another.
 import ./entry { Entry }
-import ./facts
+import ./facts { Fact, is_result }
+import ./fraction { Rational }
+import ./linear { Point }
 import ./parts { Part, Statement, restrict, statements }
-import ./range { Range }
+import ./range { Range, covers }
 
 // The premises confine the disputed statement's quantity to the `implied` ranges, which miss the
-// one that it states. Without any one of the premises, they wouldn't.
+// one that it states. Without any one of the premises, they wouldn't. The premises' stars and
+// limits may also have a `shared_cutoff`.
 pub type Contradiction {
   pub readonly premises: List<Statement>,
+  pub readonly shared_cutoff: Fact?,
   pub readonly disputed: Statement,
   pub readonly implied: List<Range>,
 }
-  claim every range in @implied { not range.meets(@disputed.range) }
+  // The implied ranges follow from what's named, and leave out no value that it allows.
+  claim every point: Point {
+    if grants(@premises, @shared_cutoff, point) {
+      @disputed.fact.quantity.is_within(@implied, point)
+    }
+  }
+
+  // There's a range to show, and it has no number in common with the disputed one.
+  claim @implied.size > 0
+  claim every x: Rational { not (covers(@implied, x) and @disputed.fact.range.has(x)) }
+
+  // No author could honestly have printed the named figures, even for a fixed coefficient.
+  claim every point: Point {
+    not (grants(@premises, @shared_cutoff, point) and @disputed.fact.holds_at(point))
+  }
+
+pub spec fn grants(premises: [Statement], shared_cutoff: Fact?, point: Point) -> Bool {
+  is_result(point)
+    and (if shared_cutoff is some(fact) { fact.holds_at(point) } else { true })
+    and every premise in premises { premise.fact.holds_at(point) }
+}
+
+// Whether all that it names is in the entry.
+pub spec fn Contradiction.is_about(self, entry: Entry) -> Bool {
+  @disputed.is_made_by(entry)
+    and all_made_by(@premises, entry)
+    and (@shared_cutoff is none
+      or (has_both_cutoffs(@premises) and @shared_cutoff == entry.shared_cutoff()))
+}
+
+spec fn all_made_by(named: [Statement], entry: Entry) -> Bool {
+  every statement in named { statement.is_made_by(entry) }
+}
 
 // Sets aside as few statements as will make the entry possible, and returns a contradiction for
 // each. So one wrong figure gives one contradiction, however many others it disagrees with.
 pub fn find(entry: Entry) -> List<Contradiction> {
+  claim every found in result { found.is_about(entry) }
+
   all = statements(entry)
 
   // The later statements are worked out from the earlier ones, so they're set aside first.
   doubted =
     smallest_subset(all.reversed(), subset => restrict(entry, except(all, subset)).is_possible())
   trusted = except(all, doubted)
-  doubted.reversed().map(statement => {
+  var found = List<Contradiction>()
+  for statement in reverse doubted {
+    invariant every one in found { one.is_about(entry) }
+
     premises =
       smallest_subset(trusted, subset => not restrict(entry, subset + [statement]).is_possible())
-    show(entry, premises + [statement])
-  })
+    found.push(show(entry, premises + [statement]))
+  }
+
+  found
 }
 
 // Returns each part that could be the only one that's wrong.
@@ -39,17 +82,23 @@ pub fn suspects(entry: Entry) -> List<Part> {
 // cutoff may say more together than their ranges do, but a figure says no more, so there's always
 // one. Figures that only fit a fixed coefficient leave a ratio no range, so that isn't disputed.
 fn show(entry: Entry, conflict: [Statement]) -> Contradiction {
+  proved require all_made_by(conflict, entry)
+  claim result.is_about(entry)
+
   for disputed in conflict.reversed() {
     premises = except(conflict, [disputed])
-    exact = facts.narrow(restrict(entry, premises).facts(), disputed.quantity)
-    if exact.is_empty() or exact.any(range => range.meets(disputed.range)) { continue }
+    shared_cutoff = if has_both_cutoffs(premises) { entry.shared_cutoff() } else { none }
+    known = facts_of(premises, shared_cutoff)
+    if disputed.fact.spares_fixed and facts.find_fixed_values(known) is not none { continue }
+    exact = facts.narrow(known, disputed.fact.quantity)
+    if exact.is_empty() or not misses(exact, disputed.fact.range) { continue }
 
     // Use as many decimals as it takes for a reader to see the gap.
     var places = disputed.places
     loop {
-      implied = exact.map(range => range.rounded_outward(places))
-      if not implied.any(range => range.meets(disputed.range)) {
-        return Contradiction { premises, disputed, implied }
+      implied = range.all_rounded_outward(exact, places)
+      if misses(implied, disputed.fact.range) {
+        return Contradiction { premises, shared_cutoff, disputed, implied }
       }
 
       places += 1
@@ -59,12 +108,36 @@ fn show(entry: Entry, conflict: [Statement]) -> Contradiction {
   panic("a conflict includes a figure")
 }
 
+fn has_both_cutoffs(premises: [Statement]) -> Bool {
+  premises.any(one => one.which == :stars) and premises.any(one => one.which == :confidence)
+}
+
+fn facts_of(premises: [Statement], shared_cutoff: Fact?) -> List<Fact> {
+  claim every point: Point {
+    if grants(premises, shared_cutoff, point) { facts.all_fit(result, point) }
+  }
+
+  var known = premises.map(premise => premise.fact)
+  if shared_cutoff is some(fact) { known.push(fact) }
+  known
+}
+
+fn misses(ranges: [Range], stated: Range) -> Bool {
+  claim if result {
+    every x: Rational { not (covers(ranges, x) and stated.has(x)) }
+  }
+
+  not ranges.any(range => range.meets(stated))
+}
+
 fn except(all: [Statement], removed: [Statement]) -> List<Statement> {
   all.filter(statement => not removed.any(other => other.which == statement.which))
 }
 
 // An entry has at most eight statements, so every subset can be tried. Earlier ones win a tie.
 fn smallest_subset(all: [Statement], is_enough: fn([Statement]) -> Bool) -> List<Statement> {
+  claim every statement in result { all.has(statement) }
+
   masks = List.filled_by(1 << all.size, mask => mask).sorted_by(mask => u64(mask).count_ones())
   for mask in masks {
     var subset = List<Statement>()

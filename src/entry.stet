@@ -21,24 +21,22 @@ pub data Stars { legend: Frozen<List<Grade>>, rank: Size } where rank <= legend.
 // What's missing says nothing: the stars are none if the table doesn't use them.
 pub data Entry { figures: Map<Column, Figure>, stars: Stars? = none, confidence: Cutoff? = none }
 
-// Whether these unrounded values could have been printed as this entry.
+// Whether these unrounded values could have been printed as this entry. No figure can come from the
+// ratio of a fixed coefficient, which would be divided by zero.
 pub spec fn Entry.can_come_from(self, point: Point) -> Bool {
-  (@can_be_estimated_as(point) or @can_be_fixed_as(point))
+  @meets_cutoffs(point)
     and every column, figure in @figures { figure.can_come_from(column.quantity.at(point)) }
 }
 
-spec fn Entry.can_be_estimated_as(self, point: Point) -> Bool {
+// A fixed coefficient's limits equal it at any confidence, and it has no ratio to earn a mark with.
+pub spec fn Entry.meets_cutoffs(self, point: Point) -> Bool {
+  if is_fixed(point) {
+    return if @stars is some(stars) { stars.rank == 0 } else { true }
+  }
+
   is_estimated(point)
     and (if @confidence is some(cutoff) { has_margin(point, cutoff) } else { true })
     and (if @stars is some(stars) { @has_stars(point, stars) } else { true })
-}
-
-// A fixed coefficient has no ratio to print, or to earn a mark with.
-spec fn Entry.can_be_fixed_as(self, point: Point) -> Bool {
-  is_fixed(point)
-    and not @figures.has(:ratio)
-    and not @figures.has(:absolute_ratio)
-    and (if @stars is some(stars) { stars.rank == 0 } else { true })
 }
 
 spec fn has_margin(point: Point, cutoff: Cutoff) -> Bool {
@@ -110,21 +108,31 @@ fn Entry.star_facts(self, stars: Stars) -> List<Fact> {
     if is_fixed(point) { facts.all_fit(result, point) == (stars.rank == 0) }
   }
 
+  var known: List<Fact> = [
+    Fact { quantity: :absolute_ratio, range: stars.range(), spares_fixed: stars.rank == 0 },
+  ]
+  if @reach_fact(stars) is some(fact) { known.push(fact) }
+  known
+}
+
+// What the stars say about the limits beyond what the two cutoffs' ranges do, if anything.
+pub fn Entry.shared_cutoff(self) -> Fact? {
+  claim if result is some(fact) {
+    every point: Point {
+      if @meets_cutoffs(point) { fact.holds_at(point) }
+    }
+  }
+
+  @reach_fact(try @stars)
+}
+
+fn Entry.reach_fact(self, stars: Stars) -> Fact? {
   one = End { value: Fraction.whole(1) }
   var reach = Range {}
   if stars.reached() is some(cutoff) and @sets_limits(cutoff) { reach.low = one }
   if stars.missed() is some(cutoff) and @sets_limits(cutoff) { reach.high = one }
-  [
-    Fact { quantity: :absolute_ratio, range: stars.range(), spares_fixed: stars.rank == 0 },
-    Fact { quantity: :reach, range: reach, spares_fixed: stars.rank == 0 },
-  ]
-}
-
-// Whether the stars say more about the limits than the two cutoffs' ranges do.
-pub fn Entry.shares_cutoff(self) -> Bool {
-  stars = @stars else return false
-  (stars.reached() is some(reached) and @sets_limits(reached))
-    or (stars.missed() is some(missed) and @sets_limits(missed))
+  if reach.low is none and reach.high is none { return none }
+  Fact { quantity: :reach, range: reach, spares_fixed: stars.rank == 0 }
 }
 
 pub fn Entry.may_be_fixed(self) -> Bool { facts.find_fixed_values(@facts()) is not none }

@@ -1,6 +1,8 @@
 import random
 import ./cutoffs { Settings }
 import ./entry { Entry }
+import ./figure { Figure }
+import ./range { End, Range }
 import ./sheet { Row }
 
 pub const usual = Settings {
@@ -117,4 +119,25 @@ fn rounded(value: F64, places: Int, habit: Int) -> Text {
   }
 
   "{if value < 0.0 { "-" } else { "" }}{(size / scale).to_fixed(places)}"
+}
+
+// Reads a range back from the words that the report uses.
+pub fn range_in(words: Str) -> Range {
+  match words.split(' ').list() {
+    ["anything"] => Range {}
+    ["exactly", value] => Range { low: end_at(value), high: end_at(value) }
+    [low, "to", high] => Range { low: end_at(low), high: end_at(high) }
+    ["at", "least", low] => Range { low: end_at(low) }
+    ["more", "than", low] => Range { low: end_at(low, is_open: true) }
+    ["at", "most", high] => Range { high: end_at(high) }
+    ["less", "than", high] => Range { high: end_at(high, is_open: true) }
+    else => {
+      (low, some(high)) = words.cut_text(" and ") else panic("\"{words}\" isn't a range")
+      Range { low: range_in(low).low, high: range_in(high).high }
+    }
+  }
+}
+
+fn end_at(text: Str, is_open: Bool = false) -> End {
+  End { value: (Figure.parse(text) else panic("\"{text}\" isn't a number")).value(), is_open }
 }

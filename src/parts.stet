@@ -1,13 +1,41 @@
 // The separate statements that an entry makes, any of which may be the one that's wrong.
 import ./entry { Column, Entry }
-import ./facts { Quantity }
+import ./facts { Fact, Quantity }
+import ./fraction { Rational }
+import ./linear { Point }
 import ./range { Range }
 
 pub type Part = figure(Column) | stars | confidence
 
 // One part of an entry: how it was printed, and the range that it puts on a quantity. `places` is
 // how many decimals it takes to compare another range with that one.
-pub data Statement { which: Part, printed: Text, quantity: Quantity, range: Range, places: Size }
+pub data Statement { which: Part, printed: Text, fact: Fact, places: Size }
+
+// Whether the entry prints this, and it means no more than it should. That can't be put in terms of
+// the values that produce the whole entry, since an impossible one has none.
+pub spec fn Statement.is_made_by(self, entry: Entry) -> Bool {
+  opaque
+  match @which {
+    :figure(column) => entry.figures.get(column) is some(figure)
+      and @printed == figure.text
+      and @fact.quantity == column.quantity
+      and every x: Rational { @fact.range.has(x) == figure.can_come_from(x) }
+    :stars => entry.stars is some(stars)
+      and @printed == (stars.mark() else "(none)")
+      and @fact.quantity == :absolute_ratio
+      and @follows_from(Entry { ..entry, confidence: none })
+    :confidence => entry.confidence is some(cutoff)
+      and @printed == cutoff.text
+      and @fact.quantity == :multiplier
+      and @follows_from(Entry { ..entry, stars: none })
+  }
+}
+
+spec fn Statement.follows_from(self, entry: Entry) -> Bool {
+  every point: Point {
+    if entry.meets_cutoffs(point) { @fact.holds_at(point) }
+  }
+}
 
 // A cutoff that's worked out from a level has this many decimals.
 const cutoff_places = 3
@@ -22,14 +50,15 @@ pub fn Part.label(self) -> Str {
 
 // The confidence cutoff is first, and then the rest in the order that a table prints them.
 pub fn statements(entry: Entry) -> List<Statement> {
+  claim every statement in result { statement.is_made_by(entry) }
+
   var found = List<Statement>()
   if entry.confidence is some(cutoff) {
     range = Range.between(cutoff.low, cutoff.high)
     found.push(Statement {
       which: :confidence,
       printed: cutoff.text,
-      quantity: :multiplier,
-      range,
+      fact: Fact { quantity: :multiplier, range, spares_fixed: true },
       places: cutoff_places,
     })
   }
@@ -39,8 +68,7 @@ pub fn statements(entry: Entry) -> List<Statement> {
     found.push(Statement {
       which: :figure(column),
       printed: figure.text,
-      quantity: column.quantity,
-      range: figure.range(),
+      fact: Fact { quantity: column.quantity, range: figure.range() },
       places: max(1 - figure.exponent, 0),
     })
   }
@@ -49,13 +77,21 @@ pub fn statements(entry: Entry) -> List<Statement> {
     found.push(Statement {
       which: :stars,
       printed: stars.mark() else "(none)",
-      quantity: :absolute_ratio,
-      range: stars.range(),
+      fact: Fact { quantity: :absolute_ratio, range: stars.range(), spares_fixed: stars.rank == 0 },
       places: cutoff_places,
     })
   }
 
   found
+}
+
+// Returns the values that the whole entry leaves for this statement's quantity, to show a reader.
+pub fn Statement.narrowed(self, entry: Entry) -> List<Range> {
+  claim every point: Point {
+    if entry.can_come_from(point) { @fact.quantity.is_within(result, point) }
+  }
+
+  range.all_rounded_outward(facts.narrow(entry.facts(), @fact.quantity), @places + 1)
 }
 
 // Returns the entry as it would be if it made only these statements.

@@ -128,6 +128,15 @@ pub fn Range.rounded_outward(self, places: Size) -> Range {
   }
 }
 
+pub fn all_rounded_outward(ranges: [Range], places: Size) -> List<Range> {
+  claim result.size == ranges.size
+  claim every x: Rational {
+    if covers(ranges, x) { covers(result, x) }
+  }
+
+  ranges.map(range => range.rounded_outward(places))
+}
+
 fn End.rounded(self, places: Size, rounding: Round) -> End {
   claim if rounding == :floor { result.allows_all_above(self) }
   claim if rounding == :ceiling { result.allows_all_below(self) }

@@ -1,3 +1,6 @@
+import big { Integer }
+import ./helpers { range_in }
+
 fn closed(low: Int, high: Int) -> Range { Range.between(Fraction.whole(low), Fraction.whole(high)) }
 fn open_end(n: Int) -> End { End { value: Fraction.whole(n), is_open: true } }
 fn united(ranges: [Range]) -> Text { union(ranges).map(range => range.words()).join(", ") }
@@ -35,4 +38,21 @@ test "rounding outward only widens a range, and keeps an open end that it doesn'
   expect open.rounded_outward(1).words() == "more than 0 and at most 0.4"
   expect closed(1, 1).words() == "exactly 1"
   expect Range {}.words() == "anything"
+}
+
+data DrawnEnd { units: i32, exponent: i8, is_open: Bool }
+
+fn DrawnEnd.end(self) -> End {
+  End { value: Fraction.decimal(Integer.from_int(@units), @exponent / 16), is_open: @is_open }
+}
+
+fn is_same_end(first: End?, second: End?) -> Bool {
+  (some(a), some(b)) = (first, second) else return first == second
+  a.value.compare(b.value) == 0 and a.is_open == b.is_open
+}
+
+test "a range's words say exactly what its ends are" (low: DrawnEnd?, high: DrawnEnd?) {
+  range = Range { low: low?.end(), high: high?.end() }
+  said = range_in(range.words())
+  expect is_same_end(said.low, range.low) and is_same_end(said.high, range.high)
 }

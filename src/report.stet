@@ -61,15 +61,12 @@ fn section(row: Row, verdict: Str, body: Str) -> Text {
 }
 
 fn narrowed(entry: Entry) -> Text {
-  known = entry.facts()
   figures = parts.statements(entry).filter(statement => statement.which is :figure(_))
   lines = figures.map(statement => {
-    ranges = facts.narrow(known, statement.quantity)
-      .map(range => range.rounded_outward(statement.places + 1))
     line: List<Text> = [
       name(statement),
       "means {meaning(statement)}",
-      "narrowed: {amount(ranges, statement.quantity)}",
+      "narrowed: {amount(statement.narrowed(entry), statement.fact.quantity)}",
     ]
     line
   })
@@ -85,9 +82,7 @@ fn heading(row: Row) -> Text {
 
 fn diagnosis(entry: Entry) -> Text {
   var text = ""
-  for found in contradiction.find(entry) {
-    text.add("Contradiction:\n{indented(argument(found, entry))}")
-  }
+  for found in contradiction.find(entry) { text.add("Contradiction:\n{indented(argument(found))}") }
 
   suspects = contradiction.suspects(entry).map(suspect => "the {suspect.label()}")
   if suspects.is_empty() {
@@ -108,15 +103,15 @@ fn explanations(row: Row, mix_ups: [Text]) -> Text {
   "It would be explained if:\n{lines.join("")}"
 }
 
-fn argument(found: Contradiction, entry: Entry) -> Text {
-  Contradiction { premises, disputed, implied } = found
+fn argument(found: Contradiction) -> Text {
+  Contradiction { premises, shared_cutoff, disputed, implied } = found
   var lines: List<List<Text>> = premises.map(premise => [name(premise), "means {meaning(premise)}"])
-  if parts.restrict(entry, premises).shares_cutoff() {
+  if shared_cutoff is not none {
     lines.push(["the same cutoff", "sets both the stars and the limits"])
   }
 
-  subject = "{if premises.is_empty() { "any" } else { "so the" }} {disputed.quantity.label}"
-  lines.push([subject, "must be {amount(implied, disputed.quantity)}"])
+  subject = "{if premises.is_empty() { "any" } else { "so the" }} {disputed.fact.quantity.label}"
+  lines.push([subject, "must be {amount(implied, disputed.fact.quantity)}"])
   lines.push(["but {name(disputed)}", "means {meaning(disputed)}"])
   unicode.format_table(lines, [])
 }
@@ -124,7 +119,7 @@ fn argument(found: Contradiction, entry: Entry) -> Text {
 fn name(statement: Statement) -> Text { "{statement.which.label()} {statement.printed}" }
 
 fn meaning(statement: Statement) -> Text {
-  stated = amount([statement.range], statement.quantity)
+  stated = amount([statement.fact.range], statement.fact.quantity)
   match statement.which {
     :figure(_) => stated
     :stars => "an absolute ratio of {stated}"

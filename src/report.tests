@@ -1,9 +1,9 @@
+import random
 import ./cutoffs { Settings }
-import ./helpers { Sample, entry_of, usual }
+import ./helpers { Cells, Sample, careless_table, entry_of, range_in, read_cells, usual }
 
 fn argued(line: Str, settings: Settings = usual) -> Text {
-  entry = entry_of(line, settings)
-  argument(contradiction.find(entry)[0], entry)
+  argument(contradiction.find(entry_of(line, settings))[0])
 }
 
 test "stars are shown as a range of ratios" {
@@ -67,6 +67,44 @@ test "any two entries get a full report, with an exact count" (first: Sample, se
   )
   report = check(rows, shows_ranges: true)
   expect report.text.count(": impossible\n  Contradiction:\n") == report.impossible_count
+}
+
+// Reads the ranges at the end of one of an argument's lines, after the words that lead up to them.
+fn ranges_on(line: Str, lead: Str) -> List<Range> {
+  words = line.cut_text(lead).1 else panic("\"{line}\" shows no range")
+  bare = words.trim_prefix("an absolute ratio of ").trim_prefix("a margin of ")
+  bare.trim_suffix(" standard errors").split_text(" or ").map(one => range_in(one))
+}
+
+// Returns the row with just the cells that these lines quote.
+fn quoted_cells(row: Cells, lines: [Str]) -> Cells {
+  var quoted = copy row
+  for label, edit cell in quoted {
+    printed = if label == "stars" and cell.is_empty() { "(none)" } else { cell[..] }
+    is_quoted = lines.any(line => line.trim_prefix("but ").starts_with("{label} {printed}  "))
+    if is_quoted or label == "df" { continue }
+    cell = match label {
+      "stars" => "?"
+      "confidence" => "none"
+      else => ""
+    }
+  }
+
+  quoted
+}
+
+test "as it's printed, a contradiction quotes enough figures, and ranges that miss" (seed: u64) {
+  var rng = random.new(seed)
+  for row in careless_table(edit rng) {
+    for found in contradiction.find(read_cells([row])[0].entry) {
+      text = argument(found)
+      lines = text.lines()
+      implied = ranges_on(lines[lines.size - 2], "must be ")
+      stated = ranges_on(lines[lines.size - 1], "means ")[0]
+      expect implied.all(range => not range.is_empty() and not range.meets(stated))
+      expect not read_cells([quoted_cells(row, lines)])[0].entry.is_possible()
+    }
+  }
 }
 
 // Changes one byte of a valid file, or cuts the file short there.
