@@ -30,7 +30,7 @@ table Kind      | words: Str {
 // Tries every explanation that the report gives for this table, and returns their kinds.
 fn try_explanations(table: [Cells]) -> List<Kind> {
   var kinds = List<Kind>(), at = 0
-  for line in report.check(read_cells(table)).text.lines() {
+  for line in report.check(read_cells(table)).text().lines() {
     if line.starts_with("Line ") { at = row_named(line) }
     words = line.strip_prefix("    - ") else continue
     kind = Kind.all.first_where(one => words.contains(one.words))

@@ -23,6 +23,16 @@ Options is cli.Cli {
 }
 
 fn main() -> u8 {
+  // All the rows that were read are checked, and none is if any couldn't be read.
+  claim before report.check(checked, _) {
+    any sheet.read(_, _) returned rows { identical(checked, rows) }
+  }
+
+  // Unless it ends with an error, it prints the whole report, and its exit code agrees.
+  claim every report.check(_, _) returned outcome {
+    result == 3 or (io.printed() == outcome.text() and result == Int(outcome.impossible_count > 0))
+  }
+
   options = cli.read<Options>("regcheck") catch e { return cli.report(e) }
   input = io.reader_or_stdin(options.file?.path()).read_all() catch e { return complain(2, "{e}") }
   text = input.utf8() else return complain(2, "the table isn't UTF-8 text")
@@ -33,7 +43,7 @@ fn main() -> u8 {
   }
 
   outcome = report.check(rows, shows_ranges: options.ranges)
-  io.with_stdout(print => print(outcome.text)) catch e {
+  io.with_stdout(print => print(outcome.text())) catch e {
     return complain(3, "the report is incomplete: {e.text()}")
   }
 

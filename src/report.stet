@@ -12,36 +12,68 @@ import ./slips
 import ./swaps
 import ./wording { listed }
 
-pub data Report { text: Text, impossible_count: Int }
+// There's a section for each row, which is empty if the row isn't listed.
+pub data Report { sections: List<Text>, summary: Text, impossible_count: Int }
+
+pub fn Report.text(self) -> Text { "{@sections.join("")}{@summary}" }
 
 // With `shows_ranges`, the report lists the possible entries too.
 pub fn check(rows: [Row], shows_ranges: Bool = false) -> Report {
   claim result.impossible_count == rows.count(row => not row.entry.is_possible())
+  claim result.sections.size == rows.size
+  claim every at, row in rows {
+    is_true_of(result.sections[at], row, row.entry.is_possible(), shows_ranges)
+  }
 
   is_possible = rows.map(row => row.entry.is_possible())
   mix_ups = swaps.find(rows, is_possible)
-  var text = "", impossible_count = 0, untested_count = 0
+  var sections = List<Text>(), impossible_count = 0, untested_count = 0
   for at, row in rows {
+    invariant sections.size == at
+    invariant every done in 0..at {
+      is_true_of(sections[done], rows[done], is_possible[done], shows_ranges)
+    }
+
     if not is_possible[at] {
       impossible_count += 1
       described = mix_ups[at].map(mix_up => mix_up.description(rows, at))
-      text.add(section(row, "impossible", diagnosis(row.entry) + explanations(row, described)))
+      sections.push(section(row, "impossible", diagnosis(row.entry) + explanations(row, described)))
     } else if not can_clash(row.entry) {
       untested_count += 1
-      if shows_ranges { text.add(section(row, untested, "")) }
-    } else if shows_ranges {
-      text.add(section(row, "possible", narrowed(row.entry)))
+      sections.push(if shows_ranges { section(row, untested, "") } else { "" })
+    } else {
+      sections.push(if shows_ranges { section(row, "possible", narrowed(row.entry)) } else { "" })
     }
   }
 
-  text.add(
-    "{rows.size.with_noun("entry", "entries")}: {impossible_count.with_commas()} impossible, "
-  )
-  text.add("{(rows.size - impossible_count - untested_count).with_commas()} possible")
-  text.add(
-    if untested_count > 0 { ", {untested_count.with_commas()} with {untested}.\n" } else { ".\n" }
-  )
-  Report { text, impossible_count }
+  Report {
+    sections,
+    summary: summary(rows.size, impossible_count, untested_count),
+    impossible_count,
+  }
+}
+
+// A row is called impossible, under its own line number, just if it is.
+pub spec fn is_true_of(section: [u8], row: Row, is_possible: Bool, shows_ranges: Bool) -> Bool {
+  if not is_possible { return gives_verdict(section, row, "impossible") }
+  if not shows_ranges { return section.size == 0 }
+  gives_verdict(section, row, "possible") or gives_verdict(section, row, "too few figures to test")
+}
+
+// The section's first line begins with the row's number, and ends with the verdict.
+spec fn gives_verdict(section: [u8], row: Row, verdict: [u8]) -> Bool {
+  opaque
+  first = section.cut('\n').0
+  number = "Line " + signed_decimal(row.line)
+  (first.starts_with(number + ":") or first.starts_with(number + ","))
+    and first.ends_with(": " + verdict)
+}
+
+fn summary(total: Int, impossible_count: Int, untested_count: Int) -> Text {
+  possible_count = total - impossible_count - untested_count
+  counts = "{impossible_count.with_commas()} impossible, {possible_count.with_commas()} possible"
+  rest = if untested_count > 0 { ", {untested_count.with_commas()} with {untested}" } else { "" }
+  "{total.with_noun("entry", "entries")}: {counts}{rest}.\n"
 }
 
 const untested = "too few figures to test"
@@ -57,7 +89,13 @@ fn can_clash(entry: Entry) -> Bool {
 }
 
 fn section(row: Row, verdict: Str, body: Str) -> Text {
-  "{heading(row)}: {verdict}\n{indented(body)}\n"
+  proved require not verdict.has('\n')
+  claim gives_verdict(result, row, verdict)
+
+  first = "Line {row.line}{labels(row)}: {verdict}"
+  rest = "{indented(body)}\n"
+  proof cut_join(first, '\n', rest)
+  "{first}\n{rest}"
 }
 
 fn narrowed(entry: Entry) -> Text {
@@ -74,10 +112,13 @@ fn narrowed(entry: Entry) -> Text {
   unicode.format_table(lines, [])
 }
 
-fn heading(row: Row) -> Text {
-  labels = [row.table_name, row.model, row.term].filter(label => not label.is_empty())
-  if labels.is_empty() { return "Line {row.line}" }
-  printf.replace_control_chars("Line {row.line}, {labels.join(", ")}")
+// Returns the row's labels, with a comma before each. They can't start a line of their own.
+fn labels(row: Row) -> Text {
+  claim result.is_empty() or result.starts_with(",")
+  claim not result.has('\n')
+
+  given = [row.table_name, row.model, row.term].filter(label => not label.is_empty())
+  if given.is_empty() { "" } else { ", {printf.replace_control_chars(given.join(", "))}" }
 }
 
 fn diagnosis(entry: Entry) -> Text {

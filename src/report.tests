@@ -42,13 +42,13 @@ test "a figure that's impossible by itself needs no other" {
 
 test "a label can't send control characters to the terminal" {
   rows = sheet.read("term,se\n\"a\u{1b}[2J\nb\",-1\n", Settings {})
-  expect check(rows).text.starts_with("Line 2, a\u{fffd}[2J\u{fffd}b: impossible\n")
+  expect check(rows).text().starts_with("Line 2, a\u{fffd}[2J\u{fffd}b: impossible\n")
 }
 
 test "entries that nothing could contradict are counted apart" {
   rows = sheet.read("estimate,se,t,stars\n1,1,,?\n1,,,*\n,1,1,?\n1,,1,?\n,,2,*\n2,1,,*\n", usual)
   expect rows.map(row => can_clash(row.entry)) == [false, false, false, true, true, true]
-  expect check(rows).text
+  expect check(rows).text()
     == "6 entries: 0 impossible, 3 possible, 3 with too few figures to test.\n"
 }
 
@@ -66,7 +66,7 @@ test "any two entries get a full report, with an exact count" (first: Sample, se
     first.settings(),
   )
   report = check(rows, shows_ranges: true)
-  expect report.text.count(": impossible\n  Contradiction:\n") == report.impossible_count
+  expect report.text().count(": impossible\n  Contradiction:\n") == report.impossible_count
 }
 
 // Reads the ranges at the end of one of an argument's lines, after the words that lead up to them.
@@ -117,5 +117,5 @@ test "a damaged file is refused or checked, and never causes a panic" (position:
     return
   }
 
-  expect check(rows, shows_ranges: true).text.contains(" possible")
+  expect check(rows, shows_ranges: true).text().contains(" possible")
 }

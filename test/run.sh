@@ -28,5 +28,13 @@ expect_text out 'Line 2: impossible'
 expect_exit 2 "$PROGRAM" missing
 expect_text err 'no such file or folder'
 
+expect_exit 2 "$PROGRAM" good.csv --no-such-option
+
+# A report that's lost mustn't look like a verdict.
+if [ -w /dev/full ]; then
+  expect_exit 3 sh -c '"$PROGRAM" bad.csv > /dev/full'
+  expect_text err 'the report is incomplete'
+fi
+
 expect_exit 0 "$PROGRAM" --help
 expect_text out usage
