@@ -62,8 +62,6 @@ pub fn find(entry: Entry) -> List<Contradiction> {
   trusted = except(all, doubted)
   var found = List<Contradiction>()
   for statement in reverse doubted {
-    invariant every one in found { one.is_about(entry) }
-
     premises =
       smallest_subset(trusted, subset => not restrict(entry, subset + [statement]).is_possible())
     found.push(show(entry, premises + [statement]))

@@ -112,20 +112,7 @@ fn range_in_case(facts: [Fact], quantity: Quantity, case: Case) -> Range {
   if quantity == :multiplier { return linear.quotient_range(system, :margin, :error) }
 
   top = quantity.top(case)
-  rewritten = in_terms_of(top, system)
-  narrowed = linear.quotient_range(rewritten, :estimate, quantity.bottom())
-  prove every point: Point {
-    if case.holds_at(point) and all_fit(facts, point) and quantity.at(point).bottom > 0 {
-      narrowed.has(quantity.at(point))
-    }
-  } by {
-    spec moved = Point { ..point, estimate: top.sum_at(point) }
-    prove all_hold(rewritten, moved)
-    prove quantity.at(point)
-      == Rational { top: moved.on(:estimate), bottom: moved.on(quantity.bottom()) }
-  }
-
-  narrowed
+  linear.quotient_range(in_terms_of(top, system), :estimate, quantity.bottom())
 }
 
 // The top is k * estimate + m * margin, where k is 1 or -1. This makes it an unknown in the

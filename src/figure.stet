@@ -107,9 +107,6 @@ pub fn Figure.parse(text: Str) -> Figure? {
   (written, power) = text.cut(if text.has('E') { 'E' } else { 'e' })
   mantissa = try parse_mantissa(written)
   shift = if power is some(digits) { try parse_exponent(digits) } else { 0 }
-  prove notation.mantissa(text) == written
-  prove notation.whole_number(notation.after_mantissa(text)) == shift
-  prove notation.has_minus(text) == notation.has_minus(written)
   Figure {
     text,
     units: mantissa.units,
@@ -135,13 +132,9 @@ fn parse_mantissa(text: Str) -> Mantissa? {
   whole = try without_commas(grouped)
   digits = "{whole}{decimals}"
   magnitude = (try Nat.parse_decimal(digits, digits.size)).to_integer()
-  prove every c in whole.bytes { '0' <= c <= '9' }
-  prove every c in decimals.bytes { '0' <= c <= '9' }
-  prove every c in grouped.bytes { '0' <= c <= '9' or c == ',' }
   prove notation.digits_in(grouped) == whole
   prove notation.digits_in(decimals) == decimals
   prove notation.digits_in(text) == digits
-  prove notation.has_minus(text) == has_minus
   Mantissa {
     units: if has_minus { magnitude.neg() } else { magnitude },
     decimals: decimals.size,

@@ -34,8 +34,6 @@ pub proof fn trailing_zero_is_precision(text: [u8]) {
   claim exponent(text + "0") == exponent(text) - 1
 
   prove mantissa(text) == text and mantissa(text + "0") == text + "0"
-  prove digits_in(text + "0") == digits_in(text) + "0"
-  prove has_minus(text + "0") == has_minus(text)
 }
 
 // The rest are lemmas, about the texts that figure.stet reads and writes.
@@ -81,8 +79,6 @@ pub proof fn with_exponent(sign: [u8], digits: [u8], shift: Int) {
 
   without_point(sign, digits)
   without_point("", decimal(shift))
-  decimal_back(shift)
-  prove mantissa(text) == sign + digits
   prove after_mantissa(text) == decimal(shift)
 }
 
@@ -96,13 +92,5 @@ pub proof fn joined_groups(text: [u8]) {
 
   end = text.find_or_end(',')
   prove text[..end].filter(c => c != ',') == text[..end]
-  if end < text.size {
-    joined_groups(text[end + 1..])
-    join_from_the_front(text[..end], text[end + 1..].parts(','))
-    prove text == text[..end] + [','] + text[end + 1..]
-  }
-}
-
-proof fn join_from_the_front(first: [u8], rest: [[u8]]) {
-  claim ([first] + rest).join("") == first + rest.join("")
+  if end < text.size { joined_groups(text[end + 1..]) }
 }

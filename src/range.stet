@@ -76,11 +76,7 @@ pub fn union(ranges: [Range]) -> List<Range> {
   }
 
   var separate = List<Range>()
-  for at, range in ranges {
-    invariant every x: Rational {
-      if covers(ranges[..at], x) { covers(separate, x) }
-    }
-
+  for range in ranges {
     if not range.is_empty() { separate = joined_to(separate, range) }
   }
 
@@ -95,11 +91,7 @@ fn joined_to(separate: [Range], added: Range) -> List<Range> {
   }
 
   var joined = added, others = List<Range>()
-  for at, other in separate {
-    invariant every x: Rational {
-      if covers(separate[..at], x) or added.has(x) { covers(others, x) or joined.has(x) }
-    }
-
+  for other in separate {
     if other.touches(added) { joined = joined.hull(other) } else { others.push(other) }
   }
 

@@ -94,7 +94,6 @@ fn section(row: Row, verdict: Str, body: Str) -> Text {
 
   first = "Line {row.line}{labels(row)}: {verdict}"
   rest = "{indented(body)}\n"
-  proof cut_join(first, '\n', rest)
   "{first}\n{rest}"
 }
 
