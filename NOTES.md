@@ -11,6 +11,9 @@
 - **Must all of a table's entries share one unrounded cutoff?** Each entry is judged by itself, so
   with `--df 30+` two entries may pass on different degrees of freedom. That can miss a
   contradiction between rows, but can't invent one.
+- **Can a standard error be exactly zero?** It's taken that it can, for a coefficient that was fixed
+  or dropped, since the spec puts not accusing an author first. So an unmarked entry with no ratio
+  passes if that could print it, even when it shows no error, or one of -0.00.
 
 ## Rules that must always hold
 1. No author is wrongly accused: an entry is called impossible only when no unrounded values could
@@ -19,13 +22,15 @@
    produces all of its figures at once.
 3. A trailing zero is stated precision: 0.50 says more than 0.5.
 4. Each contradiction names the printed figures involved, and the ranges that it shows really fail
-   to meet, even as they're rounded for the report.
-5. An explanation is offered only if the entry would pass with that mistake undone, and it never
-   changes the verdict.
+   to meet, even as they're rounded for the report. No range in the report leaves out a value that
+   its figures allow.
+5. An explanation is offered only if the entry would pass with that mistake undone, just as it's
+   worded, and it never changes the verdict.
 6. A cell that can't be read is never skipped or guessed at.
 
 ## Other rules
 - A tie may go either way, both in rounding and at a star's cutoff.
+- A figure that was cut short to 0.45 was less than 0.46.
 - -0.00 isn't positive, but 0.00 may have either sign.
 - An entry with no mark and no ratio may be a fixed coefficient, whose error is exactly zero and
   whose limits equal it. It passes if that would print all its figures, and the ranges in the report

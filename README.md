@@ -61,13 +61,35 @@ short or rounding twice, another confidence level, and Student's t in place of t
 reverse. One that fits is a lead, and may fit by chance. Rows that were swapped whole can't be seen.
 
 ## What's proved, and what isn't
-- **Proved:** given an entry's digits and its cutoffs' ranges, it's called impossible only if no
-  fractions, with a positive standard error, could produce it. The arithmetic is exact, and each
-  figure stands for just what's within half a unit of its last digit.
-- **Checked on every run:** an entry passes only once unrounded values have been found that produce
-  all its figures. The two ranges that a contradiction compares don't meet, even after rounding. An
-  explanation is only given after the entry has passed with it undone.
-- **Only tested:** reading the file, the figures and the cutoffs; which quantity each column stands
-  for; whether two cutoffs are the same; the critical values for a level, which use floating point
-  and are then widened; the allowance for a fixed coefficient; the narrowed ranges; which figures a
-  contradiction names; which explanations are tried; and the report's wording.
+Unrounded values are fractions here, with a positive standard error, or else with one of exactly
+zero for a fixed coefficient. All the arithmetic on them is exact.
+
+**Proved**
+- A figure stands for just what's within half a unit of the last digit in its text, trailing zeros
+  included. Each cell's number becomes its own column's figure, or else the row is refused. Taking
+  the brackets and the mark off a cell, and which texts are accepted as numbers, are only tested.
+- Given its figures, its mark and its cutoffs' ranges, an entry is called impossible only if no
+  values could produce it, even as a fixed coefficient.
+- The report calls a row impossible, under that row's number, just if that's its verdict. The command
+  checks all the rows that it read. Unless it exits with 3, it prints that whole report, and exits
+  with 1 just if some row is impossible. Splitting the file into numbered rows is only tested.
+- A contradiction names only what's in the entry, and its "must be" range leaves out no value that
+  those figures allow. A range from `--ranges` leaves out no value that the entry allows. Both hold
+  after rounding for display. That they're no wider than they need be, and putting them in words,
+  are only tested.
+
+**Checked on every run,** and it's proved that the check can't be skipped
+- An entry passes only once values have been found that produce all its figures.
+- The two ranges in a contradiction have no number in common, even after rounding.
+- A swap is offered only after both rows have passed with just those parts moved back, and a shift
+  after this row has. A slip within an entry is offered only after the mended entry has passed.
+  Dropping added zeros changes neither the number nor its sign.
+
+**Only tested**
+- That an explanation's words describe the change that passed. The tests read each one from the
+  report, make that change to the file, and check it again. That also covers the explanations by
+  other rounding or other cutoffs, which have no proof.
+- That each impossible entry gets a contradiction, with no figure to spare; which explanations are
+  tried; which entries have too few figures to test; and the report's other wording.
+- Reading the header and the cutoffs; which quantity each column stands for; whether two cutoffs are
+  the same; and the critical values for a level, which use floating point and are then widened.
