@@ -24,6 +24,8 @@ Options is cli.Cli {
 
 fn main() -> u8 {
   // All the rows that were read are checked, and none is if any couldn't be read.
+  claim after sheet.read(_, _) returned _ { report.check called }
+  claim if sheet.read failed _ { result == 2 }
   claim before report.check(checked, _) {
     any sheet.read(_, _) returned rows { identical(checked, rows) }
   }
