@@ -79,3 +79,9 @@ test "a mark or a ratio shows that a coefficient isn't fixed" {
   expect not entry_of(each("1.000*,0.000,,,", "1.000,0.000,0.00,,", "1.000***,-0.000,,,"))
     .is_possible()
 }
+
+test "critical values that are printed to different precisions needn't be one number" {
+  // The stars' cutoff may be 1.96, which a ratio of 1.98 passes, while the limits use 2.
+  settings = Settings { stars: "* t>2", confidence: "2.000se" }
+  expect entry_of("0.1980*,0.1000,,-0.0020,0.3980", settings).is_possible()
+}
