@@ -85,3 +85,18 @@ test "critical values that are printed to different precisions needn't be one nu
   settings = Settings { stars: "* t>2", confidence: "2.000se" }
   expect entry_of("0.1980*,0.1000,,-0.0020,0.3980", settings).is_possible()
 }
+
+test "an honest author is never accused, however the critical values are rounded" {
+  // These are in thousandths, and the error is 1.
+  (star_cutoff, multiplier) = (each(1960, 2000, 2042), each(1960, 2000, 2042))
+  ratio = each(1950, 1980, 2020, 2050)
+  stated = printed(star_cutoff, 1000, each(0..4), true)
+  confidence = printed(multiplier, 1000, each(0..4), true)
+
+  // One figure in both places stands for one number, as NOTES.md says.
+  if stated == confidence and star_cutoff != multiplier { return }
+  mark = if ratio > star_cutoff { "*" } else { "" }
+  line = "{ratio}e-3{mark},1.000,,{ratio - multiplier}e-3,{ratio + multiplier}e-3"
+  expect entry_of(line, Settings { stars: "* t>{stated}", confidence: "{confidence}se" })
+    .is_possible()
+}
