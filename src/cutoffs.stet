@@ -37,8 +37,13 @@ pub fn Settings.parse(self) -> Cutoffs {
 
 fn is_unused(setting: Str) -> Bool { setting.is_empty() or squeezed(setting) == "none" }
 
-// Whether the two are one unrounded number, as p<0.05 and 95% are in the same entry.
+// Whether the two are one unrounded number, as p<0.05 and 95% are in the same entry. A critical
+// value has to be printed to the same precision, since t>2 may be 1.96 where 2.000se can't be.
 pub fn Cutoff.is_same_as(self, other: Cutoff) -> Bool {
+  @states_same_as(other) and (@basis == :level or @low.compare(other.low) == 0)
+}
+
+fn Cutoff.states_same_as(self, other: Cutoff) -> Bool {
   @basis == other.basis and @stated.compare(other.stated) == 0
 }
 
@@ -63,7 +68,7 @@ fn parse_legend(text: Str, freedom: Freedom?) -> List<Grade> {
   var grades = List<Grade>()
   for piece in text.split_in(ascii_set(",;")) {
     grade = parse_grade(unicode.trim(piece), freedom)
-    if grades.any(other => other.mark == grade.mark or other.cutoff.is_same_as(grade.cutoff)) {
+    if grades.any(other => other.mark == grade.mark or other.cutoff.states_same_as(grade.cutoff)) {
       fail BadCutoff { message: "the star cutoffs \"{text}\" repeat a mark or a cutoff" }
     }
 

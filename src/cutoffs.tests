@@ -27,7 +27,7 @@ test "a cutoff that could be misread is refused" {
   expect legend(each("", "p<0.05", "* 0.05", "* p>0.05", "* t<2", "* p<0.05,"))
     .starts_with("can't read")
   expect legend(each("* p<0", "* p<5", "* 100%", "* p<1e999")).contains("less than 1")
-  expect legend(each("* p<0.1, * p<0.05", "* p<0.1, ** 10%")).contains("repeat")
+  expect legend(each("* p<0.1, * p<0.05", "* p<0.1, ** 10%", "* t>2, ** t>2.0")).contains("repeat")
   expect legend("* p<0.1, ** t>2").contains("mix")
   expect legend("* t>0").contains("positive")
   expect legend("* p<0.1", none).contains("needs the degrees of freedom")
