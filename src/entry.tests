@@ -100,3 +100,14 @@ test "an honest author is never accused, however the critical values are rounded
   expect entry_of(line, Settings { stars: "* t>{stated}", confidence: "{confidence}se" })
     .is_possible()
 }
+
+test "a mark beyond the limits' own level has to agree with them too" {
+  rough = Settings { ..usual, freedom: "3+" }
+  expect not entry_of("0.300***,,,-0.010,0.610", rough).is_possible()
+  expect not entry_of("0.300,,,0.010,0.590", rough).is_possible()
+}
+
+test "a mark has to reach the cutoffs of the weaker marks too" {
+  settings = Settings { stars: "* t>1.65, ** t>2" }
+  expect not entry_of(",,1.55**,,", settings).is_possible()
+}
