@@ -43,6 +43,13 @@ pub fn Cutoff.is_same_as(self, other: Cutoff) -> Bool {
   @states_same_as(other) and (@basis == :level or @low.compare(other.low) == 0)
 }
 
+// Whether this critical value can't be below the other, however roughly the two are known. A
+// smaller level has a larger one, whatever the degrees of freedom.
+pub fn Cutoff.is_at_least(self, other: Cutoff) -> Bool {
+  @is_same_as(other)
+    or (@basis == :level and other.basis == :level and @stated.compare(other.stated) < 0)
+}
+
 fn Cutoff.states_same_as(self, other: Cutoff) -> Bool {
   @basis == other.basis and @stated.compare(other.stated) == 0
 }

@@ -44,22 +44,24 @@ spec fn has_margin(point: Point, cutoff: Cutoff) -> Bool {
   cutoff.low.gap_to(multiplier) >= 0 and cutoff.high.gap_to(multiplier) <= 0
 }
 
-// The ratio reaches its mark's cutoff, and doesn't pass the next. A tie may go either way.
+// The ratio reaches the cutoffs of its mark and the weaker ones, and passes none of the rest. A tie
+// may go either way.
 spec fn Entry.has_stars(self, point: Point, stars: Stars) -> Bool {
-  (stars.rank == 0 or @reaches(point, stars.legend[stars.rank - 1].cutoff))
-    and (stars.rank == stars.legend.size or @stays_within(point, stars.legend[stars.rank].cutoff))
+  (every grade in stars.legend[..stars.rank] { @reaches(point, grade.cutoff) })
+    and every grade in stars.legend[stars.rank..] { @stays_within(point, grade.cutoff) }
 }
 
+// A ratio that reaches the limits' own cutoff, or a higher one, has limits that leave zero out.
 spec fn Entry.reaches(self, point: Point, cutoff: Cutoff) -> Bool {
   leaves_out_zero = point.estimate - point.margin >= 0 or point.estimate + point.margin <= 0
   cutoff.low.gap_to(Quantity.absolute_ratio.at(point)) >= 0
-    and (not @sets_limits(cutoff) or leaves_out_zero)
+    and (if @confidence is some(own) and cutoff.is_at_least(own) { leaves_out_zero } else { true })
 }
 
 spec fn Entry.stays_within(self, point: Point, cutoff: Cutoff) -> Bool {
   includes_zero = point.estimate - point.margin <= 0 <= point.estimate + point.margin
   cutoff.high.gap_to(Quantity.absolute_ratio.at(point)) <= 0
-    and (not @sets_limits(cutoff) or includes_zero)
+    and (if @confidence is some(own) and own.is_at_least(cutoff) { includes_zero } else { true })
 }
 
 // If a star's cutoff is also the one for the limits, then however roughly it's known, the star says

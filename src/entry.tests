@@ -111,3 +111,21 @@ test "a mark has to reach the cutoffs of the weaker marks too" {
   settings = Settings { stars: "* t>1.65, ** t>2" }
   expect not entry_of(",,1.55**,,", settings).is_possible()
 }
+
+test "marks and limits pass together just if some p-value gives both" {
+  (confidence, rank) = (each(80, 90, 93, 95, 99), each(0..=3))
+  (sign, leaves_out_zero) = (each(1, -1), each(true, false))
+
+  // These p-values are in thousandths, with one in each gap between the levels.
+  is_honest = [5, 30, 60, 80, 150, 500].any(p => {
+    [100, 50, 10].count(level => p < level) == rank
+      and (p < 1000 - 10 * confidence) == leaves_out_zero
+  })
+
+  // With so little known of the cutoffs, a ratio a hundredth off the margin can have any mark.
+  near = if leaves_out_zero { 3 } else { -3 }
+  limits = [sign * near, sign * (600 - near)].sorted().map(limit => "{limit}e-3").join(",")
+  settings = Settings { ..usual, confidence: "{confidence}%", freedom: "1+" }
+  expect entry_of("{sign * 300}e-3{"*".repeat(rank)},,,{limits}", settings).is_possible()
+    == is_honest
+}
