@@ -37,9 +37,10 @@
   allow for it.
 - A level's critical value is widened to the three-place decimals on each side, so 95% allows both
   1.959964 and a textbook's 1.96. A level has to be at least 1e-12.
-- If the limits have the same cutoff as an entry's mark or the next one, such as 95% and p<0.05, the
-  mark has to agree with whether the limits include zero. Two critical values are the same only if
-  they're printed to the same precision. Other cutoffs vary separately in their ranges.
+- A mark has to reach the cutoffs of the weaker marks too, and stay within all the stronger ones.
+- Where both are set by levels, the mark has to agree with whether the limits include zero: 95%
+  limits leave it out if p<0.05 or p<0.01, and include it if p>0.05 or p>0.1. The same goes for a
+  critical value that's given for both, to the same precision.
 - As few figures as possible are doubted, with one contradiction shown for each. In a tie, stars are
   doubted first, then limits, ratio, error and estimate, and the confidence cutoff last.
 - A swap is looked for within a table, in the same model or the same term: with the next entry on

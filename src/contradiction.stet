@@ -7,19 +7,17 @@ import ./parts { Part, Statement, restrict, statements }
 import ./range { Range, covers }
 
 // The premises confine the disputed statement's quantity to the `implied` ranges, which miss the
-// one that it states. Without any one of the premises, they wouldn't. The premises' stars and
-// limits may also have a `shared_cutoff`.
+// one that it states. Without any one of the premises, they wouldn't. If their stars and
+// confidence cutoff together say whether the limits include zero, that's the `link`.
 pub type Contradiction {
   pub readonly premises: List<Statement>,
-  pub readonly shared_cutoff: Fact?,
+  pub readonly link: Fact?,
   pub readonly disputed: Statement,
   pub readonly implied: List<Range>,
 }
   // The implied ranges follow from what's named, and leave out no value that it allows.
   claim every point: Point {
-    if grants(@premises, @shared_cutoff, point) {
-      @disputed.fact.quantity.is_within(@implied, point)
-    }
+    if grants(@premises, @link, point) { @disputed.fact.quantity.is_within(@implied, point) }
   }
 
   // There's a range to show, and it has no number in common with the disputed one.
@@ -28,12 +26,12 @@ pub type Contradiction {
 
   // No author could honestly have printed the named figures, even for a fixed coefficient.
   claim every point: Point {
-    not (grants(@premises, @shared_cutoff, point) and @disputed.fact.holds_at(point))
+    not (grants(@premises, @link, point) and @disputed.fact.holds_at(point))
   }
 
-pub spec fn grants(premises: [Statement], shared_cutoff: Fact?, point: Point) -> Bool {
+pub spec fn grants(premises: [Statement], link: Fact?, point: Point) -> Bool {
   is_result(point)
-    and (if shared_cutoff is some(fact) { fact.holds_at(point) } else { true })
+    and (if link is some(fact) { fact.holds_at(point) } else { true })
     and every premise in premises { premise.fact.holds_at(point) }
 }
 
@@ -41,8 +39,7 @@ pub spec fn grants(premises: [Statement], shared_cutoff: Fact?, point: Point) ->
 pub spec fn Contradiction.is_about(self, entry: Entry) -> Bool {
   @disputed.is_made_by(entry)
     and all_made_by(@premises, entry)
-    and (@shared_cutoff is none
-      or (has_both_cutoffs(@premises) and @shared_cutoff == entry.shared_cutoff()))
+    and (@link is none or (has_both_cutoffs(@premises) and @link == entry.link()))
 }
 
 spec fn all_made_by(named: [Statement], entry: Entry) -> Bool {
@@ -85,8 +82,8 @@ fn show(entry: Entry, conflict: [Statement]) -> Contradiction {
 
   for disputed in conflict.reversed() {
     premises = except(conflict, [disputed])
-    shared_cutoff = if has_both_cutoffs(premises) { entry.shared_cutoff() } else { none }
-    known = facts_of(premises, shared_cutoff)
+    link = if has_both_cutoffs(premises) { entry.link() } else { none }
+    known = facts_of(premises, link)
     if disputed.fact.spares_fixed and facts.find_fixed_values(known) is not none { continue }
     exact = facts.narrow(known, disputed.fact.quantity)
     if exact.is_empty() or not misses(exact, disputed.fact.range) { continue }
@@ -96,7 +93,7 @@ fn show(entry: Entry, conflict: [Statement]) -> Contradiction {
     loop {
       implied = range.all_rounded_outward(exact, places)
       if misses(implied, disputed.fact.range) {
-        return Contradiction { premises, shared_cutoff, disputed, implied }
+        return Contradiction { premises, link, disputed, implied }
       }
 
       places += 1
@@ -110,13 +107,13 @@ fn has_both_cutoffs(premises: [Statement]) -> Bool {
   premises.any(one => one.which == :stars) and premises.any(one => one.which == :confidence)
 }
 
-fn facts_of(premises: [Statement], shared_cutoff: Fact?) -> List<Fact> {
+fn facts_of(premises: [Statement], link: Fact?) -> List<Fact> {
   claim every point: Point {
-    if grants(premises, shared_cutoff, point) { facts.all_fit(result, point) }
+    if grants(premises, link, point) { facts.all_fit(result, point) }
   }
 
   var known = premises.map(premise => premise.fact)
-  if shared_cutoff is some(fact) { known.push(fact) }
+  if link is some(fact) { known.push(fact) }
   known
 }
 

@@ -39,7 +39,7 @@ fn is_unused(setting: Str) -> Bool { setting.is_empty() or squeezed(setting) == 
 
 // Whether the two are one unrounded number, as p<0.05 and 95% are in the same entry. A critical
 // value has to be printed to the same precision, since t>2 may be 1.96 where 2.000se can't be.
-pub fn Cutoff.is_same_as(self, other: Cutoff) -> Bool {
+fn Cutoff.is_same_as(self, other: Cutoff) -> Bool {
   @states_same_as(other) and (@basis == :level or @low.compare(other.low) == 0)
 }
 

@@ -2,7 +2,7 @@
 import ./cutoffs { Cutoff, Grade }
 import ./facts { Fact, Quantity, is_estimated, is_fixed }
 import ./figure { Figure }
-import ./fraction { Fraction }
+import ./fraction { Fraction, Rational }
 import ./linear { Point }
 import ./range { End, Range }
 
@@ -64,12 +64,6 @@ spec fn Entry.stays_within(self, point: Point, cutoff: Cutoff) -> Bool {
     and (if @confidence is some(own) and own.is_at_least(cutoff) { includes_zero } else { true })
 }
 
-// If a star's cutoff is also the one for the limits, then however roughly it's known, the star says
-// whether the limits leave zero out.
-fn Entry.sets_limits(self, cutoff: Cutoff) -> Bool {
-  @confidence is some(confidence) and confidence.is_same_as(cutoff)
-}
-
 pub fn Entry.is_possible(self) -> Bool {
   // An entry is called impossible only when no unrounded values could produce it.
   claim if not result {
@@ -118,7 +112,7 @@ fn Entry.star_facts(self, stars: Stars) -> List<Fact> {
 }
 
 // What the stars say about the limits beyond what the two cutoffs' ranges do, if anything.
-pub fn Entry.shared_cutoff(self) -> Fact? {
+pub fn Entry.link(self) -> Fact? {
   claim if result is some(fact) {
     every point: Point {
       if @meets_cutoffs(point) { fact.holds_at(point) }
@@ -129,28 +123,43 @@ pub fn Entry.shared_cutoff(self) -> Fact? {
 }
 
 fn Entry.reach_fact(self, stars: Stars) -> Fact? {
+  own = try @confidence
   one = End { value: Fraction.whole(1) }
   var reach = Range {}
-  if stars.reached() is some(cutoff) and @sets_limits(cutoff) { reach.low = one }
-  if stars.missed() is some(cutoff) and @sets_limits(cutoff) { reach.high = one }
+  if stars.reached().any(grade => grade.cutoff.is_at_least(own)) { reach.low = one }
+  if stars.missed().any(grade => own.is_at_least(grade.cutoff)) { reach.high = one }
   if reach.low is none and reach.high is none { return none }
   Fact { quantity: :reach, range: reach, spares_fixed: stars.rank == 0 }
 }
 
 pub fn Entry.may_be_fixed(self) -> Bool { facts.find_fixed_values(@facts()) is not none }
 
-// The absolute ratios that can earn these stars.
+// The absolute ratios that can earn these stars. Every cutoff counts, since a coarse t>2 allows
+// less than t>1.65 does.
 pub fn Stars.range(self) -> Range {
-  Range {
-    low: @reached().map(cutoff => End { value: cutoff.low }),
-    high: @missed().map(cutoff => End { value: cutoff.high }),
+  claim every x: Rational {
+    result.has(x)
+      == (x.bottom > 0
+        and (every grade in @reached() { grade.cutoff.low.gap_to(x) >= 0 })
+        and every grade in @missed() { grade.cutoff.high.gap_to(x) <= 0 })
   }
+
+  var ratios = Range {}
+  for grade in @reached() {
+    ratios = ratios.intersection(Range { low: End { value: grade.cutoff.low } })
+  }
+
+  for grade in @missed() {
+    ratios = ratios.intersection(Range { high: End { value: grade.cutoff.high } })
+  }
+
+  ratios
 }
 
 pub fn Stars.mark(self) -> Text? { @legend.get(@rank - 1)?.mark }
 
-fn Stars.reached(self) -> read Cutoff? { @legend.get(@rank - 1)?.cutoff }
-fn Stars.missed(self) -> read Cutoff? { @legend.get(@rank)?.cutoff }
+fn Stars.reached(self) -> [Grade] { @legend[..@rank] }
+fn Stars.missed(self) -> [Grade] { @legend[@rank..] }
 
 pub spec fn Stars.is_marked(self, mark: [u8]) -> Bool {
   if mark.size == 0 { @rank == 0 } else { @rank > 0 and @legend[@rank - 1].mark == mark }

@@ -45,9 +45,7 @@ pub fn Range.is_empty(self) -> Bool {
 
 // Returns the numbers that are in both ranges.
 pub fn Range.intersection(self, other: Range) -> Range {
-  claim every x: Rational {
-    if @has(x) and other.has(x) { result.has(x) }
-  }
+  claim every x: Rational { result.has(x) == (@has(x) and other.has(x)) }
 
   Range { low: tighter(@low, other.low, 1), high: tighter(@high, other.high, -1) }
 }
@@ -173,6 +171,13 @@ pub fn Range.sample(self) -> Fraction {
 // Returns the end that allows less. `inward` is 1 for two low ends, and -1 for two high ones.
 fn tighter(first: End?, second: End?, inward: Int) -> End? {
   claim result == first or result == second
+  claim every end in [first, second] {
+    if end is some(other) {
+      result is some(tight)
+        and (inward != 1 or other.allows_all_above(tight))
+        and (inward != -1 or other.allows_all_below(tight))
+    }
+  }
 
   a = first else return second
   b = second else return first

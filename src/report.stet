@@ -144,10 +144,11 @@ fn explanations(row: Row, mix_ups: [Text]) -> Text {
 }
 
 fn argument(found: Contradiction) -> Text {
-  Contradiction { premises, shared_cutoff, disputed, implied } = found
+  Contradiction { premises, link, disputed, implied } = found
   var lines: List<List<Text>> = premises.map(premise => [name(premise), "means {meaning(premise)}"])
-  if shared_cutoff is not none {
-    lines.push(["the same cutoff", "sets both the stars and the limits"])
+  if link is some(fact) {
+    sense = if fact.range.low is not none { "leave zero out" } else { "include zero" }
+    lines.push(["stars and confidence", "mean that the limits {sense}"])
   }
 
   subject = "{if premises.is_empty() { "any" } else { "so the" }} {disputed.fact.quantity.label}"

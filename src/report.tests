@@ -27,9 +27,12 @@ test "limits at another level are shown against the cutoff" {
     """
 }
 
-test "a cutoff that the stars share with the limits is pointed out" {
-  expect argued("0.300**,,,-0.010,", Settings { ..usual, freedom: "5+" })
-    .contains("sets both the stars and the limits")
+test "what the stars say about the limits is pointed out" {
+  rough = Settings { ..usual, freedom: "3+" }
+  expect argued("0.300{each("**", "***")},,,-0.010,", rough)
+    .contains("mean that the limits leave zero out")
+  expect argued("0.300{each("", "*")},,,0.010,", rough)
+    .contains("mean that the limits include zero")
 }
 
 test "a figure that's impossible by itself needs no other" {
