@@ -51,3 +51,11 @@ test "a mark is split off the end of a cell" {
   expect split_mark("1e+05†") == ("1e+05", "†")
   expect split_mark("+0.45") == ("+0.45", "")
 }
+
+test "stars at 95% and limits at 5% aren't taken at their word" {
+  settings = each(
+    Settings { stars: "* 90%, ** 95%, *** 99%", freedom: "normal" },
+    Settings { confidence: "5%", freedom: "normal" },
+  )
+  expect settings.parse() fails BadCutoff { .. }
+}
