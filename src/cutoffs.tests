@@ -1,3 +1,5 @@
+import big
+
 fn ends(cutoff: Cutoff) -> Text { "{cutoff.low.to_decimal(9)} {cutoff.high.to_decimal(9)}" }
 
 fn legend(text: Str, freedom: Freedom? = :normal) -> Text {
@@ -58,4 +60,20 @@ test "stars at 95% and limits at 5% aren't taken at their word" {
     Settings { confidence: "5%", freedom: "normal" },
   )
   expect settings.parse() fails BadCutoff { .. }
+}
+
+test "a percentage is read just if it gives the larger of its two possible critical values" {
+  percent = each(1..100)
+  stars = Settings { stars: "* {percent}%", freedom: "normal" }
+  limits = Settings { confidence: "{100 - percent}%", freedom: "normal" }
+  if percent > 50 {
+    expect each(stars, limits).parse() fails BadCutoff { .. }
+    return
+  }
+
+  cutoff = limits.parse().confidence else panic("it was given")
+  expect legend(stars.stars) == "* {ends(cutoff)}"
+
+  // Half of the normal distribution is within 0.6745 of zero.
+  expect cutoff.low.units(3, :floor).compare(big.Integer.from_int(674)) >= 0
 }
