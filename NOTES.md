@@ -51,6 +51,8 @@
   has at most three digits. A cell that's just a point is a missing figure.
 - Brackets around an estimate are refused, as are round ones around a limit, since they may mean a
   minus sign.
+- A star's percentage of over 50% is refused, as is a confidence of under 50%, since `** 95%` most
+  likely means p<0.05. A level that large can still be written as `p<0.6`.
 - Spaces in a cutoff are ignored, except between digits, so `--df '30 40'` is refused. So is an
   option of only spaces.
 - A row with no figures is a heading, and isn't counted.

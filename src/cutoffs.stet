@@ -1,4 +1,5 @@
 // The cutoffs behind a table's stars and confidence limits.
+import big { Integer }
 import unicode
 import ./critical { Freedom, Level }
 import ./figure { Figure }
@@ -58,7 +59,7 @@ fn Cutoff.states_same_as(self, other: Cutoff) -> Bool {
 fn parse_confidence(text: Str, freedom: Freedom?) -> Cutoff {
   key = squeezed(text)
   if key.strip_suffix("%") is some(number) and parse_percent(number) is some(coverage) {
-    return from_level(text, coverage.negated().plus(1), freedom)
+    return from_percentage(text, coverage.negated().plus(1), freedom)
   }
 
   if key.strip_suffix("se") is some(number) and Figure.parse(number) is some(figure) {
@@ -123,7 +124,7 @@ fn parse_grade(text: Str, freedom: Freedom?) -> Grade {
 fn parse_rule(text: Str, freedom: Freedom?) -> Cutoff? {
   key = squeezed(text).replace("≤", "<").replace("<=", "<").replace("≥", ">").replace(">=", ">")
   if key.strip_suffix("%") is some(number) {
-    return from_level(text, try parse_percent(number), freedom)
+    return from_percentage(text, try parse_percent(number), freedom)
   }
 
   if key.strip_prefix("p<") is some(number) {
@@ -151,6 +152,18 @@ fn squeezed(text: Str) -> Text {
 fn parse_percent(number: Str) -> Fraction? {
   figure = try Figure.parse(number)
   Fraction.decimal(figure.units, figure.exponent - 2)
+}
+
+// Papers call one cutoff both 5% and 95%, so a level of over a half was meant the other way round.
+fn from_percentage(text: Str, level: Fraction, freedom: Freedom?) -> Cutoff {
+  cutoff = from_level(text, level, freedom)
+  if level.compare(Fraction.decimal(Integer.from_int(5), -1)) > 0 {
+    fail BadCutoff {
+      message: "\"{text}\" looks the wrong way round: write p<0.05 as 5% for stars, and as 95% for limits",
+    }
+  }
+
+  cutoff
 }
 
 // A level is chosen and not measured, so it's exact.

@@ -1,5 +1,3 @@
-import big
-
 fn ends(cutoff: Cutoff) -> Text { "{cutoff.low.to_decimal(9)} {cutoff.high.to_decimal(9)}" }
 
 fn legend(text: Str, freedom: Freedom? = :normal) -> Text {
@@ -75,5 +73,5 @@ test "a percentage is read just if it gives the larger of its two possible criti
   expect legend(stars.stars) == "* {ends(cutoff)}"
 
   // Half of the normal distribution is within 0.6745 of zero.
-  expect cutoff.low.units(3, :floor).compare(big.Integer.from_int(674)) >= 0
+  expect cutoff.low.units(3, :floor).compare(Integer.from_int(674)) >= 0
 }
