@@ -47,3 +47,9 @@ test "dropping a negative zero's padding doesn't drop its sign" {
 test "a figure that's simply wrong has no explanation" {
   expect explained("0.453***,0.127,3.57,0.204,0.861").is_empty()
 }
+
+test "padding is found on a zero, and before an exponent" {
+  expect explained("0.0000,0.0100,0.30,,").any(words => words.starts_with("trailing zeros"))
+  expect explained("1.200E+03***,1.010E+02,12.2,,")
+    == ["trailing zeros were added to the estimate 12e2"]
+}
