@@ -1,3 +1,4 @@
+import ./cutoffs { Settings }
 import ./helpers { entry_of }
 
 fn explained(line: Str) -> List<Text> {
@@ -52,4 +53,24 @@ test "padding is found on a zero, and before an exponent" {
   expect explained("0.0000,0.0100,0.30,,").any(words => words.starts_with("trailing zeros"))
   expect explained("1.200E+03***,1.010E+02,12.2,,")
     == ["trailing zeros were added to the estimate 12e2"]
+}
+
+type Thousandths = Int where 1 <= it <= 3000
+type Places = Int where 0 <= it <= 3
+
+test "an honest entry that's spoiled only by added zeros is explained by them" (
+  estimate: Thousandths,
+  error: Thousandths,
+  places: [Places; 3],
+  zeros: [Places; 3],
+) {
+  (sign, power) = (each("", "-"), each("", "e-4", "E+04"))
+  values = [F64(estimate) / 1000.0, F64(error) / 1000.0, F64(estimate) / F64(error)]
+  padded = List.filled_by(3, at => {
+    point = if places[at] == 0 { "." } else { "" }
+    "{values[at].to_fixed(places[at])}{point}{"0".repeat(zeros[at])}"
+  })
+
+  entry = entry_of("{sign}{padded[0]}{power},{padded[1]}{power},{sign}{padded[2]},,", Settings {})
+  expect entry.is_possible() or find(entry).any(slip => slip.description.starts_with("trailing"))
 }
