@@ -84,15 +84,28 @@ pub fn Figure.of(units: Integer, exponent: Int, is_negative_zero: Bool = false) 
   Figure { text, units, exponent, is_negative_zero }
 }
 
+// Only the precision differs, and not the number or its sign.
+pub spec fn Figure.is_coarser_form_of(self, other: Figure) -> Bool {
+  @exponent >= other.exponent
+    and @units.value() * power(10, @exponent - other.exponent) == other.units.value()
+    and @is_negative_zero == other.is_negative_zero
+}
+
+// Drops the trailing zeros that come after the point, so 1.200e3 keeps just its 1 and its 2.
+pub fn Figure.without_padding(self) -> Figure {
+  claim result.is_coarser_form_of(self)
+
+  after_point = (@text.cut('.').1 else "").lower_ascii()
+  @without_zeros_past(@exponent + after_point.find_or_end('e'))
+}
+
 // Drops the trailing zeros whose places are smaller than ten to the power `exponent`.
 pub fn Figure.without_zeros_past(self, exponent: Int) -> Figure {
-  // Only the precision changes, and not the number or its sign.
-  claim @exponent <= result.exponent <= max(@exponent, exponent)
-  claim result.units.value() * power(10, result.exponent - @exponent) == @units.value()
-  claim result.is_negative_zero == @is_negative_zero
+  claim result.is_coarser_form_of(self), result.exponent <= max(@exponent, exponent)
 
-  digits = @units.magnitude.decimal()
-  dropped = min(digits.bytes.reversed().skip(0, "0"), exponent - @exponent)
+  room = exponent - @exponent
+  zeros = @units.magnitude.decimal().bytes.reversed().skip(0, "0")
+  dropped = if @units.is_zero() { room } else { min(zeros, room) }
   if dropped <= 0 { return self }
   scale = Integer.from_int(10).pow(dropped)
   division = @units.div_rem_truncated(scale) else panic("a power of ten isn't zero")

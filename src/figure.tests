@@ -75,5 +75,5 @@ test "only zeros past the given place are dropped" {
     (Figure.parse(text) else panic("that's a figure")).without_zeros_past(0).text
   })
 
-  expect dropped == ["0.45", "120", "0.405", "-0.1", "0.00", "-0.00"]
+  expect dropped == ["0.45", "120", "0.405", "-0.1", "0", "-0"]
 }

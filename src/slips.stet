@@ -65,7 +65,7 @@ const mistaken_columns: [(Column, Column)] = [
 // A spreadsheet that shows 0.45 as 0.450 claims a precision that the number never had.
 fn padded_zeros(entry: Entry) -> List<Slip> {
   var mended = entry, changes = List<Text>()
-  for _, edit figure in mended.figures { figure = figure.without_zeros_past(0) }
+  for _, edit figure in mended.figures { figure = figure.without_padding() }
   if not mended.is_possible() { return [] }
 
   // Put back the zeros that do no harm.

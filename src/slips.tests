@@ -42,7 +42,7 @@ test "padding with zeros is named" {
 test "dropping a negative zero's padding doesn't drop its sign" {
   expect explained("-0.000,0.001,0.30,,")
     == ["the estimate should be 0.000 (a wrong sign)", "the ratio should be -0.30 (a wrong sign)"]
-  expect explained("-0.000,0.010,-0.30,,").has("trailing zeros were added to the estimate -0.00")
+  expect explained("-0.000,0.010,-0.30,,").has("trailing zeros were added to the estimate -0")
 }
 
 test "a figure that's simply wrong has no explanation" {
