@@ -55,6 +55,11 @@ test "entries that nothing could contradict are counted apart" {
     == "6 entries: 0 impossible, 3 possible, 3 with too few figures to test.\n"
 }
 
+test "a ratio beside its absolute value, or a limit beside a ratio's size or a mark, is tested" {
+  rows = sheet.read("t,|t|,lower,stars\n2.0,2.0,,?\n,3.0,0.2,?\n,,-0.2,*\n", usual)
+  expect check(rows).text() == "3 entries: 0 impossible, 3 possible.\n"
+}
+
 test "a fixed coefficient's range includes its error of zero, and its stars aren't tested" {
   rows = sheet.read("estimate,se,stars\n1.00,0.00,\n1.00,0.00,?\n1.00,0.00,***\n", usual)
   expect rows.map(row => can_clash(row.entry)) == [false, false, true]
