@@ -1,5 +1,6 @@
 import random
 import ./cutoffs { Settings }
+import ./entry { Column }
 import ./helpers { Cells, Sample, careless_table, entry_of, range_in, read_cells, usual }
 
 fn argued(line: Str, settings: Settings = usual) -> Text {
@@ -58,6 +59,34 @@ test "entries that nothing could contradict are counted apart" {
 test "a ratio beside its absolute value, or a limit beside a ratio's size or a mark, is tested" {
   rows = sheet.read("t,|t|,lower,stars\n2.0,2.0,,?\n,3.0,0.2,?\n,,-0.2,*\n", usual)
   expect check(rows).text() == "3 entries: 0 impossible, 3 possible.\n"
+}
+
+// Returns every line that fills up to three of the six columns of figures, by the ones that it
+// fills.
+fn lines_by_layout() -> Map<List<Bool>, List<List<Text>>> {
+  var lines: List<List<Text>> = [[]]
+  for column in Column.all {
+    is_signed = column is not :error | :absolute_ratio
+    choices: List<Text> = if is_signed { ["", "0.1", "9.0", "-9.0"] } else { ["", "0.1", "9.0"] }
+    lines = lines.flat_map(line => choices.map(cell => line + [cell]))
+  }
+
+  lines
+    .filter(line => 1 <= line.count(cell => not cell.is_empty()) <= 3)
+    .group_by(line => line.map(cell => cell.is_empty()))
+}
+
+test "an entry has too few figures to test just if no others in their places could clash" {
+  (mark, confidence) = (each("?", "", "*", "***"), each("95%", "none"))
+  for _, lines in lines_by_layout() {
+    body = lines.map(line => "{line.join(",")},{mark}\n").join("")
+    rows =
+      sheet.read("estimate,se,t,|t|,lower,upper,stars\n{body}", Settings { ..usual, confidence })
+    could_fail = rows.any(row => not row.entry.is_possible())
+    for row in rows {
+      if row.entry.is_possible() { expect can_clash(row.entry) == could_fail }
+    }
+  }
 }
 
 test "a fixed coefficient's range includes its error of zero, and its stars aren't tested" {
