@@ -1,10 +1,12 @@
 // Checks each row, and writes the report that an editor reads.
+import big { Integer }
 import printf
 import unicode
 import ./contradiction { Contradiction }
 import ./conventions
-import ./entry { Entry }
+import ./entry { Column, Entry }
 import ./facts { Quantity }
+import ./figure { Figure }
 import ./parts { Statement }
 import ./range { Range }
 import ./sheet { Row }
@@ -81,11 +83,25 @@ const untested = "too few figures to test"
 // An estimate and its error alone, for example, fit whatever they are. Counting them as possible
 // would suggest that they had passed a test.
 fn can_clash(entry: Entry) -> Bool {
-  has_ratio = entry.figures.has(:ratio) or entry.figures.has(:absolute_ratio)
+  ratios = entry.figures.count((column, _) => column is :ratio | :absolute_ratio)
   located = entry.figures.count((column, _) => column is :estimate | :lower | :upper | :ratio)
-  if located >= 2 or (has_ratio and entry.stars is not none) { return true }
+  if located >= 2 or ratios + Int(entry.stars is not none) >= 2 { return true }
+  if entry.figures.has(:lower) or entry.figures.has(:upper) { return lone_limit_can_clash(entry) }
   tests_stars = entry.stars is not none and not entry.may_be_fixed()
   entry.figures.size + Int(tests_stars) >= 3
+}
+
+// With no estimate, a limit only bears on the ratio's size, through the error or the margin.
+fn lone_limit_can_clash(entry: Entry) -> Bool {
+  (has_error, has_margin) = (entry.figures.has(:error), entry.confidence is not none)
+  if entry.figures.has(:absolute_ratio) { return has_error or has_margin }
+  stars = entry.stars else return false
+  if entry.may_be_fixed() { return false }
+  if has_error { return has_margin or stars.range().high is not none }
+
+  // All that's left is a mark that says that the limits include zero.
+  above_zero = Map.of_pairs([(Column.lower, Figure.of(Integer.from_int(1), 0))])
+  not Entry { ..entry, figures: above_zero }.is_possible()
 }
 
 fn section(row: Row, verdict: Str, body: Str) -> Text {

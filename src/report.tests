@@ -1,6 +1,5 @@
 import random
 import ./cutoffs { Settings }
-import ./entry { Column }
 import ./helpers { Cells, Sample, careless_table, entry_of, range_in, read_cells, usual }
 
 fn argued(line: Str, settings: Settings = usual) -> Text {
@@ -61,8 +60,7 @@ test "a ratio beside its absolute value, or a limit beside a ratio's size or a m
   expect check(rows).text() == "3 entries: 0 impossible, 3 possible.\n"
 }
 
-// Returns every line that fills up to three of the six columns of figures, by the ones that it
-// fills.
+// Returns lines that fill up to three of the columns of figures, grouped by which ones they fill.
 fn lines_by_layout() -> Map<List<Bool>, List<List<Text>>> {
   var lines: List<List<Text>> = [[]]
   for column in Column.all {
