@@ -103,3 +103,7 @@ test "every row is read or else listed as unreadable, wherever it stands" (lines
 
   expect unreadable.is_empty() and rows.map(row => row.line) == sound
 }
+
+test "a blank line may come before a header that has tabs" {
+  expect figures_of("\nestimate\tse\n0.45\t0.10\n") == "0.45 0.10"
+}
