@@ -107,3 +107,10 @@ test "every row is read or else listed as unreadable, wherever it stands" (lines
 test "a blank line may come before a header that has tabs" {
   expect figures_of("\nestimate\tse\n0.45\t0.10\n") == "0.45 0.10"
 }
+
+test "the header decides the separator, whatever blank rows come before it" {
+  (separator, ending) = (each(",", "\t"), each("\n", "\r\n"))
+  blank = each("", " ", "\t", "\u{a0}", separator)
+  lines = [blank, blank, "estimate{separator}se", "0.45{separator}0.10"]
+  expect figures_of("{each("", "\u{feff}")}{lines.join(ending)}") == "0.45 0.10"
+}
