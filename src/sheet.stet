@@ -54,7 +54,7 @@ table field_named(key: Str) -> Field? {
 
 // A row's own cutoffs take the place of the defaults.
 pub fn read(text: Str, defaults: Settings) -> List<Row> {
-  var reader = csv.reader(text, if text.cut('\n').0.has('\t') { '\t' } else { ',' })
+  var reader = csv.reader(text, separator(text))
   var rows = List<Row>(), problems = List<Problem>()
   {
     fields = read_header(next_cells(edit reader) else [])
@@ -82,6 +82,12 @@ pub fn read(text: Str, defaults: Settings) -> List<Row> {
 
   if not problems.is_empty() { fail Unreadable { problems } }
   rows
+}
+
+// The header decides. Its names have letters, which the blank rows before it don't.
+fn separator(text: Str) -> csv.Separator {
+  header = text.split('\n').first_where(line => line.bytes.any(c => c.is_letter()))
+  if header is some(line) and line.has('\t') { '\t' } else { ',' }
 }
 
 // Returns the trimmed cells of the next row that isn't blank.
