@@ -30,3 +30,12 @@ test "cutoffs from the other distribution are explained" {
   expect explained("0.2000**,0.1000,,,", Settings { ..usual, freedom: "25" })
     == ["the cutoffs came from the normal distribution"]
 }
+
+test "another level is said to assume the normal, if no degrees of freedom were given" {
+  expect explained("0.450,0.100,,0.192,0.708", Settings { confidence: "1.96se" })
+    .all(words => words.contains("normal"))
+}
+
+test "spaces around the degrees of freedom don't hide an explanation" {
+  expect explained("0.2000*,0.1000,,,", Settings { ..usual, freedom: " normal" }).size == 1
+}
