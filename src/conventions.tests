@@ -39,3 +39,10 @@ test "another level is said to assume the normal, if no degrees of freedom were 
 test "spaces around the degrees of freedom don't hide an explanation" {
   expect explained("0.2000*,0.1000,,,", Settings { ..usual, freedom: " normal" }).size == 1
 }
+
+test "the explanations don't depend on how the degrees of freedom are spelled" {
+  (line, plain) = each(("0.2000*,0.1000,,,", "normal"), ("0.2000**,0.1000,,,", "25..26"))
+  spelled = each(" {plain}", "{plain} ", plain.upper_ascii(), plain.replace("..", " .. "))
+  expect explained(line, Settings { ..usual, freedom: spelled })
+    == explained(line, Settings { ..usual, freedom: plain })
+}

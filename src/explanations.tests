@@ -81,7 +81,10 @@ fn explains(kind: Kind, words: Str, take table: List<Cells>, at: Int) -> Bool {
       table[at][named[0]] = meant
     }
     :cut_short | :rounded_twice => return passes_if_rounded(kind, read_cells([row])[0].entry)
-    :level => table[at]["confidence"] = word_after(words, "limits are ")
+    :level => {
+      table[at]["confidence"] = word_after(words, "limits are ")
+      if words.ends_with("from the normal distribution") { table[at]["df"] = "normal" }
+    }
     :student => table[at]["df"] = "20+"
     :normal => table[at]["df"] = "normal"
   }

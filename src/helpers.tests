@@ -55,13 +55,15 @@ pub fn cells(estimate: Str, error: Str, ratio: Str, stars: Str) -> Cells {
   var row = Map.of(field_labels, label => (label, Text("")))
   (row["estimate"], row["standard error"]) = (estimate, error)
   (row["ratio"], row["stars"]) = (ratio, stars)
+  row["star cutoffs"] = "* p<0.1; ** p<0.05; *** p<0.01"
   (row["confidence"], row["df"]) = ("95%", "normal")
   row
 }
 
 pub fn read_cells(table: [Cells]) -> List<Row> {
   lines = table.map(row => row.values().join(",")).join("\n")
-  sheet.read("estimate,se,ratio,lower,upper,abs_ratio,stars,confidence,df\n{lines}", usual)
+  header = "estimate,se,ratio,lower,upper,abs_ratio,stars,star_cutoffs,confidence,df"
+  sheet.read("{header}\n{lines}", Settings {})
 }
 
 // Two rows, which have most likely been spoiled in some way that an author might spoil them.
@@ -84,6 +86,11 @@ fn careless_row(edit rng: random.Rng, is_printed: [Bool]) -> Cells {
 
   var row = cells("", "", "", "*".repeat([1.645, 1.96, 2.576].count(cutoff => ratio > cutoff)))
   if rng.chance(0.15) { row["df"] = "25" }
+  if rng.chance(0.15) {
+    row["star cutoffs"] = "* t>1.645; ** t>1.96; *** t>2.576"
+    (row["confidence"], row["df"]) = ("1.96se", "")
+  }
+
   habit = rng.below(6)
   for at, value in values {
     if is_printed[at] {

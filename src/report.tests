@@ -117,7 +117,7 @@ fn quoted_cells(row: Cells, lines: [Str]) -> Cells {
   for label, edit cell in quoted {
     printed = if label == "stars" and cell.is_empty() { "(none)" } else { cell[..] }
     is_quoted = lines.any(line => line.trim_prefix("but ").starts_with("{label} {printed}  "))
-    if is_quoted or label == "df" { continue }
+    if is_quoted or label is "df" | "star cutoffs" { continue }
     cell = match label {
       "stars" => "?"
       "confidence" => "none"
