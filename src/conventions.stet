@@ -52,23 +52,25 @@ fn range_of(figure: Figure, rounding: Rounding) -> Range {
 
 fn other_settings(entry: Entry, stated: Settings) -> List<(Text, Settings)> {
   var others = List<(Text, Settings)>()
+  given = stated.given_freedom()
   if entry.confidence is not none {
-    freedom = if stated.freedom.is_empty() { "normal" } else { stated.freedom }
+    freedom = if given is none { "normal" } else { stated.freedom }
+    assumed = if given is none { ", from the normal distribution" } else { "" }
     for confidence in ["90%", "95%", "99%"] {
       others.push(
-        ("the limits are {confidence} limits", Settings { ..stated, confidence, freedom })
+        ("the limits are {confidence} limits{assumed}", Settings { ..stated, confidence, freedom })
       )
     }
   }
 
-  if stated.freedom.equals_no_case_ascii("normal") {
+  if given is some(:normal) {
     others.push(
       (
         "the cutoffs came from Student's t, with 20 or more degrees of freedom",
         Settings { ..stated, freedom: "20+" },
       )
     )
-  } else if not stated.freedom.is_empty() {
+  } else if given is not none {
     others.push(
       ("the cutoffs came from the normal distribution", Settings { ..stated, freedom: "normal" })
     )

@@ -21,7 +21,7 @@ test "figures that were rounded twice are explained" {
 test "limits at another level are explained" {
   expect explained("0.450***,0.100,,0.286,0.614") == ["the limits are 90% limits"]
   expect explained("0.450,0.100,,0.192,0.708", Settings { confidence: "1.96se" })
-    == ["the limits are 99% limits"]
+    == ["the limits are 99% limits, from the normal distribution"]
 }
 
 test "cutoffs from the other distribution are explained" {
@@ -29,11 +29,6 @@ test "cutoffs from the other distribution are explained" {
     == ["the cutoffs came from Student's t, with 20 or more degrees of freedom"]
   expect explained("0.2000**,0.1000,,,", Settings { ..usual, freedom: "25" })
     == ["the cutoffs came from the normal distribution"]
-}
-
-test "another level is said to assume the normal, if no degrees of freedom were given" {
-  expect explained("0.450,0.100,,0.192,0.708", Settings { confidence: "1.96se" })
-    .all(words => words.contains("normal"))
 }
 
 test "spaces around the degrees of freedom don't hide an explanation" {

@@ -23,7 +23,7 @@ pub data Settings { stars: Text = "", confidence: Text = "", freedom: Text = "" 
 pub data Cutoffs { legend: Frozen<List<Grade>>?, confidence: Cutoff? }
 
 pub fn Settings.parse(self) -> Cutoffs {
-  freedom = Freedom.parse(squeezed(@freedom))
+  freedom = @given_freedom()
   if freedom is none and not @freedom.is_empty() {
     fail BadCutoff {
       message: "can't read the degrees of freedom \"{@freedom}\": write them like normal, 120, 12..13 or 30+",
@@ -35,6 +35,9 @@ pub fn Settings.parse(self) -> Cutoffs {
     confidence: if is_unused(@confidence) { none } else { parse_confidence(@confidence, freedom) },
   }
 }
+
+// Returns none if they weren't given, or can't be read.
+pub fn Settings.given_freedom(self) -> Freedom? { Freedom.parse(squeezed(@freedom)) }
 
 fn is_unused(setting: Str) -> Bool { setting.is_empty() or squeezed(setting) == "none" }
 
