@@ -30,6 +30,9 @@ fn main() -> u8 {
     any sheet.read(_, _) returned rows { identical(checked, rows) }
   }
 
+  // It gives no verdict without a check. --help is one way for cli.read to fail.
+  claim if result <= 1 { report.check called or cli.read failed _ }
+
   // Unless it ends with an error, it prints the whole report, and its exit code agrees.
   claim every report.check(_, _) returned outcome {
     result == 3 or (io.printed() == outcome.text() and result == Int(outcome.impossible_count > 0))
