@@ -8,18 +8,27 @@
   estimate. A paper's grid, with errors under the estimates, has to be put in that form first.
 - **Does "rounded" include cutting digits off?** It's taken to mean rounding to the nearest. An
   entry that only fits if it was cut short or rounded twice is impossible, with that explanation.
-- **Must all of a table's entries share one unrounded cutoff?** Each entry is judged by itself, so
-  with `--df 30+` two entries may pass on different degrees of freedom. That can miss a
-  contradiction between rows, but can't invent one.
+- **Must everything fit one number of degrees of freedom?** Given a range of them, each cutoff may
+  be anywhere in its own range, in each entry. So `0.2700** (0.1000) [0.0740, 0.4660]` passes at 95%
+  with `--df 20+`, though its stars need about 40 at most and its limits need hundreds. With
+  `--df normal`, Student's t is offered as its explanation. That can miss a contradiction, within a
+  row or between rows, but can't invent one. Searching for one number would be stricter and slower.
+- **May an entry's stars and limits come from different distributions?** It's taken that they can't.
+  So stars from Student's t beside limits of 1.96 errors may be called impossible at 95%, even with
+  `--df 30+`. `--confidence 1.96se` describes such a paper.
+- **Is a level exact?** It's taken to be. So `p<0.017` for 0.05/3, or limits of 2.58 errors for 99%,
+  can make a precise entry impossible, and are better given as `t>2.39` and `2.58se`. Rounding a
+  level like other figures would make p<0.1 mean anything from 0.05 to 0.15.
 - **Can a standard error be exactly zero?** It's taken that it can, for a coefficient that was fixed
   or dropped, since the spec puts not accusing an author first. So an unmarked entry with no ratio
-  passes if that could print it, even when it shows no error, or one of -0.00.
+  passes if that could print it, even when it shows no error, or one of -0.00. The cost is that
+  missing stars beside (0.000) are never caught, and that such a row takes any estimate in a swap.
 
 ## Rules that must always hold
 1. No author is wrongly accused: an entry is called impossible only when no unrounded values could
    produce it.
 2. No contradiction within an entry slips through: it passes only when one set of unrounded values
-   produces all of its figures at once.
+   produces all of its figures at once, with each cutoff somewhere in its range.
 3. A trailing zero is stated precision: 0.50 says more than 0.5.
 4. Each contradiction names the printed figures involved, and the ranges that it shows really fail
    to meet, even as they're rounded for the report. No range in the report leaves out a value that
@@ -46,7 +55,7 @@
 - A swap is looked for within a table, in the same model or the same term: with the next entry on
   each side, and with the nearest ten impossible ones on each side. It has to leave both possible.
 - A decimal point is tried up to three places away, and transposed digits in a figure's first 30
-  characters.
+  characters, but not across its point or a comma. Added zeros are looked for only after the point.
 - A comma in a figure marks thousands, so 1,234 is over a thousand, and 0,450 is refused. An exponent
   has at most three digits. A cell that's just a point is a missing figure.
 - Brackets around an estimate are refused, as are round ones around a limit, since they may mean a
@@ -55,6 +64,7 @@
   likely means p<0.05. A level that large can still be written as `p<0.6`.
 - Spaces in a cutoff are ignored, except between digits, so `--df '30 40'` is refused. So is an
   option of only spaces.
-- A row with no figures is a heading, and isn't counted.
+- A row with no figures and no mark is a heading. It isn't counted, and its cutoffs are ignored.
+- An option that's given twice takes its last value.
 - If any row can't be read, no entry gets a verdict. Each such row is listed, but a bad header, a
   bad or missing cutoff, or broken quoting stops the reading there.

@@ -22,7 +22,7 @@ The report begins:
 
 Add `--ranges` to see the possible entries too, with each figure's narrowed range. It exits with 0 if
 nothing is impossible, 1 if something is, 2 if the input can't be read, and 3 if the report can't be
-written.
+written. A closed pipe, as with `| head`, ends it quietly with 141.
 
 ## The table
 Give it a file, or standard input, with a header and a row for each estimate, between commas or
@@ -69,17 +69,20 @@ zero for a fixed coefficient. All the arithmetic on them is exact.
   included. Each cell's number becomes its own column's figure, or else the row is refused. Taking
   the brackets and the mark off a cell, and which texts are accepted as numbers, are only tested.
 - Given its figures, its mark and its cutoffs' ranges, an entry is called impossible only if no
-  values could produce it, even as a fixed coefficient.
+  values could produce it, even as a fixed coefficient. That takes its stars and its limits to come
+  from one distribution, so that p<0.05 or p<0.01 means that 95% limits leave zero out.
 - The report calls a row impossible, under that row's number, just if that's its verdict. The command
-  checks all the rows that it read. Unless it exits with 3, it prints that whole report, and exits
-  with 1 just if some row is impossible. Splitting the file into numbered rows is only tested.
+  checks all the rows that it read, and apart from `--help`, never exits with 0 or 1 without doing
+  so. If it then exits with 0 or 1, it has printed that whole report, and it's 1 just if some row is
+  impossible. Splitting the file into numbered rows is only tested.
 - A contradiction names only what's in the entry, and its "must be" range leaves out no value that
   those figures allow. A range from `--ranges` leaves out no value that the entry allows. Both hold
   after rounding for display. That they're no wider than they need be, and putting them in words,
   are only tested.
 
 **Checked on every run,** and it's proved that the check can't be skipped
-- An entry passes only once values have been found that produce all its figures.
+- An entry passes only once values have been found that produce all its figures. Each cutoff may
+  be anywhere in its own range, so with `--df 20+` they needn't all fit the same degrees of freedom.
 - The two ranges in a contradiction have no number in common, even after rounding.
 - A swap is offered only after both rows have passed with just those parts moved back, and a shift
   after this row has. A slip within an entry is offered only after the mended entry has passed.
@@ -92,4 +95,5 @@ zero for a fixed coefficient. All the arithmetic on them is exact.
 - That each impossible entry gets a contradiction, with no figure to spare; which explanations are
   tried; which entries have too few figures to test; and the report's other wording.
 - Reading the header and the cutoffs; which quantity each column stands for; whether two cutoffs are
-  the same; and the critical values for a level, which use floating point and are then widened.
+  the same, or which is higher; and the critical values for a level, which use floating point and
+  are then widened.
