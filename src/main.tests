@@ -92,3 +92,31 @@ test "the README's example finds a swap and a wrong mark" with scenarios {
     expect outcome.stdout.ends_with("6 entries: 3 impossible, 3 possible.\n")
   })
 }
+
+const usual_options = "--stars '* p<0.1, ** p<0.05, *** p<0.01' --confidence 95% --df normal"
+
+fn run_with_limits(line: Str, options: Str = usual_options) -> CommandResult {
+  run_command(options, input: "term,estimate,se,lower,upper\n{line}\n")
+}
+
+test "Student's t isn't offered if the stars and the limits need different degrees" with scenarios {
+  with_tool(() => {
+    // The stars need about 40 degrees of freedom at most, and the limits need hundreds.
+    outcome = run_with_limits("tenure,0.2700**,(0.1000),0.0740,0.4660")
+    expect outcome.exit_code == 1
+    expect outcome.stdout == """
+      Line 2, tenure: impossible
+        Contradiction:
+          estimate 0.2700        means 0.26995 to 0.27005
+          standard error 0.1000  means 0.09995 to 0.10005
+          so the absolute ratio  must be 2.698 to 2.702
+          but stars **           means an absolute ratio of 1.959 to 2.576
+        One change could remove this, to the stars.
+        It would be explained if:
+          - the stars should be ***
+
+      1 entry: 1 impossible, 0 possible.
+
+      """
+  })
+}
