@@ -1,4 +1,5 @@
-import ./helpers { entry_of, usual }
+import random
+import ./helpers { entry_of, rows_of, usual }
 
 fn explained(line: Str, settings: Settings = usual) -> List<Text> {
   entry = entry_of(line, settings)
@@ -40,4 +41,65 @@ test "the explanations don't depend on how the degrees of freedom are spelled" {
   spelled = each(" {plain}", "{plain} ", plain.upper_ascii(), plain.replace("..", " .. "))
   expect explained(line, Settings { ..usual, freedom: spelled })
     == explained(line, Settings { ..usual, freedom: plain })
+}
+
+// Returns the fewest degrees of freedom, from 20 up, that give each different set of cutoffs.
+fn distinct_degrees(settings: Settings) -> List<Int> {
+  var found: List<Int> = [20], degrees = 20, step = 1
+  var current = Settings { ..settings, freedom: "20" }.parse()
+  while degrees < 1_000_000_000 {
+    ahead = Settings { ..settings, freedom: "{degrees + step}" }.parse()
+    if ahead == current {
+      (degrees, step) = (degrees + step, step * 2)
+    } else if step > 1 {
+      step /= 2
+    } else {
+      (degrees, current) = (degrees + 1, ahead)
+      found.push(degrees)
+    }
+  }
+
+  found
+}
+
+// Roughly the critical value of Student's t that matches the normal's z, for 10 to 10,000 degrees.
+fn some_critical_value(edit rng: random.Rng, z: F64) -> F64 {
+  z + (z.powi(3) + z) / (4.0 * F64(10).pow(1.0 + 3.0 * rng.float()))
+}
+
+// An entry whose ratio is at a star's cutoff for some degrees, and whose limits are for others.
+fn borderline_entry(edit rng: random.Rng) -> Text {
+  grade = rng.below(3)
+  ratio = some_critical_value(edit rng, [1.644854, 1.959964, 2.575829][grade])
+  margin = if rng.chance(0.2) { 1.96 } else { some_critical_value(edit rng, 1.959964) }
+  places = rng.between(2, 5)
+  mark = "*".repeat(grade + Int(rng.chance(0.3)))
+  error = if rng.chance(0.7) { F64(1).to_fixed(places) } else { "" }
+  limits = [ratio - margin, ratio + margin].map(limit => limit.to_fixed(places)).join(",")
+  "{ratio.to_fixed(places)}{mark},{error},,{limits}"
+}
+
+test "Student's t is offered just if one number of degrees, 20 or more, makes the entry pass" {
+  set_time_limit(120s)
+  settings = each(
+    usual,
+    Settings { ..usual, confidence: "1.96se" },
+    Settings { ..usual, stars: "* t>1.645, ** t>1.96, *** t>2.576" },
+  )
+  var rng = random.new(1)
+  lines = List
+    .filled_by(150, _ => borderline_entry(edit rng))
+    .filter(line => not entry_of(line, settings).is_possible())
+  var can_pass = Set<Text>()
+  for degrees in distinct_degrees(settings) {
+    for at, row in rows_of(lines.join("\n"), Settings { ..settings, freedom: "{degrees}" }) {
+      if row.entry.is_possible() { can_pass.add(lines[at]) }
+    }
+  }
+
+  expect 0 < can_pass.size < lines.size
+  for line in lines {
+    is_offered = explained(line, settings).any(words => words.contains("Student's t"))
+    expect (line, is_offered) == (line, can_pass.has(line))
+  }
 }

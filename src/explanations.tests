@@ -85,7 +85,7 @@ fn explains(kind: Kind, words: Str, take table: List<Cells>, at: Int) -> Bool {
       table[at]["confidence"] = word_after(words, "limits are ")
       if words.ends_with("from the normal distribution") { table[at]["df"] = "normal" }
     }
-    :student => table[at]["df"] = "20+"
+    :student => return passes_with_some_degrees(row)
     :normal => table[at]["df"] = "normal"
   }
 
@@ -93,6 +93,16 @@ fn explains(kind: Kind, words: Str, take table: List<Cells>, at: Int) -> Bool {
 }
 
 fn passes(row: Cells) -> Bool { report.check(read_cells([row])).impossible_count == 0 }
+
+// Past 100,000 degrees of freedom, the cutoffs no longer change.
+fn passes_with_some_degrees(take row: Cells) -> Bool {
+  for degrees in 20..=100_001 {
+    row["df"] = "{degrees}"
+    if read_cells([row])[0].entry.is_possible() { return true }
+  }
+
+  false
+}
 
 fn row_named(words: Str) -> Int {
   numbers = words.split_in(ascii_set(" :")).filter_map(word => word.to_int())
