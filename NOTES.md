@@ -10,9 +10,8 @@
   entry that only fits if it was cut short or rounded twice is impossible, with that explanation.
 - **Must everything fit one number of degrees of freedom?** Given a range of them, each cutoff may
   be anywhere in its own range, in each entry. So `0.2700** (0.1000) [0.0740, 0.4660]` passes at 95%
-  with `--df 20+`, though its stars need about 40 at most and its limits need hundreds. With
-  `--df normal`, Student's t is offered as its explanation. That can miss a contradiction, within a
-  row or between rows, but can't invent one. Searching for one number would be stricter and slower.
+  with `--df 20+`, though its stars need about 40 at most and its limits need hundreds. That can
+  miss a contradiction, within a row or between rows, but can't invent one.
 - **May an entry's stars and limits come from different distributions?** It's taken that they can't.
   So stars from Student's t beside limits of 1.96 errors may be called impossible at 95%, even with
   `--df 30+`. `--confidence 1.96se` describes such a paper.
@@ -36,6 +35,8 @@
 5. An explanation is offered only if the entry would pass with that mistake undone, just as it's
    worded, and it never changes the verdict.
 6. A cell that can't be read is never skipped or guessed at.
+7. In place of the normal distribution, Student's t is offered just when one whole number of degrees
+   of freedom, 20 or more, would make the entry pass.
 
 ## Other rules
 - A tie may go either way, both in rounding and at a star's cutoff.

@@ -1,9 +1,12 @@
 // Tests whether an author may simply have rounded, or set cutoffs, in another way than was stated.
+import ./critical { Degrees }
 import ./cutoffs { BadCutoff, Settings }
 import ./entry { Entry, Stars }
 import ./facts { Fact }
 import ./figure { Figure }
 import ./range { End, Range }
+
+const fewest_degrees = 20
 
 // Describes each convention that would explain an impossible entry.
 pub fn find(entry: Entry, stated: Settings) -> List<Text> {
@@ -12,6 +15,14 @@ pub fn find(entry: Entry, stated: Settings) -> List<Text> {
     .map(rounding => Text(rounding.description))
   for (description, settings) in other_settings(entry, stated) {
     if with_settings(copy entry, settings).is_possible() { found.push(description) }
+  }
+
+  // Every number past `most_degrees` gives the same cutoffs, so the first stands for them all.
+  if stated.given_freedom() is some(:normal)
+      and fits_one_of_degrees(entry, stated, fewest_degrees, critical.most_degrees + 1) {
+    found.push(
+      "the cutoffs came from Student's t, with {fewest_degrees} or more degrees of freedom"
+    )
   }
 
   found
@@ -63,20 +74,27 @@ fn other_settings(entry: Entry, stated: Settings) -> List<(Text, Settings)> {
     }
   }
 
-  if given is some(:normal) {
-    others.push(
-      (
-        "the cutoffs came from Student's t, with 20 or more degrees of freedom",
-        Settings { ..stated, freedom: "20+" },
-      )
-    )
-  } else if given is not none {
+  if given is some(freedom) and freedom != :normal {
     others.push(
       ("the cutoffs came from the normal distribution", Settings { ..stated, freedom: "normal" })
     )
   }
 
   others
+}
+
+// Whether the entry passes with some one number of degrees of freedom in this range. A range lets
+// each cutoff vary separately, so failing it rules out all its numbers, but passing it isn't
+// enough.
+fn fits_one_of_degrees(entry: Entry, stated: Settings, fewest: Degrees, most: Degrees) -> Bool {
+  settings = Settings { ..stated, freedom: "{fewest}..{most}" }
+  if not with_settings(copy entry, settings).is_possible() { return false }
+  if fewest == most { return true }
+
+  // A critical value is nearly linear in 1 / degrees, so the harmonic mean halves its range.
+  middle = 2 * fewest * most / (fewest + most)
+  fits_one_of_degrees(entry, stated, fewest, middle)
+    or fits_one_of_degrees(entry, stated, middle + 1, most)
 }
 
 // The settings have to give the stars the same marks as before.

@@ -103,3 +103,22 @@ test "Student's t is offered just if one number of degrees, 20 or more, makes th
     expect (line, is_offered) == (line, can_pass.has(line))
   }
 }
+
+test "Student's t is found where just one number of degrees fits, and not between two" {
+  // These are the published 95% values for 19 to 23 degrees, and then two that fall between them.
+  margin = each("2.09302", "2.08596", "2.07961", "2.07387", "2.06866", "2.08300", "2.07100")
+  found = explained("0.00000,1.00000,,-{margin},{margin}")
+  expect found.any(words => words.contains("Student's t"))
+    == (margin is not "2.09302" | "2.08300" | "2.07100")
+}
+
+test "Student's t is found however many degrees it takes" {
+  // The normal's cutoff of 7.13051 would earn this ratio a star. The margin is 1.96099, and the
+  // limits' cutoff is still over 1.961 at 100,000 degrees.
+  settings = Settings { ..usual, stars: "* p<1e-12", confidence: "95.0119%" }
+  line = "7.131100,1.000000,,5.170110,9.092090"
+  degrees = each(100_000, 120_000)
+  expect entry_of(line, Settings { ..settings, freedom: "{degrees}" }).is_possible()
+    == (degrees == 120_000)
+  expect explained(line, settings).any(words => words.contains("Student's t"))
+}

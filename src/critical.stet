@@ -12,7 +12,7 @@ pub const least_level = 1e-12
 pub type Level = F64 where least_level <= it < 1.0
 
 // Past this, Student's t is bracketed between this many degrees and the normal distribution.
-const most_degrees = 100_000
+pub const most_degrees = 100_000
 
 // Reads "normal", "120", "12..13" or "30+".
 pub fn Freedom.parse(text: Str) -> Freedom? {

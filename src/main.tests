@@ -120,3 +120,54 @@ test "Student's t isn't offered if the stars and the limits need different degre
       """
   })
 }
+
+test "Student's t is offered if one number of degrees fits stars and limits" with scenarios {
+  with_tool(() => {
+    outcome = run_with_limits("tenure,0.2650**,(0.1000),0.0638,0.4662")
+    expect outcome.exit_code == 1
+    expect outcome.stdout == """
+      Line 2, tenure: impossible
+        Contradiction:
+          confidence 95%             means a margin of 1.959 to 1.96 standard errors
+          estimate 0.2650            means 0.26495 to 0.26505
+          lower limit 0.0638         means 0.06375 to 0.06385
+          so the standard error      must be 0.1026 to 0.10276
+          but standard error 0.1000  means 0.09995 to 0.10005
+        Contradiction:
+          confidence 95%         means a margin of 1.959 to 1.96 standard errors
+          estimate 0.2650        means 0.26495 to 0.26505
+          lower limit 0.0638     means 0.06375 to 0.06385
+          so the absolute ratio  must be 2.579 to 2.583
+          but stars **           means an absolute ratio of 1.959 to 2.576
+        No single change would remove this.
+        It would be explained if:
+          - the cutoffs came from Student's t, with 20 or more degrees of freedom
+
+      1 entry: 1 impossible, 0 possible.
+
+      """
+  })
+}
+
+test "Student's t is offered even if it takes thousands of degrees" with scenarios {
+  with_tool(() => {
+    outcome = run_with_limits("tenure,5.000000***,(1.000000),3.038849,6.961151")
+    expect outcome.exit_code == 1
+    expect outcome.stdout == """
+      Line 2, tenure: impossible
+        Contradiction:
+          confidence 95%               means a margin of 1.959 to 1.96 standard errors
+          estimate 5.000000            means 4.9999995 to 5.0000005
+          lower limit 3.038849         means 3.0388485 to 3.0388495
+          so the standard error        must be 1.0005867 to 1.0010986
+          but standard error 1.000000  means 0.9999995 to 1.0000005
+        One change could remove this, to the confidence or the standard error.
+        It would be explained if:
+          - trailing zeros were added to the standard error 1
+          - the cutoffs came from Student's t, with 20 or more degrees of freedom
+
+      1 entry: 1 impossible, 0 possible.
+
+      """
+  })
+}
