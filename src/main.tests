@@ -171,3 +171,81 @@ test "Student's t is offered even if it takes thousands of degrees" with scenari
       """
   })
 }
+
+test "lost stars beside an error of zero are listed, and counted apart" with scenarios {
+  with_tool(() => {
+    input = """
+      term,estimate,se
+      age,0.005,(0.000)
+      size,0.005***,(0.000)
+      base,0.000,(0.000)
+      trend,0.001,(0.000)
+
+      """
+    outcome = run_command(usual_options, input: input)
+    expect outcome.exit_code == 0
+    expect outcome.stdout == """
+      Line 2, age: possible only if fixed
+        No positive standard error fits. Check that the paper fixed or dropped this coefficient.
+
+      4 entries: 0 impossible, 1 possible, 1 possible only if fixed, 2 with too few figures to test.
+
+      """
+  })
+}
+
+test "what's possible only if fixed is listed in line order among the rest" with scenarios {
+  with_tool(() => {
+    input = """
+      term,estimate,se,t
+      age,-0.002,(0.000),
+      schooling,0.132***,(0.055),2.40
+      exposure,1.000,(0.000),
+
+      """
+    outcome = run_command(usual_options, input: input)
+    expect outcome.exit_code == 1
+    expect outcome.stdout == """
+      Line 2, age: possible only if fixed
+        No positive standard error fits. Check that the paper fixed or dropped this coefficient.
+
+      Line 3, schooling: impossible
+        Contradiction:
+          ratio 2.40             means 2.395 to 2.405
+          so the absolute ratio  must be 2.395 to 2.405
+          but stars ***          means an absolute ratio of at least 2.575
+        One change could remove this, to the stars.
+        It would be explained if:
+          - the stars should be **
+
+      Line 4, exposure: possible only if fixed
+        No positive standard error fits. Check that the paper fixed or dropped this coefficient.
+
+      3 entries: 1 impossible, 0 possible, 2 possible only if fixed.
+
+      """
+  })
+}
+
+test "--ranges adds nothing to an entry that's possible only if fixed" with scenarios {
+  with_tool(() => {
+    input = """
+      term,estimate,se,lower,upper
+      share,0.5,,0.6,
+      loading,0.5,-0.00,,
+
+      """
+    outcome = run_command("--confidence 95% --df normal{each("", " --ranges")}", input: input)
+    expect outcome.exit_code == 0
+    expect outcome.stdout == """
+      Line 2, share: possible only if fixed
+        No positive standard error fits. Check that the paper fixed or dropped this coefficient.
+
+      Line 3, loading: possible only if fixed
+        No positive standard error fits. Check that the paper fixed or dropped this coefficient.
+
+      2 entries: 0 impossible, 0 possible, 2 possible only if fixed.
+
+      """
+  })
+}
