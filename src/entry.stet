@@ -28,6 +28,12 @@ pub spec fn Entry.can_come_from(self, point: Point) -> Bool {
     and every column, figure in @figures { figure.can_come_from(column.quantity.at(point)) }
 }
 
+// A fixed coefficient could print this entry, but no positive standard error could.
+pub spec fn Entry.fits_only_if_fixed(self) -> Bool {
+  (any point: Point { is_fixed(point) and @can_come_from(point) })
+    and every point: Point { not (point.error > 0 and @can_come_from(point)) }
+}
+
 // A fixed coefficient's limits equal it at any confidence, and it has no ratio to earn a mark with.
 pub spec fn Entry.meets_cutoffs(self, point: Point) -> Bool {
   if is_fixed(point) {

@@ -55,9 +55,11 @@ pub fn check(rows: [Row], shows_ranges: Bool = false) -> Report {
   }
 }
 
-// A row is called impossible, under its own line number, just if it is.
+// A row is called impossible, under its own line number, just if it is. The same goes for one
+// that's possible only if fixed.
 pub spec fn is_true_of(section: [u8], row: Row, is_possible: Bool, shows_ranges: Bool) -> Bool {
   if not is_possible { return gives_verdict(section, row, "impossible") }
+  if row.entry.fits_only_if_fixed() { return gives_verdict(section, row, "possible only if fixed") }
   if not shows_ranges { return section.size == 0 }
   gives_verdict(section, row, "possible") or gives_verdict(section, row, "too few figures to test")
 }

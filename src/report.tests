@@ -95,6 +95,25 @@ test "a fixed coefficient's range includes its error of zero, and its stars aren
   }
 }
 
+test "an entry is possible only if fixed just if every positive error would earn it a star" {
+  (units, error, mark) = (each(-9..=9), each(0, 1), each("", "?"))
+  (cutoff, shows_ranges) = (each(165, 420, 1250), each(true, false))
+  rows = sheet.read("estimate,se,stars\n{units}e-3,{error}e-3,{mark}\n", Settings {
+    stars: "* t>{cutoff}e-2",
+  })
+
+  report = check(rows, shows_ranges)
+
+  // An error that's printed as zero is at most half a unit.
+  least_ratio = 2 * units.abs() - 1
+  needs_fixing = error == 0 and mark == "" and 100 * least_ratio > cutoff
+  expect report.sections[0].starts_with("Line 2: possible only if fixed\n") == needs_fixing
+  expect report.summary.contains("fixed") == needs_fixing
+  if needs_fixing {
+    expect report.summary == "1 entry: 0 impossible, 0 possible, 1 possible only if fixed.\n"
+  }
+}
+
 test "any two entries get a full report, with an exact count" (first: Sample, second: Sample) {
   rows = sheet.read(
     "estimate,se,ratio,lower,upper,stars\n{first.line()}\n{second.line()}",
