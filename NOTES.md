@@ -21,7 +21,7 @@
 - **Can a standard error be exactly zero?** It's taken that it can, for a coefficient that was fixed
   or dropped, since the spec puts not accusing an author first. So an unmarked entry with no ratio
   passes if that could print it, even when it shows no error, or one of -0.00. The cost is that
-  missing stars beside (0.000) are never caught, and that such a row takes any estimate in a swap.
+  such a row takes any estimate in a swap.
 
 ## Rules that must always hold
 1. No author is wrongly accused: an entry is called impossible only when no unrounded values could
@@ -37,6 +37,8 @@
 6. A cell that can't be read is never skipped or guessed at.
 7. In place of the normal distribution, Student's t is offered just when one whole number of degrees
    of freedom, 20 or more, would make the entry pass.
+8. An entry is listed as possible only if fixed just when a fixed coefficient could print it and no
+   positive standard error could.
 
 ## Other rules
 - A tie may go either way, both in rounding and at a star's cutoff.

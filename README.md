@@ -24,6 +24,14 @@ Add `--ranges` to see the possible entries too, with each figure's narrowed rang
 nothing is impossible, 1 if something is, 2 if the input can't be read, and 3 if the report can't be
 written. A closed pipe, as with `| head`, ends it quietly with 141.
 
+An entry that a fixed coefficient could print, but no positive standard error could, is always
+listed, and is counted apart. So `0.005 (0.000)` with no stars gets:
+
+    Line 2, age: possible only if fixed
+      No positive standard error fits. Check that the paper fixed or dropped this coefficient.
+
+It isn't impossible, so it doesn't change the exit code, and it passes when an explanation is tried.
+
 ## The table
 Give it a file, or standard input, with a header and a row for each estimate, between commas or
 tabs. Any column may be left out, and any cell may be empty.
@@ -75,6 +83,8 @@ zero for a fixed coefficient. All the arithmetic on them is exact.
   checks all the rows that it read, and apart from `--help`, never exits with 0 or 1 without doing
   so. If it then exits with 0 or 1, it has printed that whole report, and it's 1 just if some row is
   impossible. Splitting the file into numbered rows is only tested.
+- The report lists a row as possible only if fixed just if a fixed coefficient could print it and no
+  positive standard error could. The summary's counts are only tested.
 - A contradiction names only what's in the entry, and its "must be" range leaves out no value that
   those figures allow. A range from `--ranges` leaves out no value that the entry allows. Both hold
   after rounding for display. That they're no wider than they need be, and putting them in words,

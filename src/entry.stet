@@ -81,7 +81,17 @@ pub fn Entry.is_possible(self) -> Bool {
     any point: Point { @can_come_from(point) }
   }
 
-  facts.find_values(@facts()) is not none
+  @verdict() != :impossible
+}
+
+pub type Verdict = impossible | only_if_fixed | possible
+
+pub fn Entry.verdict(self) -> Verdict {
+  claim (result == :impossible) == every point: Point { not @can_come_from(point) }
+  claim (result == :only_if_fixed) == @fits_only_if_fixed()
+
+  found = facts.find_values(@facts()) else return :impossible
+  if found.error.is_zero() { :only_if_fixed } else { :possible }
 }
 
 pub fn Entry.facts(self) -> List<Fact> {

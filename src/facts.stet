@@ -62,13 +62,17 @@ pub spec fn all_fit(facts: [Fact], point: Point) -> Bool {
   is_result(point) and every fact in facts { fact.holds_at(point) }
 }
 
-// Returns unrounded values that fit all the facts at once, or none if no values do.
+// Returns unrounded values that fit all the facts at once, or none if no values do. They're a fixed
+// coefficient's only as a last resort.
 pub fn find_values(facts: [Fact]) -> Vector? {
   claim if result is none {
     every point: Point { not all_fit(facts, point) }
   }
 
   claim if result is some(found) { all_fit(facts, found.point()) }
+  claim if result is some(found) and is_fixed(found.point()) {
+    every point: Point { not (is_estimated(point) and all_fit(facts, point)) }
+  }
 
   linear.solve(inequalities(facts, :positive))
     else linear.solve(inequalities(facts, :negative))

@@ -27,9 +27,10 @@ pub fn check(rows: [Row], shows_ranges: Bool = false) -> Report {
     is_true_of(result.sections[at], row, row.entry.is_possible(), shows_ranges)
   }
 
-  is_possible = rows.map(row => row.entry.is_possible())
+  verdicts = rows.map(row => row.entry.verdict())
+  is_possible = verdicts.map(verdict => verdict != :impossible)
   mix_ups = swaps.find(rows, is_possible)
-  var sections = List<Text>(), impossible_count = 0, untested_count = 0
+  var sections = List<Text>(), impossible_count = 0, fixed_count = 0, untested_count = 0
   for at, row in rows {
     invariant sections.size == at
     invariant every done in 0..at {
@@ -40,6 +41,9 @@ pub fn check(rows: [Row], shows_ranges: Bool = false) -> Report {
       impossible_count += 1
       described = mix_ups[at].map(mix_up => mix_up.description(rows, at))
       sections.push(section(row, "impossible", diagnosis(row.entry) + explanations(row, described)))
+    } else if verdicts[at] == :only_if_fixed {
+      fixed_count += 1
+      sections.push(section(row, only_if_fixed, fixed_advice))
     } else if not can_clash(row.entry) {
       untested_count += 1
       sections.push(if shows_ranges { section(row, untested, "") } else { "" })
@@ -50,7 +54,7 @@ pub fn check(rows: [Row], shows_ranges: Bool = false) -> Report {
 
   Report {
     sections,
-    summary: summary(rows.size, impossible_count, untested_count),
+    summary: summary(rows.size, impossible_count, fixed_count, untested_count),
     impossible_count,
   }
 }
@@ -73,14 +77,19 @@ spec fn gives_verdict(section: [u8], row: Row, verdict: [u8]) -> Bool {
     and first.ends_with(": " + verdict)
 }
 
-fn summary(total: Int, impossible_count: Int, untested_count: Int) -> Text {
-  possible_count = total - impossible_count - untested_count
+fn summary(total: Int, impossible_count: Int, fixed_count: Int, untested_count: Int) -> Text {
+  possible_count = total - impossible_count - fixed_count - untested_count
   counts = "{impossible_count.with_commas()} impossible, {possible_count.with_commas()} possible"
+  fixed = if fixed_count > 0 { ", {fixed_count.with_commas()} {only_if_fixed}" } else { "" }
   rest = if untested_count > 0 { ", {untested_count.with_commas()} with {untested}" } else { "" }
-  "{total.with_noun("entry", "entries")}: {counts}{rest}.\n"
+  "{total.with_noun("entry", "entries")}: {counts}{fixed}{rest}.\n"
 }
 
 const untested = "too few figures to test"
+const only_if_fixed = "possible only if fixed"
+
+const fixed_advice =
+  "No positive standard error fits. Check that the paper fixed or dropped this coefficient."
 
 // An estimate and its error alone, for example, fit whatever they are. Counting them as possible
 // would suggest that they had passed a test.
