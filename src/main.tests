@@ -249,3 +249,11 @@ test "--ranges adds nothing to an entry that's possible only if fixed" with scen
       """
   })
 }
+
+test "stars that are set by levels aren't tied to limits of 1.96 errors" with scenarios {
+  with_tool(() => {
+    options = "--stars '* p<0.1, ** p<0.05, *** p<0.01' --confidence 1.96se --df 30"
+    expect run_with_limits("union,0.180*,(0.100),-0.016,0.376", options)
+      == CommandResult { stdout: "1 entry: 0 impossible, 1 possible.\n" }
+  })
+}
