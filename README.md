@@ -77,8 +77,12 @@ zero for a fixed coefficient. All the arithmetic on them is exact.
   included. Each cell's number becomes its own column's figure, or else the row is refused. Taking
   the brackets and the mark off a cell, and which texts are accepted as numbers, are only tested.
 - Given its figures, its mark and its cutoffs' ranges, an entry is called impossible only if no
-  values could produce it, even as a fixed coefficient. That takes its stars and its limits to come
-  from one distribution, so that p<0.05 or p<0.01 means that 95% limits leave zero out.
+  values could produce it, even as a fixed coefficient. Where levels set both its stars and its
+  limits, that takes them to come from one distribution, so that p<0.05 or p<0.01 means that 95%
+  limits leave zero out.
+- Beyond their ranges, a star's cutoff is tied to the limits' in just two cases: both are levels,
+  when the smaller level is the higher cutoff, or both are one critical value, to the same precision.
+  A level is never tied to a critical value.
 - The report calls a row impossible, under that row's number, just if that's its verdict. The command
   checks all the rows that it read, and apart from `--help`, never exits with 0 or 1 without doing
   so. If it then exits with 0 or 1, it has printed that whole report, and it's 1 just if some row is
@@ -104,6 +108,5 @@ zero for a fixed coefficient. All the arithmetic on them is exact.
   other rounding or other cutoffs, which have no proof.
 - That each impossible entry gets a contradiction, with no figure to spare; which explanations are
   tried; which entries have too few figures to test; and the report's other wording.
-- Reading the header and the cutoffs; which quantity each column stands for; whether two cutoffs are
-  the same, or which is higher; and the critical values for a level, which use floating point and
-  are then widened.
+- Reading the header and the cutoffs; which quantity each column stands for; putting a legend's marks
+  in order; and the critical values for a level, which use floating point and are then widened.

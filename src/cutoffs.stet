@@ -50,6 +50,18 @@ fn Cutoff.is_same_as(self, other: Cutoff) -> Bool {
 // Whether this critical value can't be below the other, however roughly the two are known. A
 // smaller level has a larger one, whatever the degrees of freedom.
 pub fn Cutoff.is_at_least(self, other: Cutoff) -> Bool {
+  // The verdict's claims take this function's word, so these mustn't use its helpers.
+  // A level's critical value may be on either side of one that's given as a number.
+  claim if @basis != other.basis { not result }
+  claim if @basis == :level and other.basis == :level {
+    result == (@stated.excess(other.stated) <= 0)
+  }
+
+  // Two critical values are left to their ranges, unless they're one figure.
+  claim if @basis == :critical_value and other.basis == :critical_value {
+    result == (@stated.excess(other.stated) == 0 and @low.excess(other.low) == 0)
+  }
+
   @is_same_as(other)
     or (@basis == :level and other.basis == :level and @stated.compare(other.stated) < 0)
 }

@@ -11,6 +11,18 @@ test "a table's note is read in any order and in the usual spellings" {
   expect legend("* p<0.05, † p<0.10") == "† 1.644 1.645, * 1.959 1.96"
 }
 
+test "a legend's grades go from the weakest up, whatever their kind and their order in the note" {
+  grades = each(
+    ["† p<0.1", "* 5%", "+ p<1e-3"],
+    ["† p<0.05000001", "* 5%", "+ p<0.04999999"],  // These three have one range.
+    ["† t>1.65", "* t>2", "+ t>10.5"],
+    ["† t>0.01", "* t>0.05", "+ t>0.1"],
+  )
+  (first, step) = (each(0..3), each(1, 2))
+  note = List.filled_by(3, at => Text(grades[(first + at * step) % 3])).join(", ")
+  expect parse_legend(note, :at_least(1)).map(grade => grade.mark).join(" ") == "† * +"
+}
+
 test "a critical value is a rounded figure, and needs no degrees of freedom" {
   expect legend("** |t|>=2.576, * t>1.96", none) == "* 1.955 1.965, ** 2.5755 2.5765"
   expect ends(parse_confidence("2 SE", none)) == "1.5 2.5"

@@ -101,6 +101,50 @@ test "an honest author is never accused, however the critical values are rounded
     .is_possible()
 }
 
+// How a cutoff is written for stars and for limits, and its true critical value, in millionths.
+data Known { stars: Text, confidence: Text, value: Int }
+
+// `published` has the critical values for 10%, 5% and 1%.
+fn known_cutoffs(published: [Int; 3]) -> List<Known> {
+  levels = List.filled_by(3, at => {
+    percent = [10, 5, 1][at]
+    Known { stars: "{percent}%", confidence: "{100 - percent}%", value: published[at] }
+  })
+
+  // Two of these are as small as levels, and the coarse 2 is really below 1.96.
+  figures = [
+    ("0.02", 20_000),
+    ("0.05", 50_000),
+    ("2", 1_900_000),
+    ("1.96", 1_960_000),
+    ("2.000", 2_000_000),
+    ("2.0", 2_040_000),
+    ("2.58", 2_576_000),
+  ]
+  levels
+    + figures.map(((text, value)) => Known { stars: "t>{text}", confidence: "{text}se", value })
+}
+
+test "an honest author is never accused, however the cutoffs mix levels and critical values" {
+  (freedom, published) = each(
+    ("normal", [1_644_854, 1_959_964, 2_575_829]),
+    ("30", [1_697_261, 2_042_272, 2_749_996]),
+    ("3+", [2_015_048, 2_570_582, 4_032_143]),  // The author had 5.
+  )
+  known = known_cutoffs(published)
+  (star, limits) = (known[each(0..known.size)], known[each(0..known.size)])
+  settings = Settings { stars: "* {star.stars}", confidence: limits.confidence, freedom }
+
+  // The error is 1, and the estimate is just to one side of either cutoff.
+  for size in [star.value - 10, star.value + 10, limits.value - 10, limits.value + 10] {
+    mark = if size > star.value { "*" } else { "" }
+    for b in [size, -size] {
+      line = "{b}e-6{mark},1.000000,,{b - limits.value}e-6,{b + limits.value}e-6"
+      expect entry_of(line, settings).is_possible()
+    }
+  }
+}
+
 test "a mark beyond the limits' own level has to agree with them too" {
   rough = Settings { ..usual, freedom: "3+" }
   expect not entry_of("0.300***,,,-0.010,0.610", rough).is_possible()
