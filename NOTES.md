@@ -1,31 +1,13 @@
 # Notes
 
 ## Open questions about the spec
-- **Are "the cutoffs used" critical values or significance levels?** Papers give either, so both
-  are accepted. A level needs the degrees of freedom, which are never guessed, since assuming the
-  normal distribution would accuse an author who had a small sample.
-- **What does a table look like?** The spec gives no format. It's a CSV file with a row for each
-  estimate. A paper's grid, with errors under the estimates, has to be put in that form first.
-- **Does "rounded" include cutting digits off?** It's taken to mean rounding to the nearest. An
-  entry that only fits if it was cut short or rounded twice is impossible, with that explanation.
-- **Must everything fit one number of degrees of freedom?** Given a range of them, each cutoff may
-  be anywhere in its own range, in each entry. So `0.2700** (0.1000) [0.0740, 0.4660]` passes at 95%
-  with `--df 20+`, though its stars need about 40 at most and its limits need hundreds. That can
-  miss a contradiction, within a row or between rows, but can't invent one.
-- **May an entry's stars and limits come from different distributions?** It's taken that they can't.
-  So stars from Student's t beside limits of 1.96 errors may be called impossible at 95%, even with
-  `--df 30+`. `--confidence 1.96se` describes such a paper.
-- **Is a level exact?** It's taken to be. So `p<0.017` for 0.05/3, or limits of 2.58 errors for 99%,
-  can make a precise entry impossible, and are better given as `t>2.39` and `2.58se`. Rounding a
-  level like other figures would make p<0.1 mean anything from 0.05 to 0.15.
-- **Can a standard error be exactly zero?** It's taken that it can, for a coefficient that was fixed
-  or dropped, since the spec puts not accusing an author first. So an unmarked entry with no ratio
-  passes if that could print it, even when it shows no error, or one of -0.00. The cost is that
-  such a row takes any estimate in a swap.
+- **Should Student's t be offered when the editor already gave degrees of freedom?** It's taken that
+  it shouldn't, so it's only tried in place of `normal`. An entry that fails with `--df 25` and would
+  pass with 40 is told only of the normal distribution, and only if that fits.
 
 ## Rules that must always hold
 1. No author is wrongly accused: an entry is called impossible only when no unrounded values could
-   produce it.
+   produce it, however its cutoffs mix levels and critical values.
 2. No contradiction within an entry slips through: it passes only when one set of unrounded values
    produces all of its figures at once, with each cutoff somewhere in its range.
 3. A trailing zero is stated precision: 0.50 says more than 0.5.
@@ -41,12 +23,25 @@
    positive standard error could.
 
 ## Other rules
+- A cutoff may be a critical value or a significance level. A level needs the degrees of freedom,
+  which are never guessed, since assuming the normal would accuse an author who had a small sample.
+- A table has a row for each estimate. A paper's grid, with errors under the estimates, has to be put
+  in that form first.
+- Rounding is to the nearest. An entry that only fits if it was cut short or rounded twice is
+  impossible, with that explanation.
+- Given a range of degrees of freedom, a verdict lets each cutoff vary separately, in each entry. So
+  `0.2700** (0.1000) [0.0740, 0.4660]` passes at 95% with `--df 20+`, though its stars need about 40
+  at most and its limits need hundreds.
+- An entry's stars and limits come from one distribution when both are set by levels. So stars from
+  Student's t beside limits of 1.96 errors may be impossible at 95%, and need `--confidence 1.96se`.
+- A level is exact. So `p<0.017` for 0.05/3, or limits of 2.58 errors for 99%, can make a precise
+  entry impossible, and are better given as `t>2.39` and `2.58se`.
 - A tie may go either way, both in rounding and at a star's cutoff.
 - A figure that was cut short to 0.45 was less than 0.46.
 - -0.00 isn't positive, but 0.00 may have either sign.
 - An entry with no mark and no ratio may be a fixed coefficient, whose error is exactly zero and
-  whose limits equal it. It passes if that would print all its figures, and the ranges in the report
-  allow for it.
+  whose limits equal it. It passes if that would print all its figures, even when it shows no error,
+  or one of -0.00. The ranges in the report allow for it, and such a row takes any estimate in a swap.
 - A level's critical value is widened to the three-place decimals on each side, so 95% allows both
   1.959964 and a textbook's 1.96. A level has to be at least 1e-12.
 - A mark has to reach the cutoffs of the weaker marks too, and stay within all the stronger ones.

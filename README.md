@@ -66,7 +66,8 @@ figures that were made another way, such as bootstrap percentiles or the limits 
 It tries figures that were swapped between rows, models or columns, a column that has shifted by a
 row, wrong stars, a wrong sign, a misplaced decimal point, transposed digits, added zeros, cutting
 short or rounding twice, another confidence level, and Student's t in place of the normal or the
-reverse. One that fits is a lead, and may fit by chance. Rows that were swapped whole can't be seen.
+reverse. Student's t has to fit the whole entry with one number of degrees of freedom, 20 or more.
+An explanation that fits is a lead, and may fit by chance. Rows that were swapped whole can't be seen.
 
 ## What's proved, and what isn't
 Unrounded values are fractions here, with a positive standard error, or else with one of exactly
@@ -106,6 +107,7 @@ zero for a fixed coefficient. All the arithmetic on them is exact.
 - That an explanation's words describe the change that passed. The tests read each one from the
   report, make that change to the file, and check it again. That also covers the explanations by
   other rounding or other cutoffs, which have no proof.
+- That Student's t is offered in place of the normal just when one number of degrees of freedom fits.
 - That each impossible entry gets a contradiction, with no figure to spare; which explanations are
   tried; which entries have too few figures to test; and the report's other wording.
 - Reading the header and the cutoffs; which quantity each column stands for; putting a legend's marks
