@@ -89,7 +89,8 @@ zero for a fixed coefficient. All the arithmetic on them is exact.
   so. If it then exits with 0 or 1, it has printed that whole report, and it's 1 just if some row is
   impossible. Splitting the file into numbered rows is only tested.
 - The report lists a row as possible only if fixed just if a fixed coefficient could print it and no
-  positive standard error could. The summary's counts are only tested.
+  positive standard error could. That some values do fit is checked on every run, as below. The
+  summary's counts are only tested.
 - A contradiction names only what's in the entry, and its "must be" range leaves out no value that
   those figures allow. A range from `--ranges` leaves out no value that the entry allows. Both hold
   after rounding for display. That they're no wider than they need be, and putting them in words,
