@@ -182,3 +182,7 @@ test "a figure isn't said to be cut short from the next one up" {
   // Only 0.11 / 0.100 reaches 1.100, and 0.11 isn't cut to 0.10.
   expect not try_explanations([helpers.cells("0.10", "0.100", "1.100", stars: "")]).has(:cut_short)
 }
+
+test "an explanation may leave an entry that's possible only if fixed" {
+  expect try_explanations([helpers.cells("0.005", "0.000", "", stars: "*")]).has(:no_stars)
+}
