@@ -1,9 +1,11 @@
 # Notes
 
 ## Open questions about the spec
-- **Should Student's t be offered when the editor already gave degrees of freedom?** It's taken that
-  it shouldn't, so it's only tried in place of `normal`. An entry that fails with `--df 25` and would
-  pass with 40 is told only of the normal distribution, and only if that fits.
+- **Is a bracketed row that's in no block "a figure under no estimate"?** It's taken that only a
+  block's figures can be. So a stray `(0.12)`, or `(4) (5)` above a continued table, is listed as not
+  checked, and isn't refused.
+- **Should a grid with no entries be refused?** It's taken that it should, as any other file is, so
+  that exit code 0 never means that nothing was checked.
 
 ## Rules that must always hold
 1. No author is wrongly accused: an entry is called impossible only when no unrounded values could
@@ -17,16 +19,20 @@
 5. An explanation is offered only if the entry would pass with that mistake undone, just as it's
    worded, and it never changes the verdict.
 6. A cell that can't be read is never skipped or guessed at.
-7. In place of the normal distribution, Student's t is offered just when one whole number of degrees
-   of freedom, 20 or more, would make the entry pass.
+7. Student's t is offered only in place of the normal distribution, and then just when one whole
+   number of degrees of freedom, 20 or more, would make the entry pass.
 8. An entry is listed as possible only if fixed just when a fixed coefficient could print it and no
    positive standard error could.
+9. A grid's entries get the same verdicts, contradictions and explanations as when they're typed a
+   row each, in reading order.
+10. Each of a grid's figures is read exactly as printed, trailing zeros included, into its own
+    column's entry.
+11. Unless the editor asked to skip it, no figure in a grid goes unchecked in silence: it's in an
+    entry, listed as not checked, or refused.
 
 ## Other rules
 - A cutoff may be a critical value or a significance level. A level needs the degrees of freedom,
   which are never guessed, since assuming the normal would accuse an author who had a small sample.
-- A table has a row for each estimate. A paper's grid, with errors under the estimates, has to be put
-  in that form first.
 - Rounding is to the nearest. An entry that only fits if it was cut short or rounded twice is
   impossible, with that explanation.
 - Given a range of degrees of freedom, a verdict lets each cutoff vary separately, in each entry. So
@@ -66,3 +72,14 @@
 - An option that's given twice takes its last value.
 - If any row can't be read, no entry gets a verdict. Each such row is listed, but a bad header, a
   bad or missing cutoff, or broken quoting stops the reading there.
+- In `--grid ROWS`, spaces around a name are ignored, and `t,z` is a repeat.
+- A row only numbers the models if it has no term, and its cells that aren't empty are (1), (2) and
+  so on, from 1 and in order. So `Model (1) (2)` is listed as not checked.
+- In a grid, a point is a missing figure too, as in `(.)` or `[., .]`. A mark with no estimate is
+  refused, unless it's in a `skip` cell.
+- A mark anywhere in a `skip` cell, as in `[0.04**]`, leaves the stars unknown, even if the estimate
+  has a mark of its own.
+- A refused grid has the first problem of each block's shape, or of each of its columns, listed.
+- In LaTeX, `\\` inside braces, as in `\shortstack{a\\b}`, doesn't end the row. Square brackets after
+  `\\` or a rule are dropped only if they hold a length. A line break in a cell is a space.
+- LaTeX's `\ast`, `\dagger`, `\dag`, `\ddagger` and `\ddag` are the marks *, † and ‡.
