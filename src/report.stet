@@ -143,7 +143,13 @@ fn labels(row: Row) -> Text {
   claim result.is_empty() or result.starts_with(",")
   claim not result.has('\n')
 
-  given = [row.table_name, row.model, row.term].filter(label => not label.is_empty())
+  all: List<Text> = if row.column is some(number) {
+    ["column {number}", row.term]
+  } else {
+    [row.table_name, row.model, row.term]
+  }
+
+  given = all.filter(label => not label.is_empty())
   if given.is_empty() { "" } else { ", {printf.replace_control_chars(given.join(", "))}" }
 }
 

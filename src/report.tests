@@ -173,3 +173,14 @@ test "a damaged file is refused or checked, and never causes a panic" (position:
 
   expect check(rows, shows_ranges: true).text().contains(" possible")
 }
+
+test "an entry from a grid is named by its line and column, and so is its partner" {
+  var rows = sheet.read(
+    "table,model,term,estimate,se,t\n1,2,a,0.453***,0.850,3.57\n1,2,b,1.920**,0.127,2.26\n",
+    usual,
+  )
+  for edit row in rows { row.column = 2 }
+  report = check(rows).text()
+  expect report.starts_with("Line 2, column 2, a: impossible\n")
+  expect report.contains("- this entry and line 3, column 2 (b) have swapped the standard error\n")
+}

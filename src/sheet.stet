@@ -5,13 +5,19 @@ import ./cutoffs { BadCutoff, Cutoffs, Settings }
 import ./entry { Column, Entry, Stars }
 import ./figure { Figure }
 
+// `column` is the model's number, for an entry that was read from a grid.
 pub data Row {
   line: Int,
+  column: Int? = none,
   table_name: Text,
   model: Text,
   term: Text,
   settings: Settings,
   entry: Entry,
+}
+
+pub fn place(line: Int, column: Int?) -> Text {
+  if column is some(number) { "line {line}, column {number}" } else { "line {line}" }
 }
 
 pub data Problem { line: Int, message: Text }

@@ -41,15 +41,12 @@ pub spec fn MixUp.explains(self, rows: [Row], at: Int) -> Bool {
 
 pub fn MixUp.description(self, rows: [Row], at: Size) -> Text {
   other = rows[@other]
-  place = if other.term.is_empty() or other.term == rows[at].term {
-    "line {other.line}"
-  } else {
-    "line {other.line} ({other.term})"
-  }
+  var place = sheet.place(other.line, other.column)
+  if not other.term.is_empty() and other.term != rows[at].term { place.add(" ({other.term})") }
 
   names = listed(@bundle.map(one => "the {one.label()}"), "and")
   if @is_swap {
-    "this line and {place} have swapped {names}"
+    "this {if other.column is none { "line" } else { "entry" }} and {place} have swapped {names}"
   } else {
     "a column has shifted, and {names} of {place} should be here"
   }
