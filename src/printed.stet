@@ -1,0 +1,78 @@
+// The rows of a table as a paper prints it, with the models across, and the blocks that they form.
+import csv
+import unicode
+import ./cutoffs
+import ./figure { Figure }
+import ./sheet { Problem, Unreadable }
+
+// `cells` has the models' cells that aren't empty, by column. The first model is column 1.
+pub data PrintedRow { line: Int, term: Text, model_count: Int, cells: Map<Int, Text> }
+
+// Reads a file whose cells are between tabs or commas.
+pub fn read_separated(text: Str) -> List<PrintedRow> {
+  var reader = csv.reader(text, if text.has('\t') { '\t' } else { ',' })
+  var rows = List<PrintedRow>()
+  {
+    while reader.next() {
+      cells = reader.row.map(cell => Text(unicode.trim(cell)))
+      var row = PrintedRow {
+        line: reader.line,
+        term: cells[0],
+        model_count: cells.size - 1,
+        cells: Map(),
+      }
+
+      for column in 1..cells.size { row.fill(column, cells[column]) }
+      rows.push(row)
+    }
+  } catch bad {
+    fail Unreadable { problems: [Problem { line: bad.line, message: "{bad.kind.message()}" }] }
+  }
+
+  rows
+}
+
+// A cell of only dashes stays empty.
+pub fn PrintedRow.fill(edit self, column: Int, cell: Str) {
+  if not cell.char_list().all(c => c is '-' | '\u{2010}'..='\u{2015}' | '\u{2212}') {
+    @cells[column] = cell
+  }
+}
+
+// A block is a row of estimates, and then the bracketed rows under it. `strays` are the rows that
+// may hold a figure, but are in no block.
+pub data Arrangement { blocks: List<List<PrintedRow>>, strays: List<PrintedRow> }
+
+pub fn arrange(table: [PrintedRow]) -> Arrangement {
+  rows = table.filter(row => not row.is_ignored())
+  var blocks = List<List<PrintedRow>>(), strays = List<PrintedRow>(), start = 0
+  while start < rows.size {
+    var end = start + 1
+    while end < rows.size and rows[end].is_bracketed() { end += 1 }
+    run = rows[start..end]
+    if run.size > 1 and not run[0].is_bracketed() and run[0].has_number() {
+      blocks.push(run)
+    } else {
+      strays.append(run.filter(row => row.has_digit()))
+    }
+
+    start = end
+  }
+
+  Arrangement { blocks, strays }
+}
+
+// Whether it's blank, or only numbers the models. Any other whole numbers may be errors.
+fn PrintedRow.is_ignored(self) -> Bool {
+  @term.is_empty() and @cells.values() == List.filled_by(@cells.size, at => "({at + 1})")
+}
+
+fn PrintedRow.is_bracketed(self) -> Bool {
+  @term.is_empty() and @cells.any((_, cell) => cell.starts_with("(") or cell.starts_with("["))
+}
+
+fn PrintedRow.has_number(self) -> Bool {
+  @cells.any((_, cell) => Figure.parse(cutoffs.split_mark(cell).0) is not none)
+}
+
+fn PrintedRow.has_digit(self) -> Bool { @cells.any((_, cell) => cell.bytes.any(c => c.is_digit())) }

@@ -1,0 +1,48 @@
+fn cells_of(text: Str) -> List<Text> {
+  read_separated(text).map(row => {
+    "{row.line} {row.term}:{row.cells.map((column, cell) => " {column}={cell}").join("")}"
+  })
+}
+
+test "tabs separate cells if the file has any, and otherwise commas" {
+  expect cells_of("Table 1, Panel A\na\t1,234.5\t 0.20\u{a0}\r\n")
+    == ["1 Table 1, Panel A:", "2 a: 1=1,234.5 2=0.20"]
+  expect cells_of("\u{feff}\na,\"1,234.5\",0.20\n") == ["2 a: 1=1,234.5 2=0.20"]
+}
+
+test "a model's cell of only dashes is empty" {
+  expect cells_of("-,{each("", "-", "---", "\u{2013}", "\u{2014}", "\u{2212}")},-1\n")
+    == ["1 -: 2=-1"]
+}
+
+test "broken quoting is refused" {
+  expect read_separated("a,1\nb,\"2\n") fails Unreadable { problems: [Problem { line: 2, .. }] }
+}
+
+// Returns the lines of each block, and then those of the strays.
+fn lines_of(rows: [Str]) -> (List<List<Int>>, List<Int>) {
+  Arrangement { blocks, strays } = arrange(read_separated(rows.join("\n")))
+  (blocks.map(block => block.map(row => row.line)), strays.map(row => row.line))
+}
+
+test "a block is a row with a number, and all the bracketed rows that follow" {
+  expect lines_of(["a,0.4**,x", ",(0.1),", ",0.3,[0.2]", ",1,", ",(.),"])
+    == ([[1, 2, 3], [4, 5]], [])
+}
+
+test "a blank row doesn't end a block, but a heading does" {
+  expect lines_of(["a,0.4", each("", ",", " ,--"), ",(0.1)"]) == ([[1, 3]], [])
+  expect lines_of(["a,0.4", "Panel B,", ",(0.1)"]) == ([], [1, 3])
+}
+
+test "a row is a stray if it's in no block, and a model's cell has a digit" {
+  expect lines_of([
+    ",(4),(5)", ",OLS,2SLS", ",(a),(0.1)", "Table 2,No,Yes", "N,12,12", "se,(1),(2)",
+  ]) == ([], [1, 2, 3, 5, 6])
+}
+
+test "a row that numbers the models is ignored, but other whole numbers are errors" {
+  expect lines_of(["Cohort,1990,,2000", each(",(1),(2),(3)", ",(1),,(2)")]) == ([], [1])
+  expect lines_of(["a,15,25", each(",(2),(1)", ",(1),(1)", ",(2),(3)", ",,(2)", ",(1)*,(2)")])
+    == ([[1, 2]], [])
+}
