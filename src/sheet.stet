@@ -20,12 +20,12 @@ pub fn place(line: Int, column: Int?) -> Text {
   if column is some(number) { "line {line}, column {number}" } else { "line {line}" }
 }
 
-pub data Problem { line: Int, message: Text }
+pub data Problem { line: Int, column: Int? = none, message: Text }
 
 // Holds the first problem on each line, so that they can all be mended at once.
 pub data Unreadable { problems: List<Problem> }
 
-data BadCell { message: Text }
+pub data BadCell { message: Text }
 
 // What a column of the file holds.
 type Field =
@@ -183,9 +183,7 @@ fn Layout.read_figures(self, cells: [Text]) -> (Map<Column, Figure>, Text) {
       mark = attached
     }
 
-    number = @number(cells, column) else continue
-    figures[column] = Figure.parse(number)
-      else fail BadCell { message: "the {column.quantity.label} \"{written}\" isn't a number" }
+    if read_figure(written, column) is some(figure) { figures[column] = figure }
   }
 
   (figures, mark)
@@ -205,9 +203,21 @@ spec fn Layout.holds_figure(
   if @number(cells, column) returns number { figures.get(column)?.text == number }
 }
 
-// Returns what's in a figure's cell, without its mark and brackets, or none if it's missing.
 fn Layout.number(self, cells: [Text], column: Column) -> Text? {
-  number = without_brackets(cutoffs.split_mark(try @cell(cells, :figure(column))).0, column)
+  number_in(try @cell(cells, :figure(column)), column)
+}
+
+// Returns none if the figure is missing.
+pub fn read_figure(cell: Str, column: Column) -> Figure? {
+  claim if succeeds { result?.text == number_in(cell, column) }
+
+  Figure.parse(try number_in(cell, column))
+    else fail BadCell { message: "the {column.quantity.label} \"{cell}\" isn't a number" }
+}
+
+// Returns what's in a figure's cell, without its mark and brackets, or none if it's missing.
+pub fn number_in(cell: Str, column: Column) -> Text? {
+  number = without_brackets(cutoffs.split_mark(cell).0, column)
   if number == "." { none } else { number }  // This is how Stata prints a missing number.
 }
 
@@ -217,7 +227,7 @@ fn Layout.cell(self, cells: [Text], field: Field) -> Str? {
   if cell.is_empty() { none } else { cell }
 }
 
-fn with_cutoffs(
+pub fn with_cutoffs(
   take figures: Map<Column, Figure>,
   mark: Str,
   settings: Settings,
