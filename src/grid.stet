@@ -35,10 +35,18 @@ pub fn read_layout(names: Str) -> List<Content> {
   layout
 }
 
-// Returns the entries in reading order.
-pub fn read(text: Str, layout: [Content], settings: Settings) -> List<Row> {
-  blocks = printed.arrange(printed.read_separated(text)).blocks.map(rows => Block { rows })
-  read_blocks(blocks, layout, settings)
+// Both are in reading order.
+pub data Grid { rows: List<Row>, unchecked: List<Unchecked> }
+
+// A row that may hold a figure, but is in no entry.
+pub data Unchecked { line: Int, term: Text }
+
+pub fn read(text: Str, layout: [Content], settings: Settings) -> Grid {
+  found = printed.arrange(printed.read_separated(text))
+  Grid {
+    rows: read_blocks(found.blocks.map(rows => Block { rows }), layout, settings),
+    unchecked: found.strays.map(row => Unchecked { line: row.line, term: row.term }),
+  }
 }
 
 data Block { rows: List<PrintedRow> }

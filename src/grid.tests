@@ -2,13 +2,13 @@ import ./helpers { usual }
 
 // Describes each entry, or else each problem.
 fn outcome(names: Str, lines: [Str], settings: Settings = usual) -> List<Text> {
-  rows = read(lines.join("\n"), read_layout(names), settings) catch Unreadable(e) {
+  found = read(lines.join("\n"), read_layout(names), settings) catch Unreadable(e) {
     return e.problems.map(
       problem => "{sheet.place(problem.line, problem.column)}: {problem.message}"
     )
   }
 
-  rows.map(row => {
+  found.rows.map(row => {
     figures = row.entry.figures.map((column, figure) => "{column.name}={figure.text}").join(" ")
     mark = if row.entry.stars is some(stars) { stars.mark() else "" } else { "?" }
     "{row.line}.{row.column else 0} {row.term}: {figures}{mark}"

@@ -1,4 +1,4 @@
-// regcheck [FILE] [--stars NOTE] [--confidence CUTOFF] [--df DEGREES] [--ranges]
+// regcheck [FILE] [--grid ROWS] [--stars NOTE] [--confidence CUTOFF] [--df DEGREES] [--ranges]
 //
 // Exits with 0 if every entry is possible, 1 if any is impossible, 2 if the input can't be read,
 // and 3 if the report can't be written.
@@ -6,12 +6,14 @@ import cli
 import io
 import system
 import ./cutoffs { Settings }
+import ./grid { Grid }
 import ./report
 import ./sheet
 
 // Tests whether the rounded figures in a regression table could have come from the same numbers.
 data Options {
   file: cli.FileOrDash?,  // a CSV file with a row for each estimate, or standard input if left out
+  grid: Text?,  // read it as the paper prints it, with these rows under each estimate, as in se,t
   stars: Text = "",  // what the marks mean, as in "* p<0.1, ** p<0.05" or "* t>1.645, ** t>1.96"
   confidence: Text = "",  // how the limits were set, as in 95% or 1.96se
   df: Text = "",  // the degrees of freedom behind a level, as in normal, 120, 12..13 or 30+
@@ -19,35 +21,54 @@ data Options {
 }
 
 Options is cli.Cli {
-  file as "FILE", stars as "--stars NOTE", confidence as "--confidence CUTOFF", df as "--df DEGREES"
+  file as "FILE",
+  grid as "--grid ROWS",
+  stars as "--stars NOTE",
+  confidence as "--confidence CUTOFF",
+  df as "--df DEGREES"
 }
 
 fn main() -> u8 {
   // All the rows that were read are checked, and none is if any couldn't be read.
   claim after sheet.read(_, _) returned _ { report.check called }
-  claim if sheet.read failed _ { result == 2 }
-  claim before report.check(checked, _) {
-    any sheet.read(_, _) returned rows { identical(checked, rows) }
+  claim after grid.read(_, _, _) returned _ { report.check called }
+  claim if sheet.read failed _ or grid.read failed _ { result == 2 }
+  claim before report.check(checked, _, unchecked) {
+    (any sheet.read(_, _) returned rows { identical(checked, rows) })
+      or any grid.read(_, _, _) returned found {
+        identical(checked, found.rows) and unchecked == found.unchecked
+      }
   }
 
   // It gives no verdict without a check. --help is one way for cli.read to fail.
   claim if result <= 1 { report.check called or cli.read failed _ }
 
   // Unless it ends with an error, it prints the whole report, and its exit code agrees.
-  claim every report.check(_, _) returned outcome {
+  claim every report.check(_, _, _) returned outcome {
     result == 3 or (io.printed() == outcome.text() and result == Int(outcome.impossible_count > 0))
   }
 
   options = cli.read<Options>("regcheck") catch e { return cli.report(e) }
+  layout = options.grid.map(names => grid.read_layout(names)) catch e {
+    return complain(2, "--grid: {e.message}")
+  }
+
   input = io.reader_or_stdin(options.file?.path()).read_all() catch e { return complain(2, "{e}") }
   text = input.utf8() else return complain(2, "the table isn't UTF-8 text")
   defaults = Settings { stars: options.stars, confidence: options.confidence, freedom: options.df }
-  rows = sheet.read(text, defaults) catch e {
-    for problem in e.problems { _ = complain(2, "line {problem.line}: {problem.message}") }
+  Grid { rows, unchecked } = (if layout is some(contents) {
+    grid.read(text, contents, defaults)
+  } else {
+    Grid { rows: sheet.read(text, defaults), unchecked: [] }
+  }) catch e {
+    for problem in e.problems {
+      _ = complain(2, "{sheet.place(problem.line, problem.column)}: {problem.message}")
+    }
+
     return 2
   }
 
-  outcome = report.check(rows, shows_ranges: options.ranges)
+  outcome = report.check(rows, shows_ranges: options.ranges, unchecked: unchecked)
   io.with_stdout(print => print(outcome.text())) catch e {
     return complain(3, "the report is incomplete: {e.text()}")
   }

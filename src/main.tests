@@ -257,3 +257,99 @@ test "stars that are set by levels aren't tied to limits of 1.96 errors" with sc
       == CommandResult { stdout: "1 entry: 0 impossible, 1 possible.\n" }
   })
 }
+
+const star_options = "--stars '* p<0.1, ** p<0.05, *** p<0.01' --df normal"
+
+test "a grid's entries are checked, and its other figures are listed" with scenarios {
+  with_tool(() => {
+    input = """
+      ,(1),(2)
+      ,OLS,IV
+      union,0.152***,0.210***
+      ,(0.031),(0.140)
+      married,--,0.081
+      ,,(0.064)
+
+      Controls,No,Yes
+      Observations,"1,526","1,526"
+      R2,0.31,0.28
+      Standard errors in parentheses.
+
+      """
+    outcome = run_command("--grid se {star_options}", input: input)
+    expect outcome.exit_code == 1
+    expect outcome.stdout == """
+      Line 3, column 2, union: impossible
+        Contradiction:
+          estimate 0.210         means 0.2095 to 0.2105
+          standard error 0.140   means 0.1395 to 0.1405
+          so the absolute ratio  must be 1.491 to 1.509
+          but stars ***          means an absolute ratio of at least 2.575
+        One change could remove this, to the estimate, the standard error or the stars.
+        It would be explained if:
+          - this entry and line 5, column 2 (married) have swapped the standard error
+          - this entry and line 5, column 2 (married) have swapped the estimate and the stars
+          - there should be no stars
+          - the estimate should be 2.10 (a misplaced decimal point)
+          - the estimate should be 21.0 (a misplaced decimal point)
+          - the estimate should be 210 (a misplaced decimal point)
+          - the standard error should be 0.00014 (a misplaced decimal point)
+          - the standard error should be 0.0014 (a misplaced decimal point)
+          - the standard error should be 0.014 (a misplaced decimal point)
+
+      Not checked: line 9 (Observations), line 10 (R2).
+      3 entries: 1 impossible, 2 possible.
+
+      """
+  })
+}
+
+test "a grid with a row that --grid doesn't name is refused" with scenarios {
+  with_tool(() => {
+    input = """
+      ,(1),(2)
+      treated,0.300***,0.300**
+      ,(0.100),(0.140)
+      ,[0.003],[0.032]
+
+      """
+    outcome = run_command("--grid se {star_options}", input: input)
+    expect outcome.exit_code == 2
+    expect outcome.stdout == ""
+    expect outcome.stderr
+      == "regcheck: line 2: this block has 2 bracketed rows, but --grid names 1\n"
+  })
+}
+
+test "a grid with an error under no estimate is refused" with scenarios {
+  with_tool(() => {
+    input = """
+      union,0.152***,0.210
+      ,(0.031),(0.140)
+      married,0.081,
+      ,,(0.064)
+
+      """
+    outcome = run_command("--grid se {star_options}", input: input)
+    expect outcome.exit_code == 2
+    expect outcome.stdout == ""
+    expect outcome.stderr == "regcheck: line 4, column 2: the standard error is under no estimate\n"
+  })
+}
+
+test "a --grid that can't be read is refused" with scenarios {
+  with_tool(() => {
+    outcome = run_command("good.csv --grid {each("''", "sd", "t,z")}")
+    expect outcome.exit_code == 2 and outcome.stdout == ""
+    expect outcome.stderr.starts_with("regcheck: --grid: ")
+  })
+}
+
+test "what isn't checked takes one line, and doesn't change the exit code" with scenarios {
+  with_tool(() => {
+    expect run_command("--grid se,t", input: ",1990\n,0.45\n,(0.10)\n,[4.5]\n\"N\nobs\",12\n")
+      == CommandResult {
+        stdout: "Not checked: line 1, line 5 (N\u{fffd}obs).\n1 entry: 0 impossible, 1 possible.\n",
+      }
+  })
+}

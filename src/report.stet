@@ -7,6 +7,7 @@ import ./conventions
 import ./entry { Column, Entry }
 import ./facts { Quantity }
 import ./figure { Figure }
+import ./grid { Unchecked }
 import ./parts { Statement }
 import ./range { Range }
 import ./sheet { Row }
@@ -15,12 +16,12 @@ import ./swaps
 import ./wording { listed }
 
 // There's a section for each row, which is empty if the row isn't listed.
-pub data Report { sections: List<Text>, summary: Text, impossible_count: Int }
+pub data Report { sections: List<Text>, not_checked: Text, summary: Text, impossible_count: Int }
 
-pub fn Report.text(self) -> Text { "{@sections.join("")}{@summary}" }
+pub fn Report.text(self) -> Text { "{@sections.join("")}{@not_checked}{@summary}" }
 
 // With `shows_ranges`, the report lists the possible entries too.
-pub fn check(rows: [Row], shows_ranges: Bool = false) -> Report {
+pub fn check(rows: [Row], shows_ranges: Bool = false, unchecked: [Unchecked] = []) -> Report {
   claim result.impossible_count == rows.count(row => not row.entry.is_possible())
   claim result.sections.size == rows.size
   claim every at, row in rows {
@@ -54,6 +55,7 @@ pub fn check(rows: [Row], shows_ranges: Bool = false) -> Report {
 
   Report {
     sections,
+    not_checked: not_checked(unchecked),
     summary: summary(rows.size, impossible_count, fixed_count, untested_count),
     impossible_count,
   }
@@ -75,6 +77,16 @@ spec fn gives_verdict(section: [u8], row: Row, verdict: [u8]) -> Bool {
   number = "Line " + signed_decimal(row.line)
   (first.starts_with(number + ":") or first.starts_with(number + ","))
     and first.ends_with(": " + verdict)
+}
+
+fn not_checked(unchecked: [Unchecked]) -> Text {
+  if unchecked.is_empty() { return "" }
+  "Not checked: {unchecked.map(row => mention(row)).join(", ")}.\n"
+}
+
+fn mention(row: Unchecked) -> Text {
+  term = if row.term.is_empty() { "" } else { " ({printf.replace_control_chars(row.term)})" }
+  "line {row.line}{term}"
 }
 
 fn summary(total: Int, impossible_count: Int, fixed_count: Int, untested_count: Int) -> Text {
