@@ -117,9 +117,11 @@ pub fn split_mark(cell: Str) -> (Str, Text) {
 }
 
 fn leading_mark_bytes(chars: [Char]) -> Int {
-  count = chars.find_where(c => c is not '*' | '\u{2217}' | '+' | '†' | '‡') else chars.size
+  count = chars.find_where(c => not is_mark(c)) else chars.size
   chars[..count].sum(c => c.utf8_size())
 }
+
+pub fn is_mark(c: Char) -> Bool { c is '*' | '\u{2217}' | '+' | '†' | '‡' }
 
 // Text that's copied from a PDF often has the asterisk operator in place of an asterisk.
 pub fn plain_mark(mark: Str) -> Text { mark.replace("\u{2217}", "*") }

@@ -1,4 +1,5 @@
 // Reads a table as a paper prints it, with each estimate's other figures in the rows under it.
+import unicode
 import ./cutoffs { BadCutoff, Cutoffs, Settings }
 import ./entry { Column }
 import ./figure { Figure }
@@ -6,12 +7,22 @@ import ./printed { PrintedRow }
 import ./sheet { BadCell, Problem, Row, Unreadable }
 
 // What one row of a block holds.
-pub type Content = figure(Column)
+pub type Content = figure(Column) | limits | skipped
+
+fn Content.holds(self, column: Column) -> Bool {
+  match self {
+    :figure(own) => own == column
+    :limits => column is :lower | :upper
+    :skipped => false
+  }
+}
 
 table content_named(name: Str) -> Content? {
   "se"                  => :figure(:error)
   "ratio" or "t" or "z" => :figure(:ratio)
   "abs_ratio"           => :figure(:absolute_ratio)
+  "ci"                  => :limits
+  "skip"                => :skipped
   else                  => none
 }
 
@@ -22,10 +33,10 @@ pub fn read_layout(names: Str) -> List<Content> {
   var layout: List<Content> = [:figure(:estimate)]
   for name in names.split(',') {
     content = content_named(name.trim()) else fail BadLayout {
-      message: "there's no row called \"{name}\": use se, ratio or abs_ratio",
+      message: "there's no row called \"{name}\": use se, ratio, abs_ratio, ci or skip",
     }
 
-    if layout.has(content) {
+    if content != :skipped and layout.has(content) {
       fail BadLayout { message: "the row \"{name}\" repeats an earlier one" }
     }
 
@@ -102,7 +113,7 @@ fn Block.models(self) -> List<Int> {
 fn Block.entry(self, model: Int, layout: [Content], settings: Settings, given: Cutoffs) -> Row? {
   top = @rows[0]
   figures = @figures(model, layout)
-  Mark { text: mark, line: mark_line } = @mark(model)
+  Mark { text: mark, line: mark_line } = @mark(model, layout)
   if not figures.has(:estimate) {
     if figures.keys().first() is some(column) {
       row = @row_of(column, layout) else panic("a figure comes from a row")
@@ -116,7 +127,8 @@ fn Block.entry(self, model: Int, layout: [Content], settings: Settings, given: C
     return none
   }
 
-  entry = sheet.with_cutoffs(figures, mark, settings, given) catch BadCell(bad) {
+  stated = if @has_skipped_mark(model, layout) { sheet.unreported } else { mark[..] }
+  entry = sheet.with_cutoffs(figures, stated, settings, given) catch BadCell(bad) {
     fail problem(mark_line, model, bad.message)
   }
 
@@ -137,7 +149,7 @@ fn Block.figures(self, model: Int, layout: [Content]) -> Map<Column, Figure> {
   for column in Column.all {
     row = @row_of(column, layout) else continue
     cell = row.cells.get(model) else continue
-    figure = sheet.read_figure(cell, column) catch bad {
+    figure = sheet.read_figure(part_of(cell, column), column) catch bad {
       fail problem(row.line, model, bad.message)
     }
 
@@ -148,15 +160,53 @@ fn Block.figures(self, model: Int, layout: [Content]) -> Map<Column, Figure> {
 }
 
 fn Block.row_of(self, column: Column, layout: [Content]) -> read PrintedRow? {
-  @rows[try layout.find(:figure(column))]
+  @rows[try layout.find_where(content => content.holds(column))]
+}
+
+// Returns the part of a cell that has this figure. That's all of it, except for a limit.
+fn part_of(cell: Str, column: Column) -> Str {
+  match column {
+    :lower => limits_in(cell).0
+    :upper => limits_in(cell).1
+    else => cell
+  }
+}
+
+// A comma may mark thousands too, so each one is tried, and just one may leave two limits.
+fn limits_in(cell: Str) -> (Str, Str) {
+  bare = cutoffs.split_mark(cell).0
+  if bare is "." | "(.)" | "[.]" { return (".", ".") }
+  inside = sheet.in_brackets(bare) else fail not_limits(cell)
+  var reading: (Str, Str)? = none
+  for at, c in inside.bytes {
+    if c is not ',' | ';' { continue }
+    (lower, upper) = (unicode.trim(inside[..at]), unicode.trim(inside[at + 1..]))
+    if not (is_limit(lower) and is_limit(upper)) { continue }
+    if reading is not none {
+      fail BadCell {
+        message: "the limits \"{cell}\" have two readings: put a semicolon between them",
+      }
+    }
+
+    reading = (lower, upper)
+  }
+
+  reading else fail not_limits(cell)
+}
+
+fn is_limit(text: Str) -> Bool { text == "." or Figure.parse(text) is not none }
+
+fn not_limits(cell: Str) -> BadCell {
+  BadCell { message: "the limits \"{cell}\" aren't two numbers in brackets" }
 }
 
 // The text is empty for an entry with no mark.
 data Mark { text: Text, line: Int }
 
-fn Block.mark(self, model: Int) -> Mark {
+fn Block.mark(self, model: Int, layout: [Content]) -> Mark {
   var mark = Mark { text: "", line: @rows[0].line }
-  for row in @rows {
+  for at, row in @rows {
+    if layout[at] == :skipped { continue }
     text = cutoffs.split_mark(row.cells.get(model) else continue).1
     if text.is_empty() or text == mark.text { continue }
     if not mark.text.is_empty() {
@@ -167,6 +217,28 @@ fn Block.mark(self, model: Int) -> Mark {
   }
 
   mark
+}
+
+fn Block.has_skipped_mark(self, model: Int, layout: [Content]) -> Bool {
+  for at, row in @rows {
+    if layout[at] == :skipped and row.cells.get(model) is some(cell) and has_mark(cell) {
+      return true
+    }
+  }
+
+  false
+}
+
+// A skipped cell may have any form, and missing its mark would accuse the author of losing it. But
+// a plus before a number is a sign.
+fn has_mark(cell: Str) -> Bool {
+  chars = cell.char_list()
+  for at, c in chars {
+    is_sign = c == '+' and chars.get(at + 1) is some('0'..='9' | '.')
+    if cutoffs.is_mark(c) and not is_sign { return true }
+  }
+
+  false
 }
 
 fn problem(line: Int, model: Int, message: Str) -> Problem {

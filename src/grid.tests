@@ -16,10 +16,11 @@ fn outcome(names: Str, lines: [Str], settings: Settings = usual) -> List<Text> {
 }
 
 test "ROWS names each row under an estimate once" {
+  expect read_layout("skip,ci,skip") == [:figure(:estimate), :skipped, :limits, :skipped]
   expect read_layout("{each("ratio", "t", "z")}, se,abs_ratio")
     == [:figure(:estimate), :figure(:ratio), :figure(:error), :figure(:absolute_ratio)]
   expect read_layout(
-    each("", " ", "se,", "sd", "estimate", "se t", "se,se", "t,z")
+    each("", " ", "se,", "sd", "estimate", "se t", "se,se", "t,z", "ci,skip,ci")
   ) fails BadLayout { .. }
 }
 
@@ -69,4 +70,50 @@ test "no cutoff is guessed, and a missing one is reported once" {
 
 test "a grid with no entries is refused" {
   expect outcome("se", [each("", "N,100")]) == ["line 1: the file has no entries"]
+}
+
+fn with_limits(cell: Str) -> List<Text> { outcome("ci", ["a\t1", "\t{cell}"]) }
+
+test "both limits are in one pair of brackets, around a comma or a semicolon" {
+  expect with_limits(each("[-0.10,2.0]", "(-0.10; 2.0)", "[ -0.10 , 2.0 ]"))
+    == ["1.1 a: estimate=1 lower=-0.10 upper=2.0"]
+  expect with_limits("[0.1, 2]**") == ["1.1 a: estimate=1 lower=0.1 upper=2**"]
+  cell = each(
+    "[0.1]",
+    "[0.1, 2)",
+    "[0.1, ]",
+    "[0.1 2]",
+    "[1; 2; 3]",
+    "[[1, 2]]",
+    "[1*, 2]",
+    "[0,1; 0,3]",
+  )
+  expect with_limits(cell)
+    == ["line 2, column 1: the limits \"{cell}\" aren't two numbers in brackets"]
+}
+
+test "limits with commas of their own are read only if there's one way to" {
+  expect with_limits(each("[1,234, 567]", "[1,234;567]"))
+    == ["1.1 a: estimate=1 lower=1,234 upper=567"]
+  expect with_limits("[1,234]") == ["1.1 a: estimate=1 lower=1 upper=234"]
+  expect with_limits("[1,234.5,2,345.6]") == ["1.1 a: estimate=1 lower=1,234.5 upper=2,345.6"]
+  cell = each("[1,234,567]", "(-1,234,567.8)", "[1,234,567,890]")
+  expect with_limits(cell)
+    == ["line 2, column 1: the limits \"{cell}\" have two readings: put a semicolon between them"]
+}
+
+test "a point is a missing limit" {
+  expect with_limits(each("[.,.]", "(.)", "[.]")) == ["1.1 a: estimate=1"]
+  expect with_limits("[., 2]") == ["1.1 a: estimate=1 upper=2"]
+}
+
+test "a skipped cell is ignored, even under no estimate" {
+  cell = each("[0.04]", "[<0.001]", "(+0.04)", "[1e+00]", "n.s.")
+  expect outcome("se,skip", ["a,1*,", ",(3),", ",{cell},[0.5]*"]) == ["1.1 a: estimate=1 error=3*"]
+}
+
+test "a mark in a skipped cell leaves just that entry's stars unknown" {
+  cell = each("[0.04]**", "[0.04**]", "[0.04]+", "(0.04+)", "†")
+  expect outcome("skip,se", ["a,1{each("", "*")},2", ",{cell},[0.5]", ",(3),(3)"])
+    == ["1.1 a: estimate=1 error=3?", "1.2 a: estimate=2 error=3"]
 }

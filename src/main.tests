@@ -353,3 +353,60 @@ test "what isn't checked takes one line, and doesn't change the exit code" with 
       }
   })
 }
+
+test "a grid with tabs has its limits checked, and a swap found between models" with scenarios {
+  with_tool(() => {
+    input = """
+      Table 3: Earnings
+      Cohort\t1990\t2000
+      \t(1)\t(2)
+      training\t1,794.3***\t886.2*
+      \t(472.1)\t(632.9)
+      \t[553.8, 3,034.8]\t(-39.1;1,811.5)
+
+      """
+    outcome = run_command("--grid se,ci {usual_options}", input: input)
+    expect outcome.exit_code == 1
+    expect outcome.stdout == """
+      Line 4, column 1, training: impossible
+        Contradiction:
+          confidence 95%            means a margin of 1.959 to 1.96 standard errors
+          estimate 1,794.3          means 1794.25 to 1794.35
+          lower limit 553.8         means 553.75 to 553.85
+          so the standard error     must be 632.85 to 633.29
+          but standard error 472.1  means 472.05 to 472.15
+        One change could remove this, to the confidence or the standard error.
+        It would be explained if:
+          - this entry and line 4, column 2 have swapped the standard error
+
+      Line 4, column 2, training: impossible
+        Contradiction:
+          estimate 886.2            means 886.15 to 886.25
+          stars *                   means an absolute ratio of 1.644 to 1.96
+          so the standard error     must be 452.11 to 539.09
+          but standard error 632.9  means 632.85 to 632.95
+        One change could remove this, to the standard error.
+        It would be explained if:
+          - this entry and line 4, column 1 have swapped the standard error
+
+      Not checked: line 2 (Cohort).
+      2 entries: 2 impossible, 0 possible.
+
+      """
+  })
+}
+
+test "a mark on a skipped p-value leaves the stars untested" with scenarios {
+  with_tool(() => {
+    input = """
+      treated,0.300,0.300**,0.000
+      ,(0.100),(0.140),(.)
+      ,[0.04]**,[0.21],
+
+      """
+    outcome = run_command("--grid se,skip {star_options}", input: input)
+    expect outcome.exit_code == 0
+    expect outcome.stdout
+      == "3 entries: 0 impossible, 1 possible, 2 with too few figures to test.\n"
+  })
+}

@@ -273,7 +273,7 @@ pub fn with_cutoffs(
 }
 
 // In the stars column, this says that the paper doesn't report whether the entry is significant.
-const unreported = "?"
+pub const unreported = "?"
 
 // Brackets around an estimate or a limit are left to be refused, since they may mean a minus sign.
 fn without_brackets(cell: Str, column: Column) -> Str {
@@ -281,11 +281,13 @@ fn without_brackets(cell: Str, column: Column) -> Str {
     :estimate => none
     :lower => cell.strip_prefix("[")
     :upper => cell.strip_suffix("]")
-    :error | :ratio | :absolute_ratio => between(cell, "(", ")") else between(cell, "[", "]")
+    :error | :ratio | :absolute_ratio => in_brackets(cell)
   }
 
   unicode.trim(inside else cell)
 }
+
+pub fn in_brackets(text: Str) -> Str? { between(text, "(", ")") else between(text, "[", "]") }
 
 fn between(text: Str, opening: Str, closing: Str) -> Str? {
   (try text.strip_prefix(opening)).strip_suffix(closing)
