@@ -3,6 +3,7 @@ import unicode
 import ./cutoffs { BadCutoff, Cutoffs, Settings }
 import ./entry { Column }
 import ./figure { Figure }
+import ./latex { Document }
 import ./printed { PrintedRow }
 import ./sheet { BadCell, Problem, Row, Unreadable }
 
@@ -53,14 +54,25 @@ pub data Grid { rows: List<Row>, unchecked: List<Unchecked> }
 pub data Unchecked { line: Int, term: Text }
 
 pub fn read(text: Str, layout: [Content], settings: Settings) -> Grid {
-  found = printed.arrange(printed.read_separated(text))
-  Grid {
-    rows: read_blocks(found.blocks.map(rows => Block { rows }), layout, settings),
-    unchecked: found.strays.map(row => Unchecked { line: row.line, term: row.term }),
+  document = if latex.is_latex(text) {
+    latex.read(text)
+  } else {
+    Document { tables: [printed.read_separated(text)], loose_lines: [] }
   }
+
+  var blocks = List<Block>(), unchecked = List<Unchecked>()
+  for table_index, table in document.tables {
+    found = printed.arrange(table)
+    blocks.append(found.blocks.map(rows => Block { table_index, rows }))
+    unchecked.append(found.strays.map(row => Unchecked { line: row.line, term: row.term }))
+  }
+
+  unchecked.append(document.loose_lines.map(line => Unchecked { line, term: "" }))
+  unchecked.sort_by(row => row.line)
+  Grid { rows: read_blocks(blocks, layout, settings), unchecked }
 }
 
-data Block { rows: List<PrintedRow> }
+data Block { table_index: Int, rows: List<PrintedRow> }
 
 fn read_blocks(blocks: [Block], layout: [Content], settings: Settings) -> List<Row> {
   first = blocks.first()
@@ -135,7 +147,7 @@ fn Block.entry(self, model: Int, layout: [Content], settings: Settings, given: C
   Row {
     line: top.line,
     column: model,
-    table_name: "",
+    table_name: "{@table_index}",
     model: "{model}",
     term: top.term,
     settings,

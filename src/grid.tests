@@ -117,3 +117,13 @@ test "a mark in a skipped cell leaves just that entry's stars unknown" {
   expect outcome("skip,se", ["a,1{each("", "*")},2", ",{cell},[0.5]", ",(3),(3)"])
     == ["1.1 a: estimate=1 error=3?", "1.2 a: estimate=2 error=3"]
 }
+
+test "each tabular is a table of its own, and what isn't checked is in line order" {
+  (opening, closing) = (`\begin{tabular}{lc}`, `\end{tabular}`)
+  block = `a & 1 \\ & (3) \\`
+  lines = [opening, block, "b & 2", closing, "c & 3", opening, `& (4) \\`, block, closing]
+  found = read(lines.join("\n"), read_layout("se"), usual)
+  expect found.rows.map(row => row.line) == [2, 8]
+  expect found.rows[0].table_name != found.rows[1].table_name
+  expect found.unchecked.map(row => "{row.line}{row.term}") == ["3b", "5", "7"]
+}

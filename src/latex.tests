@@ -1,0 +1,85 @@
+// Describes each row that isn't blank, by its line, its term, its cells and its number of models.
+fn rows_in(body: Str) -> List<Text> {
+  read(`\begin{tabular}[t]{@{}l*{2}{p{2cm}}}` + body + closing).tables[0]
+    .filter(row => not (row.term.is_empty() and row.cells.is_empty()))
+    .map(row => {
+      cells = row.cells.map((column, cell) => " {column}={cell}").join("")
+      "{row.line} {row.term}:{cells} of {row.model_count}"
+    })
+}
+
+test "a row's line is that of its first &, and the last row needs no end" {
+  ending = each("\n", "\r\n", "\r")
+  lines = ["", "log", " wage", "& 0.450 &", `-- \\ & (0.1) & \\*`, "b & 2"]
+  expect rows_in(lines.join(ending))
+    == ["4 log wage: 1=0.450 of 2", "5 : 1=(0.1) of 2", "6 b: 1=2 of 1"]
+}
+
+test "rules and spacing are dropped" {
+  dropped = each(
+    `\hline\hline`,
+    `\cline{2-3}`,
+    `\toprule[1pt]`,
+    `\midrule`,
+    `\bottomrule`,
+    `\cmidrule{1-2}`,
+    `\cmidrule[0.4pt](l{2pt}r){2-3} \cmidrule(lr){4-5}`,
+    `\addlinespace`,
+    `\addlinespace[\jot]`,
+    `[1em]`,
+    ` [-1.8ex]\hline`,
+  )
+  term = each("", "(Intercept)", "[18, 25]")
+  expect rows_in(`a & 1 \\` + "{dropped} {term} & 2") == ["1 a: 1=1 of 1", "1 {term}: 1=2 of 1"]
+}
+
+test "comments are dropped, but an escaped & or % is text" {
+  expect rows_in([`R\&D, \% & 1 \\% & 2`, `% b & 3 \\ \end{tabular}`, `& 4\%`].join("\n"))
+    == [`1 R\&D, \%: 1=1 of 1`, `3 : 1=4\% of 1`]
+}
+
+test "a multicolumn counts as that many cells, with its text in the first" {
+  expect rows_in(`\multicolumn{2}{l}{\emph{a}} & \multicolumn {3} {p{2cm}|} { 0.10 }* & 2`)
+    == [`1 \emph{a}: 2=0.10 * 5=2 of 5`]
+  expect rows_in(`& \multicolumn{4000000000}{c}{1} & 2`) == ["1 : 1=1 4000000001=2 of 4000000001"]
+}
+
+test "other markup stays in its cell, and hides no other" {
+  markup = each(
+    `\hlinewd{1pt}`,
+    `\shortstack{1\\2}`,
+    `\multicolumn{0}{c}{1}`,
+    `\multicolumn{2}{c}{1`,
+    `1}`,
+  )
+  expect rows_in(`a & ` + markup + ` & 2} \\ b & 3`)
+    == ["1 a: 1={markup} 2=2} of 2", "1 b: 1=3 of 1"]
+}
+
+fn refusal_of(lines: [Str]) -> Text {
+  _ = read(lines.join("\n")) catch e { return "{e.problems[0].line}: {e.problems[0].message}" }
+  "accepted"
+}
+
+test "a tabular that's unclosed or nested is refused" {
+  expect refusal_of([opening, closing, opening, "% {closing}"]) == "3: this tabular isn't closed"
+  inner = each(opening + closing, `\multicolumn{1}{c}{\begin{tabular}{c}a\end{tabular}}`)
+  expect refusal_of(["", opening, inner, closing])
+    == "3: this tabular is inside the one from line 2"
+  expect refusal_of(["% {opening}", opening, closing]) == "accepted"
+}
+
+test "a line outside the tabulars is loose if it has a separating & and a digit" {
+  lines = [
+    `Card \& Krueger (1994)`,
+    "a & b % 1",
+    "1 % &",
+    `1 \\& a`,
+    opening,
+    "a & 1",
+    closing + " a & 2",
+    opening + "a & 1" + closing,
+  ]
+  document = read(lines.join("\n"))
+  expect document.tables.size == 2 and document.loose_lines == [4, 7]
+}
