@@ -2,6 +2,7 @@
 // that the cell isn't taken for a number.
 import scan { Scanner }
 import unicode
+import ./cutoffs
 import ./printed { PrintedRow }
 import ./sheet { Problem, Unreadable }
 
@@ -72,7 +73,7 @@ fn read_rows(body: Str, first_line: Int) -> List<PrintedRow> {
     var row = PrintedRow { line, term: term.text, model_count: term.span - 1, cells: Map() }
     while source.eat("&") {
       cell = read_cell(edit source)
-      row.fill(row.model_count + 1, cell.text)
+      row.fill(row.model_count + 1, as_typeset(cell.text))
       row.model_count += cell.span
     }
 
@@ -103,6 +104,31 @@ fn read_cell(edit source: Scanner) -> Cell {
 
   Cell { text: unicode.trim(text).lines().map(line => line.trim()).join(" "), span }
 }
+
+// Takes math mode off a model's cell, and puts a superscript mark on the line. Any other
+// superscript keeps its ^, so that a footnote or a power isn't read as more digits.
+fn as_typeset(cell: Str) -> Text {
+  if cell.count("$") % 2 != 0 or cell.count(`\(`) != cell.count(`\)`) { return cell }
+  var text = Text(cell)
+  for (markup, typeset) in replacements { text = text.replace(markup, typeset) }
+  (base, raised) = text.cut('^')
+  mark = (raised else "").split_in(ascii_set(`^{} `)).join("")
+  if not mark.char_list().all(c => cutoffs.is_mark(c)) { return unicode.trim(text) }
+  unicode.trim(base) + mark
+}
+
+// They're made in this order, so a command comes before any that's its prefix.
+const replacements: [(Str, Str)] = [
+  (`\(`, ""),
+  (`\)`, ""),
+  ("$", ""),
+  (`\sym{`, `^{`),
+  (`\ast`, "*"),
+  (`\dagger`, "†"),
+  (`\dag`, "†"),
+  (`\ddagger`, "‡"),
+  (`\ddag`, "‡"),
+]
 
 // If the token begins a rule or a space, this skips its arguments and returns true.
 fn skip_rule(edit source: Scanner, token: Str) -> Bool {

@@ -1,3 +1,5 @@
+import ./figure
+
 // Describes each row that isn't blank, by its line, its term, its cells and its number of models.
 fn rows_in(body: Str) -> List<Text> {
   read(`\begin{tabular}[t]{@{}l*{2}{p{2cm}}}` + body + closing).tables[0]
@@ -82,4 +84,44 @@ test "a line outside the tabulars is loose if it has a separating & and a digit"
   ]
   document = read(lines.join("\n"))
   expect document.tables.size == 2 and document.loose_lines == [4, 7]
+}
+
+test "a figure may use math mode and superscript marks" {
+  expect as_typeset(
+    each(
+      `$-$0.450$^{**}$`,
+      `$ -0.450 ^{*}$$^*$`,
+      `\(-0.450^{\ast \ast}\)`,
+      `-0.450\sym{**}`,
+      `-0.450^{**}`,
+    )
+  ) == "-0.450**"
+  expect as_typeset(each(`$(0.120)$`, `($0.120$)$^{}$`)) == "(0.120)"
+  expect as_typeset(each(`\(0.45^\dagger\)`, `0.45\sym{\dag}`)) == "0.45†"
+  expect as_typeset(each(`$0.45^{\ddagger}$`, `0.45$^\ddag$`)) == "0.45‡"
+  expect as_typeset(`[$-$0.1, 0.3]\sym{+}`) == "[-0.1, 0.3]+"
+  expect rows_in(`$\beta^*$ & $-$ & $1$`) == [`1 $\beta^*$: 2=1 of 2`]
+}
+
+test "a cell with other markup isn't a number" {
+  cell = each(
+    `0.45$^{2}$`,
+    `$10^3$`,
+    `0.45$^{*2}$`,
+    `0.45\sym{a}`,
+    `$0.45_1$`,
+    `$^{+}$0.45`,
+    `\textbf{0.45}`,
+    `$1{,}234$`,
+    `$1\,234$`,
+    `\$0.45`,
+    `\$0.45\$`,
+    `$0.45`,
+    `\(0.45`,
+    `0.45\%`,
+    `\phantom{-}0.45`,
+    `$0.45\times10^{3}$`,
+    `0.45$^\daggers$`,
+  )
+  expect figure.Figure.parse(cutoffs.split_mark(as_typeset(cell)).0) is none
 }
