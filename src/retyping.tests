@@ -1,0 +1,196 @@
+// These tests print drawn entries as a paper would, and hold what's read to the entries themselves.
+import random
+import ./grid
+import ./helpers { Cells, careless_table, usual }
+import ./report
+import ./sheet
+
+type Format = commas | tabs | latex
+
+// Prints a row on one line. In LaTeX, its figures are in math mode, with their stars raised.
+fn printed_row(format: Format, cells: [Text]) -> Text {
+  match format {
+    :commas => cells.map(cell => "\"{cell}\"").join(",")
+    :tabs => cells.join("\t")
+    :latex => {
+      figures = cells[1..].map(cell => {
+        stars = "*".repeat(cell.count("*"))
+        if cell.is_empty() { "" } else { "${cell.trim_suffix(stars)}^\{{stars}}$" }
+      })
+
+      ([cells[0]] + figures).join(" & ") + ` \\`
+    }
+  }
+}
+
+fn cell_under(name: Str, entry: Cells) -> Text {
+  figure = entry.map((label, text) => (label, if text.is_empty() { Text(".") } else { text }))
+  shown = Map.of_pairs(figure)
+  match name {
+    "se" => "({shown["standard error"]})"
+    "t" => "[{shown["ratio"]}]"
+    "abs_ratio" => "({shown["absolute ratio"]})"
+    "ci" => "[{shown["lower limit"]}, {shown["upper limit"]}]"
+    else => if entry["stars"] == "?" { "[0.04]**" } else { "[0.04]" }
+  }
+}
+
+// A paper, and the same entries typed a row each. `places` has each typed row's line and column.
+data Paper {
+  format: Format,
+  names: List<Text>,
+  lines: List<Text> = [],
+  typed: List<Text> = [],
+  places: List<(Int, Int)> = [],
+}
+
+fn Paper.add_block(edit self, table: Int, term: Str, entries: [Cells?]) {
+  var top: List<Text> = [term]
+  for at, entry in entries {
+    top.push(
+      if entry is some(cells) { cells["estimate"] + cells["stars"].trim_suffix("?") } else { "--" }
+    )
+    if entry is some(cells) {
+      figures = helpers.field_labels.map(label => cells[label]).join(",")
+      @typed.push("{table},{at + 1},{term},{figures}")
+      @places.push((@lines.size + 1, at + 1))
+    }
+  }
+
+  @lines.push(printed_row(@format, top))
+  for name in copy @names {
+    under = entries.map(entry => if entry is some(cells) { cell_under(name, cells) } else { "" })
+    @lines.push(printed_row(@format, [Text("")] + under))
+  }
+}
+
+// Each table has two terms and two models, and its pairs of careless entries run down or across.
+fn draw_paper(edit rng: random.Rng, format: Format) -> Paper {
+  var paper = Paper { format, names: ["se", "t", "abs_ratio", "ci", "skip"] }
+  rng.shuffle(edit paper.names)
+  for table in 0..if format == :latex { 2 } else { 1 } {
+    if format == :latex { paper.lines.push(`\begin{tabular}{lcc}`) }
+    var drawn = careless_table(edit rng) + careless_table(edit rng)
+    if rng.chance(0.5) { drawn.swap(1, 2) }
+    if rng.chance(0.3) { drawn[rng.below(4)]["stars"] = "?" }
+    entries = drawn.map(cells => if cells["estimate"].is_empty() { none } else { some(cells) })
+    for pair in entries.chunks(2) {
+      if pair.all(entry => entry is none) { continue }
+      paper.add_block(table, ["a", "b", "c", ""][rng.below(4)], pair)
+    }
+
+    if format == :latex { paper.lines.push(`\end{tabular}`) }
+  }
+
+  paper
+}
+
+// Returns the report on the typed rows, with each one renamed for its place in the paper.
+fn Paper.typed_report(self) -> Text {
+  // The blank lines keep a typed row's number apart from any in the paper.
+  header = "\n".repeat(998) + "table,model,term,estimate,se,t,lower,upper,abs_ratio,stars\n"
+  rows = sheet.read(header + @typed.join("\n"), usual)
+  var text =
+    report.check(rows, shows_ranges: true).text().replace("this line and", "this entry and")
+  for at, row in rows {
+    (line, column) = @places[at]
+    text = text
+      .replace("Line {row.line}, {row.table_name}, {row.model}", "Line {line}, column {column}")
+      .replace("line {row.line}", "line {line}, column {column}")
+  }
+
+  text
+}
+
+test "a grid gets the same report as its entries do when they're typed a row each" {
+  set_time_limit(120s)
+  var rng = random.new(1), reports = ""
+  for turn in 0..30 {
+    paper = draw_paper(edit rng, Format.all[turn % 3])
+    found = grid.read(paper.lines.join("\n"), grid.read_layout(paper.names.join(",")), usual)
+    text = report.check(found.rows, shows_ranges: true, unchecked: found.unchecked).text()
+    expect text == paper.typed_report()
+    reports.add(text)
+  }
+
+  expect reports.contains("have swapped") and reports.contains("a column has shifted")
+}
+
+type Shape = empty | dashes | estimate | error | square | word | misprint
+
+data Drawn { has_term: Bool, cells: [Shape; 2], is_short: Bool }
+
+// A figure's digits give its line and its column.
+fn cell_at(shape: Shape, line: Int, column: Int) -> Text {
+  figure = "{line}.{column}0"
+  match shape {
+    :empty => ""
+    :dashes => "--"
+    :estimate => figure
+    :error => "({figure})"
+    :square => "[{figure}]"
+    :word => "Yes"
+    :misprint => "{figure}O"
+  }
+}
+
+// Puts the rows between two sound blocks, and returns whether the grid was accepted.
+fn accounts_for(middle: [Drawn], format: Format) -> Bool {
+  sound: List<Drawn> = [
+    Drawn { has_term: true, cells: [:estimate, :estimate], is_short: false },
+    Drawn { has_term: false, cells: [:error, :error], is_short: false },
+  ]
+  var lines: List<Text> = [if format == :latex { `\begin{tabular}{lcc}` } else { "" }]
+  var figures = List<(Int, Int)>()
+  for row in sound + middle + sound {
+    line = lines.size + 1
+    var cells: List<Text> = [if row.has_term { "x" } else { "" }]
+    for at, shape in row.cells[..2 - Int(row.is_short)] {
+      cells.push(cell_at(shape, line, at + 1))
+      if shape is not :empty | :dashes | :word { figures.push((line, at + 1)) }
+    }
+
+    lines.push(printed_row(format, cells))
+  }
+
+  if format == :latex { lines.push(`\end{tabular}`) }
+  found = grid.read(lines.join("\n"), grid.read_layout("se"), usual) catch _ { return false }
+  for (line, column) in figures {
+    readers = found.rows.filter(
+      row => row.entry.figures.any((_, figure) => figure.text == "{line}.{column}0")
+    )
+    is_listed = found.unchecked.any(row => row.line == line)
+    expect readers.map(row => row.column) == if is_listed { [] } else { [some(column)] }
+  }
+
+  true
+}
+
+test "every figure is in its own column's entry, or listed, or else the grid is refused" (
+  middle: [Drawn?; 4],
+  format: Format,
+) {
+  expect accounts_for([], format)
+  _ = accounts_for(middle.filter_map(row => row), format)
+}
+
+// Changes one byte of a valid file, or cuts the file short there.
+test "a damaged grid is refused or read, and never causes a panic" (position: u16, byte: u8?) {
+  var input = copy each(
+    "a,\"1,234.5**\",--\n,\"[1,000.1; 1,400]\",\n,[0.04]†,\nN,12,12\n",
+    `1 & \begin{tabular}[t]{lc}\cmidrule[1pt](lr){1-2} é & \multicolumn{2}{c}{$-$0.4\sym{*}} \\[1em]`
+      + ` & \([-1, 0]\) & \\ & [0.04] & \end{tabular}%`,
+  ).bytes
+  at = Int(position) % input.size
+  if byte is some(other) { input[at] = other } else { input.truncate(at) }
+  found = grid.read(
+    input.utf8_lossy(),
+    grid.read_layout("ci,skip"),
+    usual,
+  ) catch sheet.Unreadable(e) {
+    expect not e.problems.is_empty()
+    return
+  }
+
+  expect not found.rows.is_empty()
+}
