@@ -10,14 +10,6 @@ import ./sheet { BadCell, Problem, Row, Unreadable }
 // What one row of a block holds.
 pub type Content = figure(Column) | limits | skipped
 
-fn Content.holds(self, column: Column) -> Bool {
-  match self {
-    :figure(own) => own == column
-    :limits => column is :lower | :upper
-    :skipped => false
-  }
-}
-
 table content_named(name: Str) -> Content? {
   "se"                  => :figure(:error)
   "ratio" or "t" or "z" => :figure(:ratio)
@@ -123,6 +115,9 @@ fn Block.models(self) -> List<Int> {
 
 // Returns none if the model has no estimate here, and nothing under it.
 fn Block.entry(self, model: Int, layout: [Content], settings: Settings, given: Cutoffs) -> Row? {
+  claim if succeeds and result is some(row) { is_entry_of(row, @rows, model, layout) }
+  claim if succeeds and result is none { holds_figures(Map(), @rows, model, layout) }
+
   top = @rows[0]
   figures = @figures(model, layout)
   Mark { text: mark, line: mark_line } = @mark(model, layout)
@@ -155,10 +150,27 @@ fn Block.entry(self, model: Int, layout: [Content], settings: Settings, given: C
   }
 }
 
+spec fn is_entry_of(row: Row, block: [PrintedRow], model: Int, layout: [Content]) -> Bool {
+  block.size > 0
+    and row.line == block[0].line
+    and row.column == model
+    and holds_figures(row.entry.figures, block, model, layout)
+}
+
 // The figures are in the order of a typed row's, whatever the layout, and so are the explanations.
 fn Block.figures(self, model: Int, layout: [Content]) -> Map<Column, Figure> {
+  claim if succeeds { holds_figures(result, @rows, model, layout) }
+
   var figures = Map<Column, Figure>()
-  for column in Column.all {
+  for at, column in Column.all {
+    invariant every other: Column {
+      if Int(other) < at {
+        holds_figure(figures, @rows, model, layout, other)
+      } else {
+        not figures.has(other)
+      }
+    }
+
     row = @row_of(column, layout) else continue
     cell = row.cells.get(model) else continue
     figure = sheet.read_figure(part_of(cell, column), column) catch bad {
@@ -171,8 +183,38 @@ fn Block.figures(self, model: Int, layout: [Content]) -> Map<Column, Figure> {
   figures
 }
 
+// Each number in this model's cells has become the figure that its row is named for. None is
+// skipped, and none is made up.
+spec fn holds_figures(
+  figures: Map<Column, Figure>,
+  block: [PrintedRow],
+  model: Int,
+  layout: [Content],
+) -> Bool {
+  every column: Column { holds_figure(figures, block, model, layout, column) }
+}
+
+spec fn holds_figure(
+  figures: Map<Column, Figure>,
+  block: [PrintedRow],
+  model: Int,
+  layout: [Content],
+  column: Column,
+) -> Bool {
+  content: Content = if column is :lower | :upper { :limits } else { :figure(column) }
+  if layout.find(content) is some(at)
+      and at < block.size
+      and block[at].cells.get(model) is some(cell) {
+    if number_in(cell, column) returns number { figures.get(column)?.text == number }
+  } else {
+    not figures.has(column)
+  }
+}
+
+fn number_in(cell: Str, column: Column) -> Text? { sheet.number_in(part_of(cell, column), column) }
+
 fn Block.row_of(self, column: Column, layout: [Content]) -> read PrintedRow? {
-  @rows[try layout.find_where(content => content.holds(column))]
+  @rows[try layout.find(if column is :lower | :upper { :limits } else { :figure(column) })]
 }
 
 // Returns the part of a cell that has this figure. That's all of it, except for a limit.

@@ -43,10 +43,22 @@ pub fn PrintedRow.fill(edit self, column: Int, cell: Str) {
 // may hold a figure, but are in no block.
 pub data Arrangement { blocks: List<List<PrintedRow>>, strays: List<PrintedRow> }
 
+spec fn Arrangement.has(self, row: PrintedRow) -> Bool {
+  @strays.has(row) or any block in @blocks { block.has(row) }
+}
+
 pub fn arrange(table: [PrintedRow]) -> Arrangement {
+  // No row that may hold a figure is lost.
+  claim every row in table { row.is_ignored() or not row.has_digit() or result.has(row) }
+
   rows = table.filter(row => not row.is_ignored())
   var blocks = List<List<PrintedRow>>(), strays = List<PrintedRow>(), start = 0
   while start < rows.size {
+    invariant 0 <= start <= rows.size
+    invariant every row in rows[..start] {
+      not row.has_digit() or strays.has(row) or any block in blocks { block.has(row) }
+    }
+
     var end = start + 1
     while end < rows.size and rows[end].is_bracketed() { end += 1 }
     run = rows[start..end]

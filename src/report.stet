@@ -80,6 +80,8 @@ spec fn gives_verdict(section: [u8], row: Row, verdict: [u8]) -> Bool {
 }
 
 fn not_checked(unchecked: [Unchecked]) -> Text {
+  claim every row in unchecked { result.contains(mention(row)) }
+
   if unchecked.is_empty() { return "" }
   "Not checked: {unchecked.map(row => mention(row)).join(", ")}.\n"
 }
