@@ -52,8 +52,35 @@ pub fn read(text: Str, layout: [Content], settings: Settings) -> Grid {
     Document { tables: [printed.read_separated(text)], loose_lines: [] }
   }
 
+  read_document(document, layout, settings)
+}
+
+fn read_document(document: Document, layout: [Content], settings: Settings) -> Grid {
+  // Unless the grid is refused, every block is read, and every other row with a figure is listed.
+  claim if succeeds {
+    every table in document.tables {
+      every block in printed.arrange(table).blocks { is_read(block, layout, result.rows) }
+    }
+  }
+
+  claim if succeeds {
+    every table in document.tables {
+      every stray in printed.arrange(table).strays { is_listed(stray.line, result.unchecked) }
+    }
+  }
+
+  claim if succeeds {
+    every line in document.loose_lines { is_listed(line, result.unchecked) }
+  }
+
   var blocks = List<Block>(), unchecked = List<Unchecked>()
   for table_index, table in document.tables {
+    invariant every done in document.tables[..table_index] {
+      every rows in printed.arrange(done).blocks {
+        any block in blocks { identical(block.rows, rows) }
+      }
+    }
+
     found = printed.arrange(table)
     blocks.append(found.blocks.map(rows => Block { table_index, rows }))
     unchecked.append(found.strays.map(row => Unchecked { line: row.line, term: row.term }))
@@ -64,29 +91,41 @@ pub fn read(text: Str, layout: [Content], settings: Settings) -> Grid {
   Grid { rows: read_blocks(blocks, layout, settings), unchecked }
 }
 
+spec fn is_listed(line: Int, unchecked: [Unchecked]) -> Bool {
+  any row in unchecked { row.line == line }
+}
+
+// The layout names each of the block's rows, and each model that has a figure there has its entry.
+spec fn is_read(block: [PrintedRow], layout: [Content], rows: [Row]) -> Bool {
+  block.size == layout.size and every printed_row in block {
+    every model, _ in printed_row.cells { is_model_read(block, model, layout, rows) }
+  }
+}
+
+spec fn is_model_read(block: [PrintedRow], model: Int, layout: [Content], rows: [Row]) -> Bool {
+  holds_figures(Map(), block, model, layout)
+    or any row in rows { is_entry_of(row, block, model, layout) }
+}
+
 data Block { table_index: Int, rows: List<PrintedRow> }
 
 fn read_blocks(blocks: [Block], layout: [Content], settings: Settings) -> List<Row> {
+  claim if succeeds {
+    every block in blocks { is_read(block.rows, layout, result) }
+  }
+
   first = blocks.first()
     else fail Unreadable { problems: [Problem { line: 1, message: "the file has no entries" }] }
   var rows = List<Row>(), problems = List<Problem>(), line = first.rows[0].line
   {
     given = settings.parse()
-    for block in blocks {
+    for at, block in blocks {
+      invariant if problems.is_empty() {
+        every done in blocks[..at] { is_read(done.rows, layout, rows) }
+      }
+
       line = block.rows[0].line
-      if block.flaw(layout) is some(message) {
-        problems.push(Problem { line, message })
-        continue
-      }
-
-      for model in block.models() {
-        row = block.entry(model, layout, settings, given) catch Problem(problem) {
-          problems.push(problem)
-          continue
-        }
-
-        if row is some(found) { rows.push(found) }
-      }
+      rows.append(block.entries(layout, settings, given, edit problems))
     }
   } catch BadCutoff(bad) {
     // This would spoil the later entries too, so reading stops.
@@ -94,6 +133,40 @@ fn read_blocks(blocks: [Block], layout: [Content], settings: Settings) -> List<R
   }
 
   if not problems.is_empty() { fail Unreadable { problems } }
+  rows
+}
+
+fn Block.entries(
+  self,
+  layout: [Content],
+  settings: Settings,
+  given: Cutoffs,
+  edit problems: List<Problem>,
+) -> List<Row> {
+  claim problems.size >= (old problems).size
+  claim if succeeds and problems.is_empty() { is_read(@rows, layout, result) }
+
+  if @flaw(layout) is some(message) {
+    problems.push(Problem { line: @rows[0].line, message })
+    return []
+  }
+
+  var rows = List<Row>()
+  models = @models()
+  for at, model in models {
+    invariant problems.size >= (old problems).size
+    invariant if problems.is_empty() {
+      every done in models[..at] { is_model_read(@rows, done, layout, rows) }
+    }
+
+    row = @entry(model, layout, settings, given) catch Problem(problem) {
+      problems.push(problem)
+      continue
+    }
+
+    if row is some(found) { rows.push(found) }
+  }
+
   rows
 }
 
@@ -110,6 +183,10 @@ fn Block.flaw(self, layout: [Content]) -> Text? {
 
 // Returns the columns that have anything in them, from left to right.
 fn Block.models(self) -> List<Int> {
+  claim every row in @rows {
+    every model, _ in row.cells { result.has(model) }
+  }
+
   Set.of(@rows.flat_map(row => row.cells.keys())).keys().sorted()
 }
 
@@ -205,7 +282,7 @@ spec fn holds_figure(
   if layout.find(content) is some(at)
       and at < block.size
       and block[at].cells.get(model) is some(cell) {
-    if number_in(cell, column) returns number { figures.get(column)?.text == number }
+    number_in(cell, column) returns number and figures.get(column)?.text == number
   } else {
     not figures.has(column)
   }

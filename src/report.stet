@@ -23,6 +23,7 @@ pub fn Report.text(self) -> Text { "{@sections.join("")}{@not_checked}{@summary}
 // With `shows_ranges`, the report lists the possible entries too.
 pub fn check(rows: [Row], shows_ranges: Bool = false, unchecked: [Unchecked] = []) -> Report {
   claim result.impossible_count == rows.count(row => not row.entry.is_possible())
+  claim every row in unchecked { result.not_checked.contains(mention(row)) }
   claim result.sections.size == rows.size
   claim every at, row in rows {
     is_true_of(result.sections[at], row, row.entry.is_possible(), shows_ranges)
