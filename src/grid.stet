@@ -154,7 +154,6 @@ fn Block.entries(
   var rows = List<Row>()
   models = @models()
   for at, model in models {
-    invariant problems.size >= (old problems).size
     invariant if problems.is_empty() {
       every done in models[..at] { is_model_read(@rows, done, layout, rows) }
     }

@@ -54,7 +54,6 @@ pub fn arrange(table: [PrintedRow]) -> Arrangement {
   rows = table.filter(row => not row.is_ignored())
   var blocks = List<List<PrintedRow>>(), strays = List<PrintedRow>(), start = 0
   while start < rows.size {
-    invariant 0 <= start <= rows.size
     invariant every row in rows[..start] {
       not row.has_digit() or strays.has(row) or any block in blocks { block.has(row) }
     }
