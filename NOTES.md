@@ -71,7 +71,7 @@
 - A row with no figures and no mark is a heading. It isn't counted, and its cutoffs are ignored.
 - An option that's given twice takes its last value.
 - If any row can't be read, no entry gets a verdict. Each such row is listed, but a bad header, a
-  bad or missing cutoff, or broken quoting stops the reading there.
+  bad or missing cutoff, broken quoting, or an unclosed or nested tabular stops the reading there.
 - In `--grid ROWS`, spaces around a name are ignored, and `t,z` is a repeat.
 - A row only numbers the models if it has no term, and its cells that aren't empty are (1), (2) and
   so on, from 1 and in order. So `Model (1) (2)` is listed as not checked.
@@ -79,7 +79,8 @@
   refused, unless it's in a `skip` cell.
 - A mark anywhere in a `skip` cell, as in `[0.04**]`, leaves the stars unknown, even if the estimate
   has a mark of its own.
-- A refused grid has the first problem of each block's shape, or of each of its columns, listed.
+- A refused grid lists the first problem in each block's shape, or else in each of its columns.
 - In LaTeX, `\\` inside braces, as in `\shortstack{a\\b}`, doesn't end the row. Square brackets after
-  `\\` or a rule are dropped only if they hold a length. A line break in a cell is a space.
+  `\\` or a rule are dropped only if they hold a length. A line break in a cell is a space, and a
+  cell whose math mode isn't closed isn't a number.
 - LaTeX's `\ast`, `\dagger`, `\dag`, `\ddagger` and `\ddag` are the marks *, † and ‡.

@@ -50,6 +50,54 @@ tabs. Any column may be left out, and any cell may be empty.
 Copy figures exactly as they're printed, since trailing zeros count: 0.5 means 0.45 to 0.55, and
 0.50 means 0.495 to 0.505. A spreadsheet adds and drops zeros unless its cells are set to text.
 
+## A table as the paper prints it
+With `--grid ROWS`, give it the paper's own table, with the models across and the errors under the
+estimates. ROWS lists what's under each estimate, in order, between commas: `se`, `ratio` (or `t` or
+`z`), `abs_ratio`, `ci` or `skip`. The cutoffs come only from the options. So `--grid se` reads:
+
+    ,(1),(2)
+    union,0.152***,0.210***
+    ,(0.031),(0.140)
+    married,--,0.081
+    ,,(0.064)
+    Observations,"1,526","1,526"
+
+- Tabs separate the cells if the file has any, and otherwise commas. A row's first cell is its term,
+  and the rest are column 1, column 2 and so on. A model's cell of only dashes is empty.
+- Blank rows are ignored, as is one that only numbers the models.
+- A block is a row with a number in it, and the bracketed rows that follow, which have no term and a
+  cell that opens with `(` or `[`. Each estimate makes an entry with the figures below it.
+- `ci` holds both limits, as in `[0.25, 0.65]` or `(0.25; 0.65)`. `[1,234,567]` has two readings, and
+  is refused.
+- `skip` is for rows such as p-values. A mark there leaves the entry's stars unknown.
+- A block is refused if it has more or fewer bracketed rows than ROWS names, rows of unequal length,
+  a cell that can't be read, or a figure under no estimate.
+
+A file that contains `\begin{tabular}` is LaTeX, and each tabular is a separate table. Comments,
+rules and spacing are dropped, and `\multicolumn` counts as that many cells. Figures may use math
+mode and superscript marks, as in `$-$0.45$^{**}$`, `0.45\sym{**}` or `\(0.45^\dagger\)`. A row's line
+is that of its first `&`.
+
+The report names an entry as in `Line 2, column 2, union`. Any other row with a digit in a model's
+cell is listed before the summary, which doesn't change the exit code:
+
+    Not checked: line 6 (Observations).
+
+**Its limits**
+- It goes by shape alone. A mean above its bracketed standard deviation is taken for an entry, and may
+  be called impossible, so take such rows out.
+- One ROWS and one set of cutoffs cover the whole file. Check tables that differ in separate runs.
+- Errors with no brackets, beside their estimates, or in a row with a term of its own aren't read.
+  Nor are figures in the first cell, which is always the term.
+- A row of errors that are exactly (1), (2) and so on is taken to number the models.
+- Without LaTeX, the whole file is one table, so a swap may be offered between its panels. A cell with
+  a separator or a quotation mark in it needs CSV's quotes.
+- A cell with other markup, such as `0.45$^{2}$`, `\textbf{0.45}` or `1{,}234`, isn't a number. Its
+  block is refused, or if no estimate in the row is a number, the rows are listed as not checked.
+- Macros aren't expanded, and a tabular that's unclosed or nested is refused. Other environments, such
+  as `longtable` and `tabular*`, aren't read. Their lines are listed if they have a separating `&` and
+  a digit, and a file with no entries at all is refused.
+
 ## The cutoffs
 | Option | Examples | |
 |-|-|-|
@@ -77,6 +125,10 @@ zero for a fixed coefficient. All the arithmetic on them is exact.
 - A figure stands for just what's within half a unit of the last digit in its text, trailing zeros
   included. Each cell's number becomes its own column's figure, or else the row is refused. Taking
   the brackets and the mark off a cell, and which texts are accepted as numbers, are only tested.
+- Unless a grid is refused, each of its rows with a digit in a model's cell is in a block, or is
+  listed in the report as not checked, or only numbers the models. Each number in a block, outside
+  `skip` rows, is in the entry for its own column and its estimate's line, with its text unchanged,
+  as the figure that ROWS names. Reading ROWS and the file's cells is only tested, as below.
 - Given its figures, its mark and its cutoffs' ranges, an entry is called impossible only if no
   values could produce it, even as a fixed coefficient. Where levels set both its stars and its
   limits, that takes them to come from one distribution, so that p<0.05 or p<0.01 means that 95%
@@ -108,6 +160,10 @@ zero for a fixed coefficient. All the arithmetic on them is exact.
 - That an explanation's words describe the change that passed. The tests read each one from the
   report, make that change to the file, and check it again. That also covers the explanations by
   other rounding or other cutoffs, which have no proof.
+- That a grid gets the same report as its entries do when they're typed a row each.
+- Reading ROWS; splitting a grid into rows and cells, and all that's done with LaTeX; which rows
+  are ignored, have a digit or make a block; splitting a `ci` cell into its limits; a grid's marks;
+  and which grids are refused.
 - That Student's t is offered in place of the normal just when one number of degrees of freedom fits.
 - That each impossible entry gets a contradiction, with no figure to spare; which explanations are
   tried; which entries have too few figures to test; and the report's other wording.
