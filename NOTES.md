@@ -1,11 +1,10 @@
 # Notes
 
 ## Open questions about the spec
-- **Is a bracketed row that's in no block "a figure under no estimate"?** It's taken that only a
-  block's figures can be. So a stray `(0.12)`, or `(4) (5)` above a continued table, is listed as not
-  checked, and isn't refused.
-- **Should a grid with no entries be refused?** It's taken that it should, as any other file is, so
-  that exit code 0 never means that nothing was checked.
+- **What should `--decimals N` show when N places would hide a contradiction's gap?** With 2, "must
+  be 0.19266 to 0.21496" and "means 0.215 to 0.225" would become 0.19 to 0.22 and 0.21 to 0.23, which
+  meet. It's taken that rule 4 comes first. So those two ranges get the fewest places that keep them
+  apart, even past 12, and all the others keep N, including the rest of that contradiction.
 
 ## Rules that must always hold
 1. No author is wrongly accused: an entry is called impossible only when no unrounded values could
@@ -29,6 +28,8 @@
     column's entry.
 11. Unless the editor asked to skip it, no figure in a grid goes unchecked in silence: it's in an
     entry, listed as not checked, or refused.
+12. Whatever `--decimals` is, the verdicts, the figures that each contradiction names, the
+    explanations and the exit code are the same.
 
 ## Other rules
 - A cutoff may be a critical value or a significance level. A level needs the degrees of freedom,
@@ -72,6 +73,11 @@
 - An option that's given twice takes its last value.
 - If any row can't be read, no entry gets a verdict. Each such row is listed, but a bad header, a
   bad or missing cutoff, broken quoting, or an unclosed or nested tabular stops the reading there.
+- With `--decimals`, a level's critical value is still the widened one, so 95% with 6 is 1.959000 to
+  1.960000. Ranges that are joined by "or" are rounded separately, and may then overlap.
+- A bracketed row that's in no block, such as a stray `(0.12)`, is listed as not checked, and isn't
+  refused.
+- A grid with no entries is refused, so that exit code 0 never means that nothing was checked.
 - In `--grid ROWS`, spaces around a name are ignored, and `t,z` is a repeat.
 - A row only numbers the models if it has no term, and its cells that aren't empty are (1), (2) and
   so on, from 1 and in order. So `Model (1) (2)` is listed as not checked.
