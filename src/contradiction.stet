@@ -46,6 +46,33 @@ spec fn all_made_by(named: [Statement], entry: Entry) -> Bool {
   every statement in named { statement.is_made_by(entry) }
 }
 
+// The two sides of a contradiction, as a reader sees them.
+pub data Sides { implied: List<Range>, stated: Range }
+
+// Uses as many decimals as it takes for a reader to see the gap.
+pub fn Contradiction.rounded(self) -> Sides {
+  // Neither side leaves out a value that its figures allow.
+  claim every point: Point {
+    if grants(@premises, @link, point) { @disputed.fact.quantity.is_within(result.implied, point) }
+  }
+
+  claim every x: Rational {
+    if @disputed.fact.range.has(x) { result.stated.has(x) }
+  }
+
+  // There's still a range to show, and the two sides still have no number in common.
+  claim result.implied.size > 0
+  claim every x: Rational { not (covers(result.implied, x) and result.stated.has(x)) }
+
+  var places = @disputed.places
+  loop {
+    implied = range.all_rounded_outward(@implied, places)
+    stated = @disputed.fact.range
+    if misses(implied, stated) { return Sides { implied, stated } }
+    places += 1
+  }
+}
+
 // Sets aside as few statements as will make the entry possible, and returns a contradiction for
 // each. So one wrong figure gives one contradiction, however many others it disagrees with.
 pub fn find(entry: Entry) -> List<Contradiction> {
@@ -85,19 +112,9 @@ fn show(entry: Entry, conflict: [Statement]) -> Contradiction {
     link = if has_both_cutoffs(premises) { entry.link() } else { none }
     known = facts_of(premises, link)
     if disputed.fact.spares_fixed and facts.find_fixed_values(known) is not none { continue }
-    exact = facts.narrow(known, disputed.fact.quantity)
-    if exact.is_empty() or not misses(exact, disputed.fact.range) { continue }
-
-    // Use as many decimals as it takes for a reader to see the gap.
-    var places = disputed.places
-    loop {
-      implied = range.all_rounded_outward(exact, places)
-      if misses(implied, disputed.fact.range) {
-        return Contradiction { premises, link, disputed, implied }
-      }
-
-      places += 1
-    }
+    implied = facts.narrow(known, disputed.fact.quantity)
+    if implied.is_empty() or not misses(implied, disputed.fact.range) { continue }
+    return Contradiction { premises, link, disputed, implied }
   }
 
   panic("a conflict includes a figure")

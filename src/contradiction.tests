@@ -4,7 +4,8 @@ import ./helpers { Sample, entry_of, usual }
 fn summary(line: Str, settings: Settings = usual) -> List<Text> {
   find(entry_of(line, settings)).map(found => {
     premises = found.premises.map(premise => premise.which.label()).join(" + ")
-    "{premises} -> {found.disputed.which.label()} {found.implied.map(range => range.words()).join(" or ")}"
+    implied = found.rounded().implied.map(range => range.words()).join(" or ")
+    "{premises} -> {found.disputed.which.label()} {implied}"
   })
 }
 

@@ -2,7 +2,7 @@
 import big { Integer }
 import printf
 import unicode
-import ./contradiction { Contradiction }
+import ./contradiction { Contradiction, Sides }
 import ./conventions
 import ./entry { Column, Entry }
 import ./facts { Quantity }
@@ -144,7 +144,7 @@ fn narrowed(entry: Entry) -> Text {
   lines = figures.map(statement => {
     line: List<Text> = [
       name(statement),
-      "means {meaning(statement)}",
+      "means {meaning(statement, statement.fact.range)}",
       "narrowed: {amount(statement.narrowed(entry), statement.fact.quantity)}",
     ]
     line
@@ -192,8 +192,10 @@ fn explanations(row: Row, mix_ups: [Text]) -> Text {
 }
 
 fn argument(found: Contradiction) -> Text {
-  Contradiction { premises, link, disputed, implied } = found
-  var lines: List<List<Text>> = premises.map(premise => [name(premise), "means {meaning(premise)}"])
+  Contradiction { premises, link, disputed, .. } = found
+  Sides { implied, stated } = found.rounded()
+  var lines: List<List<Text>> =
+    premises.map(premise => [name(premise), "means {meaning(premise, premise.fact.range)}"])
   if link is some(fact) {
     sense = if fact.range.low is not none { "leave zero out" } else { "include zero" }
     lines.push(["stars and confidence", "mean that the limits {sense}"])
@@ -201,14 +203,14 @@ fn argument(found: Contradiction) -> Text {
 
   subject = "{if premises.is_empty() { "any" } else { "so the" }} {disputed.fact.quantity.label}"
   lines.push([subject, "must be {amount(implied, disputed.fact.quantity)}"])
-  lines.push(["but {name(disputed)}", "means {meaning(disputed)}"])
+  lines.push(["but {name(disputed)}", "means {meaning(disputed, stated)}"])
   unicode.format_table(lines, [])
 }
 
 fn name(statement: Statement) -> Text { "{statement.which.label()} {statement.printed}" }
 
-fn meaning(statement: Statement) -> Text {
-  stated = amount([statement.fact.range], statement.fact.quantity)
+fn meaning(statement: Statement, shown: Range) -> Text {
+  stated = amount([shown], statement.fact.quantity)
   match statement.which {
     :figure(_) => stated
     :stars => "an absolute ratio of {stated}"
