@@ -49,8 +49,9 @@ spec fn all_made_by(named: [Statement], entry: Entry) -> Bool {
 // The two sides of a contradiction, as a reader sees them.
 pub data Sides { implied: List<Range>, stated: Range }
 
-// Uses as many decimals as it takes for a reader to see the gap.
-pub fn Contradiction.rounded(self) -> Sides {
+// Uses as many decimals as it takes for a reader to see the gap, even if that's more than
+// `decimals`.
+pub fn Contradiction.rounded(self, decimals: Size? = none) -> Sides {
   // Neither side leaves out a value that its figures allow.
   claim every point: Point {
     if grants(@premises, @link, point) { @disputed.fact.quantity.is_within(result.implied, point) }
@@ -64,10 +65,10 @@ pub fn Contradiction.rounded(self) -> Sides {
   claim result.implied.size > 0
   claim every x: Rational { not (covers(result.implied, x) and result.stated.has(x)) }
 
-  var places = @disputed.places
+  var places = decimals else @disputed.places
   loop {
     implied = range.all_rounded_outward(@implied, places)
-    stated = @disputed.fact.range
+    stated = @disputed.stated(decimals.map(_ => places))
     if misses(implied, stated) { return Sides { implied, stated } }
     places += 1
   }

@@ -1,4 +1,5 @@
 // regcheck [FILE] [--grid ROWS] [--stars NOTE] [--confidence CUTOFF] [--df DEGREES] [--ranges]
+//   [--decimals N]
 //
 // Exits with 0 if every entry is possible, 1 if any is impossible, 2 if the input can't be read,
 // and 3 if the report can't be written.
@@ -18,14 +19,19 @@ data Options {
   confidence: Text = "",  // how the limits were set, as in 95% or 1.96se
   df: Text = "",  // the degrees of freedom behind a level, as in normal, 120, 12..13 or 30+
   ranges: Bool,  // also list the possible entries, with their narrowed ranges
+  // give ranges N decimal places, from 0 to 12, or more if that would hide a gap
+  decimals: Decimals?,
 }
+
+type Decimals = Int where 0 <= it <= 12
 
 Options is cli.Cli {
   file as "FILE",
   grid as "--grid ROWS",
   stars as "--stars NOTE",
   confidence as "--confidence CUTOFF",
-  df as "--df DEGREES"
+  df as "--df DEGREES",
+  decimals as "--decimals N"
 }
 
 fn main() -> u8 {
@@ -33,7 +39,7 @@ fn main() -> u8 {
   claim after sheet.read(_, _) returned _ { report.check called }
   claim after grid.read(_, _, _) returned _ { report.check called }
   claim if sheet.read failed _ or grid.read failed _ { result == 2 }
-  claim before report.check(checked, _, unchecked) {
+  claim before report.check(checked, _, unchecked, _) {
     (any sheet.read(_, _) returned rows { identical(checked, rows) })
       or any grid.read(_, _, _) returned found {
         identical(checked, found.rows) and unchecked == found.unchecked
@@ -44,7 +50,7 @@ fn main() -> u8 {
   claim if result <= 1 { report.check called or cli.read failed _ }
 
   // Unless it ends with an error, it prints the whole report, and its exit code agrees.
-  claim every report.check(_, _, _) returned outcome {
+  claim every report.check(_, _, _, _) returned outcome {
     result == 3 or (io.printed() == outcome.text() and result == Int(outcome.impossible_count > 0))
   }
 
@@ -68,7 +74,12 @@ fn main() -> u8 {
     return 2
   }
 
-  outcome = report.check(rows, shows_ranges: options.ranges, unchecked: unchecked)
+  outcome = report.check(
+    rows,
+    shows_ranges: options.ranges,
+    unchecked: unchecked,
+    decimals: options.decimals,
+  )
   io.with_stdout(print => print(outcome.text())) catch e {
     return complain(3, "the report is incomplete: {e.text()}")
   }

@@ -85,13 +85,25 @@ pub fn statements(entry: Entry) -> List<Statement> {
   found
 }
 
+// Returns what this statement means, to show a reader. That's exact unless `decimals` is given.
+pub fn Statement.stated(self, decimals: Size?) -> Range {
+  claim every x: Rational {
+    if @fact.range.has(x) { result.has(x) }
+  }
+
+  if decimals is some(places) { @fact.range.rounded_outward(places) } else { @fact.range }
+}
+
 // Returns the values that the whole entry leaves for this statement's quantity, to show a reader.
-pub fn Statement.narrowed(self, entry: Entry) -> List<Range> {
+pub fn Statement.narrowed(self, entry: Entry, decimals: Size?) -> List<Range> {
   claim every point: Point {
     if entry.can_come_from(point) { @fact.quantity.is_within(result, point) }
   }
 
-  range.all_rounded_outward(facts.narrow(entry.facts(), @fact.quantity), @places + 1)
+  range.all_rounded_outward(
+    facts.narrow(entry.facts(), @fact.quantity),
+    decimals else (@places + 1),
+  )
 }
 
 // Returns the entry as it would be if it made only these statements.

@@ -136,22 +136,23 @@ fn End.rounded(self, places: Size, rounding: Round) -> End {
 }
 
 // The ends have to be decimals, as those of a figure or a rounded range are.
-pub fn Range.words(self) -> Text {
+pub fn Range.words(self, keeps_zeros: Bool = false) -> Text {
   if @low is some(low) and @high is some(high) and not low.is_open and not high.is_open {
-    (first, last) = (low.value.to_exact_decimal(), high.value.to_exact_decimal())
+    (first, last) =
+      (low.value.to_exact_decimal(keeps_zeros), high.value.to_exact_decimal(keeps_zeros))
     return if first == last { "exactly {first}" } else { "{first} to {last}" }
   }
 
   var limits = List<Text>()
   if @low is some(low) {
     limits.push(
-      "{if low.is_open { "more than" } else { "at least" }} {low.value.to_exact_decimal()}"
+      "{if low.is_open { "more than" } else { "at least" }} {low.value.to_exact_decimal(keeps_zeros)}"
     )
   }
 
   if @high is some(high) {
     limits.push(
-      "{if high.is_open { "less than" } else { "at most" }} {high.value.to_exact_decimal()}"
+      "{if high.is_open { "less than" } else { "at most" }} {high.value.to_exact_decimal(keeps_zeros)}"
     )
   }
 

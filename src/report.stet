@@ -20,8 +20,14 @@ pub data Report { sections: List<Text>, not_checked: Text, summary: Text, imposs
 
 pub fn Report.text(self) -> Text { "{@sections.join("")}{@not_checked}{@summary}" }
 
-// With `shows_ranges`, the report lists the possible entries too.
-pub fn check(rows: [Row], shows_ranges: Bool = false, unchecked: [Unchecked] = []) -> Report {
+// With `shows_ranges`, the report lists the possible entries too. `decimals` is how many places
+// its ranges have, which otherwise depends on each figure's precision.
+pub fn check(
+  rows: [Row],
+  shows_ranges: Bool = false,
+  unchecked: [Unchecked] = [],
+  decimals: Size? = none,
+) -> Report {
   claim result.impossible_count == rows.count(row => not row.entry.is_possible())
   claim every row in unchecked { result.not_checked.contains(mention(row)) }
   claim result.sections.size == rows.size
@@ -42,7 +48,8 @@ pub fn check(rows: [Row], shows_ranges: Bool = false, unchecked: [Unchecked] = [
     if not is_possible[at] {
       impossible_count += 1
       described = mix_ups[at].map(mix_up => mix_up.description(rows, at))
-      sections.push(section(row, "impossible", diagnosis(row.entry) + explanations(row, described)))
+      body = diagnosis(row.entry, decimals) + explanations(row, described)
+      sections.push(section(row, "impossible", body))
     } else if verdicts[at] == :only_if_fixed {
       fixed_count += 1
       sections.push(section(row, only_if_fixed, fixed_advice))
@@ -50,7 +57,9 @@ pub fn check(rows: [Row], shows_ranges: Bool = false, unchecked: [Unchecked] = [
       untested_count += 1
       sections.push(if shows_ranges { section(row, untested, "") } else { "" })
     } else {
-      sections.push(if shows_ranges { section(row, "possible", narrowed(row.entry)) } else { "" })
+      sections.push(
+        if shows_ranges { section(row, "possible", narrowed(row.entry, decimals)) } else { "" }
+      )
     }
   }
 
@@ -139,13 +148,13 @@ fn section(row: Row, verdict: Str, body: Str) -> Text {
   "{first}\n{rest}"
 }
 
-fn narrowed(entry: Entry) -> Text {
+fn narrowed(entry: Entry, decimals: Size?) -> Text {
   figures = parts.statements(entry).filter(statement => statement.which is :figure(_))
   lines = figures.map(statement => {
     line: List<Text> = [
       name(statement),
-      "means {meaning(statement, statement.fact.range)}",
-      "narrowed: {amount(statement.narrowed(entry), statement.fact.quantity)}",
+      "means {meaning(statement, statement.stated(decimals), decimals)}",
+      "narrowed: {amount(statement.narrowed(entry, decimals), statement.fact.quantity, decimals)}",
     ]
     line
   })
@@ -168,9 +177,11 @@ fn labels(row: Row) -> Text {
   if given.is_empty() { "" } else { ", {printf.replace_control_chars(given.join(", "))}" }
 }
 
-fn diagnosis(entry: Entry) -> Text {
+fn diagnosis(entry: Entry, decimals: Size?) -> Text {
   var text = ""
-  for found in contradiction.find(entry) { text.add("Contradiction:\n{indented(argument(found))}") }
+  for found in contradiction.find(entry) {
+    text.add("Contradiction:\n{indented(argument(found, decimals))}")
+  }
 
   suspects = contradiction.suspects(entry).map(suspect => "the {suspect.label()}")
   if suspects.is_empty() {
@@ -191,26 +202,28 @@ fn explanations(row: Row, mix_ups: [Text]) -> Text {
   "It would be explained if:\n{lines.join("")}"
 }
 
-fn argument(found: Contradiction) -> Text {
+fn argument(found: Contradiction, decimals: Size?) -> Text {
   Contradiction { premises, link, disputed, .. } = found
-  Sides { implied, stated } = found.rounded()
-  var lines: List<List<Text>> =
-    premises.map(premise => [name(premise), "means {meaning(premise, premise.fact.range)}"])
+  Sides { implied, stated } = found.rounded(decimals)
+  var lines: List<List<Text>> = premises.map(premise => [
+    name(premise),
+    "means {meaning(premise, premise.stated(decimals), decimals)}",
+  ])
   if link is some(fact) {
     sense = if fact.range.low is not none { "leave zero out" } else { "include zero" }
     lines.push(["stars and confidence", "mean that the limits {sense}"])
   }
 
   subject = "{if premises.is_empty() { "any" } else { "so the" }} {disputed.fact.quantity.label}"
-  lines.push([subject, "must be {amount(implied, disputed.fact.quantity)}"])
-  lines.push(["but {name(disputed)}", "means {meaning(disputed, stated)}"])
+  lines.push([subject, "must be {amount(implied, disputed.fact.quantity, decimals)}"])
+  lines.push(["but {name(disputed)}", "means {meaning(disputed, stated, decimals)}"])
   unicode.format_table(lines, [])
 }
 
 fn name(statement: Statement) -> Text { "{statement.which.label()} {statement.printed}" }
 
-fn meaning(statement: Statement, shown: Range) -> Text {
-  stated = amount([shown], statement.fact.quantity)
+fn meaning(statement: Statement, shown: Range, decimals: Size?) -> Text {
+  stated = amount([shown], statement.fact.quantity, decimals)
   match statement.which {
     :figure(_) => stated
     :stars => "an absolute ratio of {stated}"
@@ -218,8 +231,9 @@ fn meaning(statement: Statement, shown: Range) -> Text {
   }
 }
 
-fn amount(ranges: [Range], quantity: Quantity) -> Text {
-  words = ranges.map(range => range.words()).join(" or ")
+// The ranges have already been rounded.
+fn amount(ranges: [Range], quantity: Quantity, decimals: Size?) -> Text {
+  words = ranges.map(range => range.words(keeps_zeros: decimals is not none)).join(" or ")
   if quantity == :multiplier { "{words} standard errors" } else { words }
 }
 

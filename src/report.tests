@@ -3,7 +3,7 @@ import ./cutoffs { Settings }
 import ./helpers { Cells, Sample, careless_table, entry_of, range_in, read_cells, usual }
 
 fn argued(line: Str, settings: Settings = usual) -> Text {
-  argument(contradiction.find(entry_of(line, settings))[0])
+  argument(contradiction.find(entry_of(line, settings))[0], none)
 }
 
 test "stars are shown as a range of ratios" {
@@ -91,7 +91,7 @@ test "a fixed coefficient's range includes its error of zero, and its stars aren
   rows = sheet.read("estimate,se,stars\n1.00,0.00,\n1.00,0.00,?\n1.00,0.00,***\n", usual)
   expect rows.map(row => can_clash(row.entry)) == [false, false, true]
   for at, errors in ["exactly 0", "0 to 0.005", "more than 0 and at most 0.005"] {
-    expect narrowed(rows[at].entry).ends_with("narrowed: {errors}\n")
+    expect narrowed(rows[at].entry, none).ends_with("narrowed: {errors}\n")
   }
 }
 
@@ -151,7 +151,7 @@ test "as it's printed, a contradiction quotes enough figures, and ranges that mi
   var rng = random.new(seed)
   for row in careless_table(edit rng) {
     for found in contradiction.find(read_cells([row])[0].entry) {
-      text = argument(found)
+      text = argument(found, none)
       lines = text.lines()
       implied = ranges_on(lines[lines.size - 2], "must be ")
       stated = ranges_on(lines[lines.size - 1], "means ")[0]
