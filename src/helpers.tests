@@ -128,6 +128,13 @@ fn rounded(value: F64, places: Int, habit: Int) -> Text {
   "{if value < 0.0 { "-" } else { "" }}{(size / scale).to_fixed(places)}"
 }
 
+// Reads the ranges at the end of one of the report's lines, after the words that lead up to them.
+pub fn ranges_on(line: Str, lead: Str) -> List<Range> {
+  words = line.cut_text(lead).1 else panic("\"{line}\" shows no range")
+  bare = words.trim_prefix("an absolute ratio of ").trim_prefix("a margin of ")
+  bare.trim_suffix(" standard errors").split_text(" or ").map(one => range_in(one))
+}
+
 // Reads a range back from the words that the report uses.
 pub fn range_in(words: Str) -> Range {
   match words.split(' ').list() {

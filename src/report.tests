@@ -1,6 +1,6 @@
 import random
 import ./cutoffs { Settings }
-import ./helpers { Cells, Sample, careless_table, entry_of, range_in, read_cells, usual }
+import ./helpers { Cells, Sample, careless_table, entry_of, ranges_on, read_cells, usual }
 
 fn argued(line: Str, settings: Settings = usual) -> Text {
   argument(contradiction.find(entry_of(line, settings))[0], none)
@@ -95,6 +95,17 @@ test "a fixed coefficient's range includes its error of zero, and its stars aren
   }
 }
 
+test "with decimals, one number is still exact, and an open end is closed only if it moves" {
+  rows = sheet.read("estimate,se,stars\n1.00,0.00,\n1.00,0.00,***\n", usual)
+  expect narrowed(rows[0].entry, 2).ends_with("narrowed: exactly 0.00\n")
+  expect narrowed(rows[1].entry, 2).ends_with("narrowed: more than 0.00 and at most 0.01\n")
+
+  // Given an error, the estimate has to be above its lower limit.
+  entry = entry_of("0.5,0.10,,0.5,", Settings { confidence: "none" })
+  expect narrowed(entry, 2).ends_with("narrowed: at least 0.45 and less than 0.55\n")
+  expect narrowed(entry, 1).ends_with("narrowed: 0.4 to 0.6\n")
+}
+
 test "an entry is possible only if fixed just if every positive error would earn it a star" {
   (units, error, mark) = (each(-9..=9), each(0, 1), each("", "?"))
   (cutoff, shows_ranges) = (each(165, 420, 1250), each(true, false))
@@ -123,13 +134,6 @@ test "any two entries get a full report, with an exact count" (first: Sample, se
   expect report.text().count(": impossible\n  Contradiction:\n") == report.impossible_count
 }
 
-// Reads the ranges at the end of one of an argument's lines, after the words that lead up to them.
-fn ranges_on(line: Str, lead: Str) -> List<Range> {
-  words = line.cut_text(lead).1 else panic("\"{line}\" shows no range")
-  bare = words.trim_prefix("an absolute ratio of ").trim_prefix("a margin of ")
-  bare.trim_suffix(" standard errors").split_text(" or ").map(one => range_in(one))
-}
-
 // Returns the row with just the cells that these lines quote.
 fn quoted_cells(row: Cells, lines: [Str]) -> Cells {
   var quoted = copy row
@@ -151,12 +155,14 @@ test "as it's printed, a contradiction quotes enough figures, and ranges that mi
   var rng = random.new(seed)
   for row in careless_table(edit rng) {
     for found in contradiction.find(read_cells([row])[0].entry) {
-      text = argument(found, none)
-      lines = text.lines()
-      implied = ranges_on(lines[lines.size - 2], "must be ")
-      stated = ranges_on(lines[lines.size - 1], "means ")[0]
-      expect implied.all(range => not range.is_empty() and not range.meets(stated))
-      expect not read_cells([quoted_cells(row, lines)])[0].entry.is_possible()
+      for decimals in [none, some(rng.below(13))] {
+        text = argument(found, decimals)
+        lines = text.lines()
+        implied = ranges_on(lines[lines.size - 2], "must be ")
+        stated = ranges_on(lines[lines.size - 1], "means ")[0]
+        expect implied.all(range => not range.is_empty() and not range.meets(stated))
+        expect not read_cells([quoted_cells(row, lines)])[0].entry.is_possible()
+      }
     }
   }
 }
