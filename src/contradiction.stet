@@ -65,14 +65,32 @@ pub fn Contradiction.rounded(self, decimals: Size? = none) -> Sides {
   claim result.implied.size > 0
   claim every x: Rational { not (covers(result.implied, x) and result.stated.has(x)) }
 
-  var places = decimals else @disputed.places
-  loop {
-    implied = range.all_rounded_outward(@implied, places)
-    stated = @disputed.stated(decimals.map(_ => places))
-    if misses(implied, stated) { return Sides { implied, stated } }
-    places += 1
+  // More places never close a gap, and one may take thousands. So this overshoots and then bisects.
+  var fewest = decimals else @disputed.places, places = fewest, step = 1
+  var sides = @sides(places, decimals)
+  while not sides.are_apart() {
+    (fewest, places, step) = (places + 1, places + step, 2 * step)
+    sides = @sides(places, decimals)
+  }
+
+  while fewest < places {
+    middle = (fewest + places) / 2
+    coarser = @sides(middle, decimals)
+    if coarser.are_apart() { (places, sides) = (middle, coarser) } else { fewest = middle + 1 }
+  }
+
+  sides
+}
+
+// The stated range is only rounded if `decimals` were asked for.
+fn Contradiction.sides(self, places: Size, decimals: Size?) -> Sides {
+  Sides {
+    implied: range.all_rounded_outward(@implied, places),
+    stated: @disputed.stated(decimals.map(_ => places)),
   }
 }
+
+fn Sides.are_apart(self) -> Bool { misses(@implied, @stated) }
 
 // Sets aside as few statements as will make the entry possible, and returns a contradiction for
 // each. So one wrong figure gives one contradiction, however many others it disagrees with.

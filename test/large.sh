@@ -23,7 +23,7 @@ print_tables() {
 }
 
 check() {
-  "$PROGRAM" --stars '* p<0.1, ** p<0.05, *** p<0.01' --confidence 95% --df normal > out
+  "$PROGRAM" --stars '* p<0.1, ** p<0.05, *** p<0.01' --confidence 95% --df normal "$@" > out
 }
 
 print_tables 0 | check
@@ -41,3 +41,10 @@ code=0
 printf 'estimate,se,t\n0.%s,0.%s,1.%s\n' "$digits" "$digits" "$digits" | check || code=$?
 test "$code" = 1
 test "$(tail -n 1 out)" = '1 entry: 1 impossible, 0 possible.'
+
+# This gap takes 20,001 places to see, whatever --decimals asks for.
+zeros=$(awk 'BEGIN { for (i = 0; i < 20000; i++) printf "0" }')
+code=0
+printf 'estimate,se,t\n1.%s0,1.%s0,1.%s9\n' "$zeros" "$zeros" "$zeros" | check --decimals 2 || code=$?
+test "$code" = 1
+test "$(sed -n 's/.* must be .* to //p' out)" = "1.${zeros}2"
