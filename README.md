@@ -32,6 +32,19 @@ listed, and is counted apart. So `0.005 (0.000)` with no stars gets:
 
 It isn't impossible, so it doesn't change the exit code, and it passes when an explanation is tried.
 
+## Decimal places
+`--decimals N`, from 0 to 12, shows the report's ranges with N decimal places. Each end is rounded
+outward from the exact range, and filled out with zeros. It stays "more than" or "less than" only if
+that didn't move it. The paper's figures, the verdicts and the explanations don't change.
+
+There's one exception. If N places would make a contradiction's last two ranges meet, those two get
+the fewest places that keep them apart. So with `--decimals 2`:
+
+    estimate 0.11        means 0.10 to 0.12
+    standard error 0.54  means 0.53 to 0.55
+    so the ratio         must be 0.19266 to 0.21496
+    but ratio 0.22       means 0.21500 to 0.22500
+
 ## The table
 Give it a file, or standard input, with a header and a row for each estimate, between commas or
 tabs. Any column may be left out, and any cell may be empty.
@@ -145,13 +158,15 @@ zero for a fixed coefficient. All the arithmetic on them is exact.
   summary's counts are only tested.
 - A contradiction names only what's in the entry, and its "must be" range leaves out no value that
   those figures allow. A range from `--ranges` leaves out no value that the entry allows. Both hold
-  after rounding for display. That they're no wider than they need be, and putting them in words,
-  are only tested.
+  after rounding for display, with any `--decimals`, which also drops no value from what a figure or
+  a cutoff means. That they're no wider than they need be, and putting them in words, are only tested.
+- What's said above about verdicts and the exit code holds with any `--decimals`.
 
 **Checked on every run,** and it's proved that the check can't be skipped
 - An entry passes only once values have been found that produce all its figures. Each cutoff may
   be anywhere in its own range, so with `--df 20+` they needn't all fit the same degrees of freedom.
-- The two ranges in a contradiction have no number in common, even after rounding.
+- The two ranges in a contradiction have no number in common, even after rounding, with any
+  `--decimals`.
 - A swap is offered only after both rows have passed with just those parts moved back, and a shift
   after this row has. A slip within an entry is offered only after the mended entry has passed.
   Dropping added zeros changes neither the number nor its sign.
@@ -164,6 +179,8 @@ zero for a fixed coefficient. All the arithmetic on them is exact.
 - Reading ROWS; splitting a grid into rows and cells, and all that's done with LaTeX; which rows
   are ignored, have a digit or make a block; splitting a `ci` cell into its limits; a grid's marks;
   and which grids are refused.
+- That `--decimals` gives each range the places that are described above, and leaves the figures that
+  are named and the explanations as they were.
 - That Student's t is offered in place of the normal just when one number of degrees of freedom fits.
 - That each impossible entry gets a contradiction, with no figure to spare; which explanations are
   tried; which entries have too few figures to test; and the report's other wording.

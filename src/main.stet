@@ -19,8 +19,7 @@ data Options {
   confidence: Text = "",  // how the limits were set, as in 95% or 1.96se
   df: Text = "",  // the degrees of freedom behind a level, as in normal, 120, 12..13 or 30+
   ranges: Bool,  // also list the possible entries, with their narrowed ranges
-  // give ranges N decimal places, from 0 to 12, or more if that would hide a gap
-  decimals: Decimals?,
+  decimals: Decimals?,  // show ranges with N decimal places, or more where a gap needs them
 }
 
 type Decimals = Int where 0 <= it <= 12
