@@ -131,58 +131,60 @@ reverse. Student's t has to fit the whole entry with one number of degrees of fr
 An explanation that fits is a lead, and may fit by chance. Rows that were swapped whole can't be seen.
 
 ## What's proved, and what isn't
-Unrounded values are fractions here, with a positive standard error, or else with one of exactly
-zero for a fixed coefficient. All the arithmetic on them is exact.
+All the arithmetic on figures is exact. "Values" below are unrounded ones: fractions, with a positive
+standard error, or with one of exactly zero for a fixed coefficient.
+
+The proofs begin once a file has been split into rows and cells, and hold with any `--decimals`. They
+follow each verdict into the report. For ranges and explanations, they cover only how those are worked
+out. That the report then shows the right ones under each entry is only tested.
 
 **Proved**
-- A figure stands for just what's within half a unit of the last digit in its text, trailing zeros
-  included. Each cell's number becomes its own column's figure, or else the row is refused. Taking
-  the brackets and the mark off a cell, and which texts are accepted as numbers, are only tested.
-- Unless a grid is refused, each of its rows with a digit in a model's cell is in a block, or is
-  listed in the report as not checked, or only numbers the models. Each number in a block, outside
-  `skip` rows, is in the entry for its own column and its estimate's line, with its text unchanged,
-  as the figure that ROWS names. Reading ROWS and the file's cells is only tested, as below.
-- Given its figures, its mark and its cutoffs' ranges, an entry is called impossible only if no
-  values could produce it, even as a fixed coefficient. Where levels set both its stars and its
-  limits, that takes them to come from one distribution, so that p<0.05 or p<0.01 means that 95%
-  limits leave zero out.
-- Beyond their ranges, a star's cutoff is tied to the limits' in just two cases: both are levels,
-  when the smaller level is the higher cutoff, or both are one critical value, to the same precision.
-  A level is never tied to a critical value.
-- The report calls a row impossible, under that row's number, just if that's its verdict. The command
-  checks all the rows that it read, and apart from `--help`, never exits with 0 or 1 without doing
-  so. If it then exits with 0 or 1, it has printed that whole report, and it's 1 just if some row is
-  impossible. Splitting the file into numbered rows is only tested.
-- The report lists a row as possible only if fixed just if a fixed coefficient could print it and no
-  positive standard error could. That some values do fit is checked on every run, as below. The
-  summary's counts are only tested.
-- A contradiction names only what's in the entry, and its "must be" range leaves out no value that
-  those figures allow. A range from `--ranges` leaves out no value that the entry allows. Both hold
-  after rounding for display, with any `--decimals`, which also drops no value from what a figure or
-  a cutoff means. That they're no wider than they need be, and putting them in words, are only tested.
-- What's said above about verdicts and the exit code holds with any `--decimals`.
+- A figure stands for just what's within half a unit of its last digit, trailing zeros included.
+- When a typed row is accepted, each number in it has become its own column's figure, unchanged.
+- When a grid is accepted, each number in a block, outside `skip` rows, is in its own column's entry,
+  unchanged, as the figure that ROWS names. Any other row with a digit in a model's cell is on the
+  list of rows that weren't checked, unless it only numbers the models.
+- An entry is called impossible only if no values could produce it, even as a fixed coefficient. This
+  takes its figures, its mark and its cutoffs' ranges as they were read.
+- That verdict ties the stars to the limits in just two cases. If both are set by levels, they come
+  from one distribution, so p<0.05 or p<0.01 means that 95% limits leave zero out. If both give the
+  same critical value, to the same precision, it's one number.
+- An entry is "possible only if fixed" just if a fixed coefficient could print it and no positive
+  standard error could.
+- Every entry that was read is judged. The report calls it impossible, or possible only if fixed,
+  just if it is, and does so under its line number.
+- Apart from `--help`, exit code 0 or 1 means that the check was made and the report was printed.
+  It's 1 just if some entry is impossible.
+- A contradiction names only what's in the entry.
+- No range leaves out a value that its figures or cutoffs allow, even once it's rounded. That goes
+  for the ranges after "means", "must be" and "narrowed:".
 
 **Checked on every run,** and it's proved that the check can't be skipped
-- An entry passes only once values have been found that produce all its figures. Each cutoff may
-  be anywhere in its own range, so with `--df 20+` they needn't all fit the same degrees of freedom.
-- The two ranges in a contradiction have no number in common, even after rounding, with any
-  `--decimals`.
-- A swap is offered only after both rows have passed with just those parts moved back, and a shift
-  after this row has. A slip within an entry is offered only after the mended entry has passed.
-  Dropping added zeros changes neither the number nor its sign.
+- An entry passes, even if only as fixed, only once values have been found that produce all its
+  figures. Each cutoff may be anywhere in its own range, so with `--df 20+` they needn't all fit the
+  same degrees of freedom.
+- The two ranges in a contradiction have no number in common, even once they're rounded.
+- A swap is accepted as an explanation only after both rows have passed with just those parts moved
+  back, and a shift after this row has.
+- A slip within an entry is accepted only after the mended entry has passed. Dropping added zeros
+  changes neither the number nor its sign.
 
 **Only tested**
-- That an explanation's words describe the change that passed. The tests read each one from the
-  report, make that change to the file, and check it again. That also covers the explanations by
-  other rounding or other cutoffs, which have no proof.
-- That a grid gets the same report as its entries do when they're typed a row each.
-- Reading ROWS; splitting a grid into rows and cells, and all that's done with LaTeX; which rows
-  are ignored, have a digit or make a block; splitting a `ci` cell into its limits; a grid's marks;
-  and which grids are refused.
-- That `--decimals` gives each range the places that are described above, and leaves the figures that
-  are named and the explanations as they were.
-- That Student's t is offered in place of the normal just when one number of degrees of freedom fits.
-- That each impossible entry gets a contradiction, with no figure to spare; which explanations are
-  tried; which entries have too few figures to test; and the report's other wording.
-- Reading the header and the cutoffs; which quantity each column stands for; putting a legend's marks
-  in order; and the critical values for a level, which use floating point and are then widened.
+- Reading the file: splitting it into rows and cells, numbering the lines, the header, which texts
+  are numbers, taking off brackets and marks, and which quantity each column stands for.
+- That no typed row is dropped, that a row that can't be read has the file refused, and that a good
+  file isn't refused.
+- Reading a grid: ROWS, all of LaTeX, which rows are ignored, have a digit or make a block, splitting
+  a `ci` cell, and the marks. Also that a grid gets the same report as its entries typed a row each.
+- The cutoffs: reading them, giving each entry its own, putting the marks in order, and the critical
+  values for a level, which use floating point and are then widened.
+- That each impossible entry gets a contradiction, with no figure to spare, and that no range is
+  wider than it need be.
+- Which explanations are tried, and that their words describe the change that passed. The tests read
+  each one from the report, make that change to the file, and check it again.
+- The explanations by other rounding or other cutoffs, including that Student's t is offered just
+  when one number of degrees of freedom fits.
+- The rest of the report: joining its parts, an entry's column and labels, the words of the "Not
+  checked" line, the summary's counts, and which entries have too few figures to test.
+- That `--decimals` gives each range the places that are described above, and changes neither the
+  figures that are named nor the explanations.
