@@ -66,3 +66,86 @@ These follow the tickets or a stated limit, but could hurt an editor. Grids were
    listed as not checked. A heading that's broken with a small inner tabular refuses the whole file.
 10. `--grid se` with no `--stars`, on a table with no marks, tests nothing and exits with 0. The
     summary does say that the entries have too few figures to test.
+
+## 2027-01-07, at 80a82d2
+A second review of the same code, which looked where the first didn't. Two small bugs were found, both
+of them figures that a grid leaves unchecked without saying so. No explanation or range was wrong.
+
+**What was tried,** all through the built program
+- 4,915 entries that a planted mistake made impossible, of 13 kinds. The true mistake was offered
+  every time. The swaps, shifts, slips and other cutoffs that were offered all passed when they were
+  undone as worded.
+- Rule 7, on 120 impossible entries, against about 300 single numbers of degrees of freedom each.
+- 2,500 rows with mixed cutoffs, shuffled, and with options in place of cells. Each entry's report
+  stayed the same. No contradiction had a figure to spare, and the narrowed ranges' ends were tight.
+- "Too few figures to test", for every set of up to three figures, with and without stars.
+- 30,000 damaged files, typed, grid and LaTeX. None caused a panic, or a report beside a refusal.
+- Size. 2,000 impossible entries in one table take 12 to 17 seconds. 5,000 rows that each have their
+  own degrees of freedom take under 2.
+
+Below, runs have `--stars '* p<0.1, ** p<0.05, *** p<0.01' --df normal` unless they say otherwise, and
+/ separates lines.
+
+### Bug: a tabular whose rows end in `\tabularnewline` goes unchecked, and only its heading is listed
+That's LaTeX's own other name for `\\`, and the one that LyX writes. With `--grid se`:
+
+    \begin{tabular}{lc}
+    a & 0.50*** \\
+     & (0.10) \\
+    \end{tabular}
+    \begin{tabular}{lc}
+    Variable & OLS\tabularnewline
+    b & 0.50\tabularnewline
+     & (0.10)\tabularnewline
+    \end{tabular}
+
+- **The right answer** is that b is impossible, for having no stars, as it is with `\\`. Failing that,
+  rule 11 asks for a refusal, or for lines 7 and 8 to be listed, as they are in a `longtable`.
+- **The program** prints `Not checked: line 6 (Variable).` and `1 entry: 0 impossible, 1 possible.`,
+  and exits with 0. Line 6 has no figure, so an editor would dismiss it, and nothing names the rows
+  under it. A file with only the second tabular is refused, so it takes both kinds.
+
+### Bug: a block in full-width or mathematical digits vanishes from a grid
+With `--grid se`, give `a,0.50***` / `,(0.10)` / `b,０.５０` / `,(０.１０)`. The bold `𝟎.𝟓𝟎` and
+`(𝟎.𝟏𝟎)`, which can come of copying an equation, do the same.
+
+- **The right answer** is to list lines 3 and 4 as not checked, or to refuse them, by rules 6 and 11.
+  Such a cell is refused in a typed row, or beside an ordinary estimate. In plain digits, b is
+  impossible.
+- **The program** prints only `1 entry: 0 impossible, 1 possible.`, and exits with 0.
+
+### For the owner to decide
+These follow a stated rule or limit, but could hurt an editor. They're numbered on from the list above.
+
+**An error passes, with exit code 0 and no warning**
+
+11. Any `*` in a `skip` cell turns off that entry's test of stars, even if it's no mark. With
+    `--grid se,t,skip`, `b,0.50` / `,(0.10)` / `,[5.0]` / `,[5.7*10^-7]` is counted as possible, though
+    with `[5.7e-7]` it's impossible. LaTeX's invisible `[0.00]\phantom{***}` does the same. Should the
+    report say how many entries' stars weren't tested?
+12. A second `--stars` replaces the first. With `--stars '* p<0.1' --stars '** p<0.05'`, 0.180 (0.100)
+    passes without the star that it earns. Should a repeated option be refused?
+13. A typed row that was pasted into one cell, as in `b 0.50 0.10 9.0,,,`, is a heading, so it's
+    neither counted nor listed. This is gap 2 for typed rows.
+
+**An honest author is accused**
+
+14. A heading's cutoffs are dropped in silence. In `term,estimate,se,df` / `Panel B,,,8` /
+    `a,0.210*,0.100,`, a is judged by `--df normal` and is impossible, though it passes with 8. Should
+    a heading with a cutoff be refused?
+15. An unbracketed row between an estimate and its brackets is taken for the estimate. With `--grid se`
+    and a standardized coefficient, `a,0.50***` / `,0.31` / `,(0.10)` is impossible, as 0.31 with no
+    stars. So is a bare error above its limits, with `--grid ci`. Line 1 is listed as not checked.
+16. A minus sign in a column of its own is an empty cell, so the sign is lost. With `--grid se,t`,
+    `a & $-$&0.50***` above `(0.10)` and `[-5.0]` is impossible, and its estimate is quoted as 0.50.
+17. Rounding to significant figures, as in 123000 (45600) with a ratio of 2.71, is impossible with no
+    explanation, since added zeros are looked for only after the point.
+18. Limits of 2.58 errors, as in 12.345 (4.321) [1.197, 23.493], are impossible at 99%, as NOTES.md
+    warns. But the only explanation is Student's t, and nothing points the editor to `2.58se`.
+
+**A plain swap isn't found**
+
+19. A mark moves with a swapped estimate, but not with a swapped error or ratio. In
+    `term,estimate,se,t` / `a,0.50,(0.10)***,1.25` / `b,0.60,(0.40),6.00`, exchanging the two `se`
+    cells mends both rows, but each gets "None of the simple explanations fits". Marks on swapped
+    ratios are missed too, when there are limits.
