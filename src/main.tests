@@ -717,3 +717,42 @@ test "--decimals has to be a whole number from 0 to 12" with scenarios {
     expect outcome.stderr.contains("--decimals")
   })
 }
+
+test "a later panel's model numbers are listed, and aren't read as errors" with scenarios {
+  with_tool(() => {
+    input = """
+      ,(1),(2)
+      union,0.152***,0.210
+      ,(0.031),(0.140)
+      Observations,526,526
+
+      ,(3),(4)
+      union,0.081,0.300**
+      ,(0.064),(0.140)
+      ,(5),(6)
+      union,0.250*,-0.020
+      ,(0.140),(0.064)
+
+      """
+    expect run_command("--grid se {star_options}", input: input) == CommandResult {
+      stdout: "Not checked: line 4 (Observations), line 6, line 9.\n6 entries: 0 impossible, 6 possible.\n",
+    }
+  })
+}
+
+test "model numbers under years are listed, but other whole numbers are errors" with scenarios {
+  with_tool(() => {
+    input = """
+      ,1990,2000
+      ,(4),(5)
+      hours,50***,
+      ,(4),
+      pay,40***,10
+      ,(12),(14)
+
+      """
+    expect run_command("--grid se {star_options}", input: input) == CommandResult {
+      stdout: "Not checked: line 1, line 2.\n3 entries: 0 impossible, 3 possible.\n",
+    }
+  })
+}
