@@ -174,6 +174,64 @@ test "every figure is in its own column's entry, or listed, or else the grid is 
   _ = accounts_for(middle.filter_map(row => row), format)
 }
 
+// Reads lines that were printed in this format. The first is line 2 of the file.
+fn read_lines(lines: [Text], format: Format, names: Str = "se") -> grid.Grid {
+  (top, bottom) = if format == :latex {
+    (`\begin{tabular}{lccc}`, `\end{tabular}`)
+  } else {
+    ("", "")
+  }
+
+  grid.read("{top}\n{lines.join("\n")}\n{bottom}", grid.read_layout(names), usual)
+}
+
+// A numbering leaves the model at `gap` without a number, if there is one.
+type Piece = block | observations | years | blank | heading | numbering(first: First, gap: Gap)
+type First = u64 where it >= 1
+type Gap = Int where 0 <= it <= 3
+
+test "however the panels number their models, the entries are just the paper's own" (
+  pieces: List<Piece>,
+  format: Format,
+) {
+  var rows = List<List<Text>>(), entry_lines = List<Int>(), listed = List<Int>()
+  for piece in pieces + [Piece.block] {
+    line = rows.size + 2
+    match piece {
+      :block => {
+        rows.append([["x", "0.5***", "", ""], ["", "(0.1)", "", ""]])
+        entry_lines.push(line)
+      }
+      :observations => rows.push(["N", "526", "526", "526"])
+      :years => rows.push(["", "1990", "2000", "2010"])
+      :blank => rows.push(["", "", "", ""])
+      :heading => rows.push(["Panel B", "", "", ""])
+      :numbering(first, gap) => {
+        var cells = List.filled_by(if gap < 3 { 2 } else { 3 }, at => "({i128(first) + i128(at)})")
+        if gap < 3 { cells.insert(gap, "--") }
+        rows.push([Text("")] + cells)
+      }
+    }
+
+    if piece is not :block | :blank | :heading | :numbering(1, _) { listed.push(line) }
+  }
+
+  found = read_lines(rows.map(cells => printed_row(format, cells)), format)
+  expect found.rows.map(row => row.line) == entry_lines
+  expect found.unchecked.map(row => row.line) == listed
+}
+
+test "whole numbers are errors, unless they could be the models' numbers" {
+  errors = [each(0..6), each(0..6), each(0..6)].filter(error => error < 5)
+  if errors.is_empty() { return }
+  top = "x{",9".repeat(errors.size)}"
+  under = errors.map(error => ",({error})").join("")
+  found = read_lines([top, under, "y,0.5", ",(0.1)"], :commas)
+  numberings: List<List<Int>> = [[1], [1, 2], [1, 2, 3], [2, 3], [2, 3, 4], [3, 4]]
+  expect found.rows.count(row => row.term == "x")
+    == if numberings.has(errors) { 0 } else { errors.size }
+}
+
 // Changes one byte of a valid file, or cuts the file short there.
 test "a damaged grid is refused or read, and never causes a panic" (position: u16, byte: u8?) {
   var input = copy each(
