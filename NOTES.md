@@ -30,6 +30,9 @@
     entry, listed as not checked, or refused.
 12. Whatever `--decimals` is, the verdicts, the figures that each contradiction names, the
     explanations and the exit code are the same.
+13. No author is accused because of a later panel's model numbers. A row with no term, whose cells
+    that aren't empty are two or more whole numbers in round brackets, counting up by one from 2 or
+    more, is never part of a block, and is listed as not checked.
 
 ## Other rules
 - A cutoff may be a critical value or a significance level. A level needs the degrees of freedom,
@@ -81,6 +84,8 @@
 - In `--grid ROWS`, spaces around a name are ignored, and `t,z` is a repeat.
 - A row only numbers the models if it has no term, and its cells that aren't empty are (1), (2) and
   so on, from 1 and in order. So `Model (1) (2)` is listed as not checked.
+- A row that counts on from (2) or more ends a block, as a heading does, so the bracketed rows under
+  it are listed too. Its whole numbers may be of any size, with spaces, leading zeros or commas.
 - In a grid, a point is a missing figure too, as in `(.)` or `[., .]`. A mark with no estimate is
   refused, unless it's in a `skip` cell.
 - A mark anywhere in a `skip` cell, as in `[0.04**]`, leaves the stars unknown, even if the estimate

@@ -77,7 +77,8 @@ estimates. ROWS lists what's under each estimate, in order, between commas: `se`
 
 - Tabs separate the cells if the file has any, and otherwise commas. A row's first cell is its term,
   and the rest are column 1, column 2 and so on. A model's cell of only dashes is empty.
-- Blank rows are ignored, as is one that only numbers the models.
+- Blank rows are ignored, as is one that only numbers the models from (1). One with no term that
+  counts on from (2) or more, as in `,(3),(4)`, is never in a block, and is listed as not checked.
 - A block is a row with a number in it, and the bracketed rows that follow, which have no term and a
   cell that opens with `(` or `[`. Each estimate makes an entry with the figures below it.
 - `ci` holds both limits, as in `[0.25, 0.65]` or `(0.25; 0.65)`. `[1,234,567]` has two readings, and
@@ -102,7 +103,10 @@ cell is listed before the summary, which doesn't change the exit code:
 - One ROWS and one set of cutoffs cover the whole file. Check tables that differ in separate runs.
 - Errors with no brackets, beside their estimates, or in a row with a term of its own aren't read.
   Nor are figures in the first cell, which is always the term.
-- A row of errors that are exactly (1), (2) and so on is taken to number the models.
+- A row of errors that are exactly (1), (2) and so on is taken to number the models. So is one such as
+  (3), (4). Their estimates are then listed as not checked, or refused if the block is left short.
+- Other model numbers are read as figures, and can get the row above them called impossible, or the
+  file refused. That goes for a lone `(4)`, and for `(3),(5)`, `(3a),(3b)` and `[3],[4]`.
 - Without LaTeX, the whole file is one table, so a swap may be offered between its panels. A cell with
   a separator or a quotation mark in it needs CSV's quotes.
 - A cell with other markup, such as `0.45$^{2}$`, `\textbf{0.45}` or `1{,}234`, isn't a number. Its

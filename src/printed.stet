@@ -1,4 +1,5 @@
 // The rows of a table as a paper prints it, with the models across, and the blocks that they form.
+import big { Integer }
 import csv
 import unicode
 import ./cutoffs
@@ -59,7 +60,10 @@ pub fn arrange(table: [PrintedRow]) -> Arrangement {
     }
 
     var end = start + 1
-    while end < rows.size and rows[end].is_bracketed() { end += 1 }
+    while end < rows.size and rows[end].is_bracketed() and not rows[end].may_number_models() {
+      end += 1
+    }
+
     run = rows[start..end]
     if run.size > 1 and not run[0].is_bracketed() and run[0].has_number() {
       blocks.push(run)
@@ -73,9 +77,28 @@ pub fn arrange(table: [PrintedRow]) -> Arrangement {
   Arrangement { blocks, strays }
 }
 
-// Whether it's blank, or only numbers the models. Any other whole numbers may be errors.
+// Whether it's blank, or only numbers the models from (1).
 fn PrintedRow.is_ignored(self) -> Bool {
   @term.is_empty() and @cells.values() == List.filled_by(@cells.size, at => "({at + 1})")
+}
+
+// Whether it counts on as a later panel's models do, as in (3), (4). Errors could do that too.
+fn PrintedRow.may_number_models(self) -> Bool {
+  if not @term.is_empty() or @cells.size < 2 { return false }
+  cells = @cells.values()
+  first = whole_number_in(cells[0]) else return false
+  for at, cell in cells {
+    if whole_number_in(cell) != first.add_int(at) { return false }
+  }
+
+  first.compare(Integer.from_int(2)) >= 0
+}
+
+// Returns none unless the cell is a whole number in round brackets.
+fn whole_number_in(cell: Str) -> Integer? {
+  inside = unicode.trim(try sheet.between(cell, "(", ")"))
+  if not inside.bytes.all(c => c.is_digit() or c == ',') { return none }
+  Figure.parse(inside)?.units
 }
 
 fn PrintedRow.is_bracketed(self) -> Bool {

@@ -43,6 +43,24 @@ test "a row is a stray if it's in no block, and a model's cell has a digit" {
 
 test "a row that numbers the models is ignored, but other whole numbers are errors" {
   expect lines_of(["Cohort,1990,,2000", each(",(1),(2),(3)", ",(1),,(2)")]) == ([], [1])
-  expect lines_of(["a,15,25", each(",(2),(1)", ",(1),(1)", ",(2),(3)", ",,(2)", ",(1)*,(2)")])
+  expect lines_of(["a,15,25", each(",(2),(1)", ",(1),(1)", ",(2),(4)", ",,(2)", ",(1)*,(2)")])
     == ([[1, 2]], [])
+}
+
+test "a row that counts on from 2 or more is a stray, and ends a block" {
+  numbers = each(
+    ",(2),(3)",
+    ",(9),--,(10)",
+    ",( 3 ),(04)",
+    `,(999),"(1,000)"`,
+    ",(99999999999999999999),(100000000000000000000)",
+  )
+  expect lines_of(["a,15,25", numbers, ",[5],[6]"]) == ([], [1, 2, 3])
+  expect lines_of(["a,15,25", ",[5],[6]", numbers, ",[5],[6]"]) == ([[1, 2]], [3, 4])
+}
+
+test "a row that only nearly counts on is in its block" {
+  errors =
+    each(",[3],[4]", ",(3.0),(4.0)", ",(0.3),(0.4)", ",(3),(4)*", ",(3),(4),(.)", ",(3e1),(4e1)")
+  expect lines_of(["a,15,25", errors]) == ([[1, 2]], [])
 }

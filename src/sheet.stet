@@ -289,6 +289,6 @@ fn without_brackets(cell: Str, column: Column) -> Str {
 
 pub fn in_brackets(text: Str) -> Str? { between(text, "(", ")") else between(text, "[", "]") }
 
-fn between(text: Str, opening: Str, closing: Str) -> Str? {
+pub fn between(text: Str, opening: Str, closing: Str) -> Str? {
   (try text.strip_prefix(opening)).strip_suffix(closing)
 }
