@@ -756,3 +756,20 @@ test "model numbers under years are listed, but other whole numbers are errors" 
     }
   })
 }
+
+test "an unknown command in a skip cell may be the entry's only mark" with scenarios {
+  with_tool(() => {
+    input = """
+      \\begin\{tabular}\{lcccc}
+      a & 0.18 & 0.25 & 0.50* & 0.05 \\\\
+       & (0.10) & (0.10) & (0.10) & (0.10) \\\\
+       & [0.07]\\textdagger & [0.01]$^\{\\star}$ & [\\textless 0.001] & [$>$0.5] \\\\
+      \\end\{tabular}
+
+      """
+    expect run_command("--grid se,skip --stars '† p<0.1, * p<0.05' --df normal", input: input)
+      == CommandResult {
+        stdout: "4 entries: 0 impossible, 2 possible, 2 with too few figures to test.\n",
+      }
+  })
+}
