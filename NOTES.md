@@ -33,6 +33,8 @@
 13. No author is accused because of a later panel's model numbers. A row with no term, whose cells
     that aren't empty are two or more whole numbers in round brackets, counting up by one from 2 or
     more, is never part of a block, and is listed as not checked.
+14. No author is accused because of a mark that LaTeX spells with an unknown command. If an entry
+    has no mark of its own, any such command in its `skip` cells leaves its stars unknown.
 
 ## Other rules
 - A cutoff may be a critical value or a significance level. A level needs the degrees of freedom,
@@ -94,4 +96,5 @@
 - In LaTeX, `\\` inside braces, as in `\shortstack{a\\b}`, doesn't end the row. Square brackets after
   `\\` or a rule are dropped only if they hold a length. A line break in a cell is a space, and a
   cell whose math mode isn't closed isn't a number.
-- LaTeX's `\ast`, `\dagger`, `\dag`, `\ddagger` and `\ddag` are the marks *, † and ‡.
+- LaTeX's `\ast`, `\dagger`, `\dag`, `\ddagger` and `\ddag` are the marks *, † and ‡. In a cell with an
+  odd number of `$`, escaped or not, or with an unmatched `\(`, they and `\sym` are unknown commands.

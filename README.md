@@ -83,7 +83,9 @@ estimates. ROWS lists what's under each estimate, in order, between commas: `se`
   cell that opens with `(` or `[`. Each estimate makes an entry with the figures below it.
 - `ci` holds both limits, as in `[0.25, 0.65]` or `(0.25; 0.65)`. `[1,234,567]` has two readings, and
   is refused.
-- `skip` is for rows such as p-values. A mark there leaves the entry's stars unknown.
+- `skip` is for rows such as p-values. A mark there leaves the entry's stars unknown. In LaTeX, so
+  does any unknown command, such as `\textdagger`, if the entry has no mark of its own. A command is
+  a backslash and letters.
 - A block is refused if it has more or fewer bracketed rows than ROWS names, rows of unequal length,
   a cell that can't be read, or a figure under no estimate.
 
@@ -111,6 +113,9 @@ cell is listed before the summary, which doesn't change the exit code:
   a separator or a quotation mark in it needs CSV's quotes.
 - A cell with other markup, such as `0.45$^{2}$`, `\textbf{0.45}` or `1{,}234`, isn't a number. Its
   block is refused, or if no estimate in the row is a number, the rows are listed as not checked.
+- An unknown command in a `skip` cell may be no mark at all, so `[\textless 0.001]` can hide lost
+  stars. Beside an entry's own mark it's ignored, even if it adds to that mark. So is a mark that's
+  neither known nor a command, such as `$^{a}$` or `\#`, and any command in a file that isn't LaTeX.
 - Macros aren't expanded, and a tabular that's unclosed or nested is refused. Other environments, such
   as `longtable` and `tabular*`, aren't read. Their lines are listed if they have a separating `&` and
   a digit, and a file with no entries at all is refused.

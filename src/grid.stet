@@ -210,7 +210,7 @@ fn Block.entry(self, model: Int, layout: [Content], settings: Settings, given: C
     return none
   }
 
-  stated = if @has_skipped_mark(model, layout) { sheet.unreported } else { mark[..] }
+  stated = if @may_have_skipped_mark(model, layout, mark) { sheet.unreported } else { mark[..] }
   entry = sheet.with_cutoffs(figures, stated, settings, given) catch BadCell(bad) {
     fail problem(mark_line, model, bad.message)
   }
@@ -349,11 +349,12 @@ fn Block.mark(self, model: Int, layout: [Content]) -> Mark {
   mark
 }
 
-fn Block.has_skipped_mark(self, model: Int, layout: [Content]) -> Bool {
+// An unknown command may spell a mark, unless the entry has its own.
+fn Block.may_have_skipped_mark(self, model: Int, layout: [Content], own_mark: Str) -> Bool {
   for at, row in @rows {
-    if layout[at] == :skipped and row.cells.get(model) is some(cell) and has_mark(cell) {
-      return true
-    }
+    if layout[at] != :skipped { continue }
+    if row.cells.get(model) is some(cell) and has_mark(cell) { return true }
+    if own_mark.is_empty() and row.with_unknown_command.has(model) { return true }
   }
 
   false

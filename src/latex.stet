@@ -73,7 +73,14 @@ fn read_rows(body: Str, first_line: Int) -> List<PrintedRow> {
     var row = PrintedRow { line, term: term.text, model_count: term.span - 1, cells: Map() }
     while source.eat("&") {
       cell = read_cell(edit source)
-      row.fill(row.model_count + 1, as_typeset(cell.text))
+      (column, typeset) = (row.model_count + 1, as_typeset(cell.text))
+      row.fill(column, typeset)
+
+      // A command that's known has been replaced by what it prints.
+      if commands_in(cell.text).any(command => typeset.contains(command)) {
+        row.with_unknown_command.add(column)
+      }
+
       row.model_count += cell.span
     }
 
@@ -129,6 +136,17 @@ const replacements: [(Str, Str)] = [
   (`\ddagger`, "‡"),
   (`\ddag`, "‡"),
 ]
+
+// A command is a backslash and letters, so \% and \\ aren't commands.
+fn commands_in(cell: Str) -> Set<Text> {
+  var source = scan.new(cell), commands = Set<Text>()
+  loop {
+    _ = source.eat_until('\\')
+    if source.is_at_end() { return commands }
+    token = eat_token(edit source)
+    if token.get(1) is some(c) and c.is_letter() { commands.add(token) }
+  }
+}
 
 // If the token begins a rule or a space, this skips its arguments and returns true.
 fn skip_rule(edit source: Scanner, token: Str) -> Bool {

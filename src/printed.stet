@@ -7,7 +7,13 @@ import ./figure { Figure }
 import ./sheet { Problem, Unreadable }
 
 // `cells` has the models' cells that aren't empty, by column. The first model is column 1.
-pub data PrintedRow { line: Int, term: Text, model_count: Int, cells: Map<Int, Text> }
+pub data PrintedRow {
+  line: Int,
+  term: Text,
+  model_count: Int,
+  cells: Map<Int, Text>,
+  with_unknown_command: Set<Int> = Set(),  // The columns whose cells have one, in LaTeX.
+}
 
 // Reads a file whose cells are between tabs or commas.
 pub fn read_separated(text: Str) -> List<PrintedRow> {
