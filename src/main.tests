@@ -773,3 +773,26 @@ test "an unknown command in a skip cell may be the entry's only mark" with scena
       }
   })
 }
+
+test "two ditto marks are refused, and don't swallow a row" with scenarios {
+  with_tool(() => {
+    input = """
+      table,term,estimate,se,t
+      T2,a,0.50***,0.10,5.0
+      ",b,0.50***,0.10,9.0
+      ",c,0.50***,0.10,5.0
+
+      """
+    outcome = run_command(star_options, input: input)
+    expect outcome.exit_code == 2 and outcome.stdout == ""
+    expect outcome.stderr.starts_with("regcheck: line 3: a quoted cell")
+  })
+}
+
+test "a quoted cell may have a line break, or a separator" with scenarios {
+  with_tool(() => {
+    input = "term,estimate,se,note\n\"log\nwage\",0.18*,0.10,\"men, full time\"\n"
+    expect run_command(star_options, input: input)
+      == CommandResult { stdout: "1 entry: 0 impossible, 1 possible.\n" }
+  })
+}
