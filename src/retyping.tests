@@ -295,6 +295,41 @@ test "no known mark is lost from a skip cell, whatever else is in it" {
   expect marks_with(each(PValue.all).text + mark, "", :latex) == [none, ""]
 }
 
+type Label = word | ditto | two_lines | with_separator
+
+table label_text(label: Label, separator: Str) -> Text {
+  :word           | _ => "a"
+  :ditto          | _ => "\""
+  :two_lines      | _ => "\"a\nb\""
+  :with_separator | _ => "\"a{separator}b\""
+}
+
+test "whatever quotes the labels have, each row is read or listed, or else the file is refused" (
+  labels: List<[Label; 2]>,
+  is_grid: Bool,
+  has_tabs: Bool,
+) {
+  separator = if has_tabs { "\t" } else { "," }
+  top = if is_grid { "x,0.5\n,(0.1)\n" } else { "table,term,estimate\nT,x,0.5\n" }
+  var text = top.replace(",", separator), lines: List<Int> = [if is_grid { 1 } else { 2 }]
+  for pair in labels {
+    lines.push(text.count("\n") + 1)
+    for label in pair { text.add(label_text(label, separator) + separator) }
+    text.add("0.5\n")
+  }
+
+  found = (if is_grid {
+    grid.read(text, grid.read_layout("se"), usual)
+  } else {
+    grid.Grid { rows: sheet.read(text, usual), unchecked: [] }
+  }) catch sheet.Unreadable(_) {
+    expect labels.any(pair => pair.has(:ditto))
+    return
+  }
+
+  expect found.rows.map(row => row.line) + found.unchecked.map(row => row.line) == lines
+}
+
 // Changes one byte of a valid file, or cuts the file short there.
 test "a damaged grid is refused or read, and never causes a panic" (position: u16, byte: u8?) {
   var input = copy each(
