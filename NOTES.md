@@ -35,6 +35,8 @@
     more, is never part of a block, and is listed as not checked.
 14. No author is accused because of a mark that LaTeX spells with an unknown command. If an entry
     has no mark of its own, any such command in its `skip` cells leaves its stars unknown.
+15. No row vanishes into a quoted cell. One that holds both a line break and the file's separator is
+    refused as broken quoting, under the line where it opens.
 
 ## Other rules
 - A cutoff may be a critical value or a significance level. A level needs the degrees of freedom,
@@ -78,6 +80,7 @@
 - An option that's given twice takes its last value.
 - If any row can't be read, no entry gets a verdict. Each such row is listed, but a bad header, a
   bad or missing cutoff, broken quoting, or an unclosed or nested tabular stops the reading there.
+- A lone CR in a quoted cell is a line break, though it doesn't add to the lines' numbers.
 - With `--decimals`, a level's critical value is still the widened one, so 95% with 6 is 1.959000 to
   1.960000. Ranges that are joined by "or" are rounded separately, and may then overlap.
 - A bracketed row that's in no block, such as a stray `(0.12)`, is listed as not checked, and isn't

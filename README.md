@@ -63,6 +63,11 @@ tabs. Any column may be left out, and any cell may be empty.
 Copy figures exactly as they're printed, since trailing zeros count: 0.5 means 0.45 to 0.55, and
 0.50 means 0.495 to 0.505. A spreadsheet adds and drops zeros unless its cells are set to text.
 
+Write labels out, since two ditto marks (`"`) would make one quoted cell of the rows between them.
+Here and in a grid, a quoted cell with both a line break and the file's separator is refused, even if
+it's a real note or label. One with just one of the two is read, so two ditto marks on the same line
+still make one cell.
+
 ## A table as the paper prints it
 With `--grid ROWS`, give it the paper's own table, with the models across and the errors under the
 estimates. ROWS lists what's under each estimate, in order, between commas: `se`, `ratio` (or `t` or

@@ -17,11 +17,11 @@ pub data PrintedRow {
 
 // Reads a file whose cells are between tabs or commas.
 pub fn read_separated(text: Str) -> List<PrintedRow> {
-  var reader = csv.reader(text, if text.has('\t') { '\t' } else { ',' })
+  separator: csv.Separator = if text.has('\t') { '\t' } else { ',' }
+  var reader = csv.reader(text, separator)
   var rows = List<PrintedRow>()
   {
-    while reader.next() {
-      cells = reader.row.map(cell => Text(unicode.trim(cell)))
+    while sheet.next_row(edit reader, separator) is some(cells) {
       var row = PrintedRow {
         line: reader.line,
         term: cells[0],
@@ -32,8 +32,8 @@ pub fn read_separated(text: Str) -> List<PrintedRow> {
       for column in 1..cells.size { row.fill(column, cells[column]) }
       rows.push(row)
     }
-  } catch bad {
-    fail Unreadable { problems: [Problem { line: bad.line, message: "{bad.kind.message()}" }] }
+  } catch Problem(problem) {
+    fail Unreadable { problems: [problem] }
   }
 
   rows

@@ -17,6 +17,8 @@ test "a model's cell of only dashes is empty" {
 
 test "broken quoting is refused" {
   expect read_separated("a,1\nb,\"2\n") fails Unreadable { problems: [Problem { line: 2, .. }] }
+  dittos = "\"a\nb\",\",1\nc,\",2\n".replace(",", each(",", "\t"))
+  expect read_separated(dittos) fails Unreadable { problems: [Problem { line: 2, .. }] }
 }
 
 // Returns the lines of each block, and then those of the strays.

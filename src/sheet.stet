@@ -60,12 +60,13 @@ table field_named(key: Str) -> Field? {
 
 // A row's own cutoffs take the place of the defaults.
 pub fn read(text: Str, defaults: Settings) -> List<Row> {
-  var reader = csv.reader(text, separator(text))
+  separator = separator_of(text)
+  var reader = csv.reader(text, separator)
   var rows = List<Row>(), problems = List<Problem>()
   {
-    fields = read_header(next_cells(edit reader) else [])
+    fields = read_header(next_cells(edit reader, separator) else [])
     var layout = Layout { fields, defaults, parsed: Map() }
-    while next_cells(edit reader) is some(cells) {
+    while next_cells(edit reader, separator) is some(cells) {
       row = layout.read_row(reader.line, cells) catch BadCell(bad) {
         problems.push(Problem { line: reader.line, message: bad.message })
         continue
@@ -76,7 +77,7 @@ pub fn read(text: Str, defaults: Settings) -> List<Row> {
   } catch e {
     // Each of these would spoil the later rows too, so reading stops.
     problems.push(match e {
-      csv.ParseError(bad) => Problem { line: bad.line, message: "{bad.kind.message()}" }
+      Problem(problem) => problem
       BadCell(bad) => Problem { line: reader.line, message: bad.message }
       BadCutoff(bad) => Problem { line: reader.line, message: bad.message }
     })
@@ -91,19 +92,38 @@ pub fn read(text: Str, defaults: Settings) -> List<Row> {
 }
 
 // The header decides. Its names have letters, which the blank rows before it don't.
-fn separator(text: Str) -> csv.Separator {
+fn separator_of(text: Str) -> csv.Separator {
   header = text.split('\n').first_where(line => line.bytes.any(c => c.is_letter()))
   if header is some(line) and line.has('\t') { '\t' } else { ',' }
 }
 
 // Returns the trimmed cells of the next row that isn't blank.
-fn next_cells(edit reader: csv.Reader) -> List<Text>? {
-  while reader.next() {
-    cells = reader.row.map(cell => Text(unicode.trim(cell)))
+fn next_cells(edit reader: csv.Reader, separator: csv.Separator) -> List<Text>? {
+  loop {
+    cells = try next_row(edit reader, separator)
     if cells.any(cell => not cell.is_empty()) { return cells }
   }
+}
 
-  none
+// Returns the trimmed cells of the next row, and fails with a Problem if its quoting is broken.
+pub fn next_row(edit reader: csv.Reader, separator: csv.Separator) -> List<Text>? {
+  has_row = reader.next() catch bad {
+    fail Problem { line: bad.line, message: "{bad.kind.message()}" }
+  }
+
+  if not has_row { return none }
+
+  // Two ditto marks make valid CSV, with the rows between them in one cell.
+  for at, cell in reader.row {
+    if cell.has(separator) and (cell.has('\n') or cell.has('\r')) {
+      fail Problem {
+        line: reader.line + reader.row[..at].sum(earlier => earlier.count("\n")),
+        message: "a quoted cell has both a line break and a separator: is its quote a ditto mark?",
+      }
+    }
+  }
+
+  reader.row.map(cell => Text(unicode.trim(cell)))
 }
 
 // An unknown name is refused, since a column that was passed over would go unchecked.

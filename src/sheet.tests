@@ -114,3 +114,15 @@ test "the header decides the separator, whatever blank rows come before it" {
   lines = [blank, blank, "estimate{separator}se", "0.45{separator}0.10"]
   expect figures_of("{each("", "\u{feff}")}{lines.join(ending)}") == "0.45 0.10"
 }
+
+test "a cell with a line break and a separator is refused under the line where it opens" {
+  (separator, ending) = (each(",", "\t"), each("\n", "\r\n"))
+  cell = each("{separator}1{ending}b", "{ending}{separator}", "a\r{separator}b")
+  rows = ["estimate;table;term", "x;;", "1;\"a", "b\";\"{cell}\"", "y;;"]
+  expect refusal(rows.join(ending).replace(";", separator))
+    == "2: the estimate \"x\" isn't a number; 4: a quoted cell has both a line break and a separator: is its quote a ditto mark?"
+}
+
+test "a cell with a line break may have the separator that the file doesn't use" {
+  expect figures_of(each("term\testimate\n\"a,\nb\"\t1\n", "term,estimate\n\"a\t\nb\",1\n")) == "1"
+}
