@@ -796,3 +796,22 @@ test "a quoted cell may have a line break, or a separator" with scenarios {
       == CommandResult { stdout: "1 entry: 0 impossible, 1 possible.\n" }
   })
 }
+
+test "pasted rows of a grid are listed, as are those in other digits" with scenarios {
+  with_tool(() => {
+    input = """
+      a,0.50
+      ,(0.10)
+      b 0.50\t
+      c\t0.50***
+      \t(0.10)
+      d\t０.５０
+      \t(０.１０)
+      Standard errors in parentheses.
+
+      """
+    expect run_command("--grid se {star_options}", input: input) == CommandResult {
+      stdout: "Not checked: line 1 (a,0.50), line 2 (,(0.10)), line 3 (b 0.50), line 6 (d), line 7.\n1 entry: 0 impossible, 1 possible.\n",
+    }
+  })
+}
