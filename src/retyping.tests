@@ -1,5 +1,6 @@
 // These tests print drawn entries as a paper would, and hold what's read to the entries themselves.
 import random
+import unicode
 import ./grid
 import ./helpers { Cells, careless_table, usual }
 import ./report
@@ -328,6 +329,52 @@ test "whatever quotes the labels have, each row is read or listed, or else the f
   }
 
   expect found.rows.map(row => row.line) + found.unchecked.map(row => row.line) == lines
+}
+
+// Returns all of Unicode's decimal digits.
+fn every_digit() -> List<Char> {
+  ends = unicode.category_ranges("Nd") else panic("that's their category")
+  var digits = List<Char>()
+  for pair in ends.chunks(2) {
+    for code in pair[0]..=pair[1] { digits.push(Char.of(u32(code)) else panic("it's assigned")) }
+  }
+
+  digits
+}
+
+// A row was pasted with this between its cells, so that they all became its term.
+table Paste  | between: Str {
+  commas     | ","
+  spaces     | "  "
+  semicolons | ";"
+}
+
+test "a figure in any digits is listed, whichever cell it was pasted into" {
+  (format, paste) = (each(Format.all), each([none] + Paste.all.map(paste => some(paste))))
+  sound = [printed_row(format, ["a", "0.5"]), printed_row(format, ["", "(0.1)"])]
+  var lines = List<Text>(), listed = List<Int>()
+
+  // The last four are no decimal digits.
+  digits = every_digit()
+  for at, digit in digits + ['x', '²', '①', '½'] {
+    var cells: List<Text> = ["b", "({digit})"]
+    if paste is some(pasted) {
+      cells = [cells.join(pasted.between)] + List.filled(at % 3, Text(""))
+    }
+
+    if at < digits.size and (paste is none or format != :latex) { listed.push(lines.size + 2) }
+    lines.push(printed_row(format, cells))
+  }
+
+  found = read_lines(lines + sound, format)
+  expect found.rows.size == 1 and found.unchecked.map(row => row.line) == listed
+}
+
+test "a row outside the tabulars is listed, whatever its digits" {
+  outside = every_digit().map(digit => "b & {digit}\n")
+  text = outside.join("") + `\begin{tabular}{lc} a & 0.5 \\ & (0.1) \end{tabular}`
+  expect grid.read(text, grid.read_layout("se"), usual).unchecked.map(row => row.line)
+    == List.filled_by(outside.size, at => at + 1)
 }
 
 // Changes one byte of a valid file, or cuts the file short there.
