@@ -27,7 +27,8 @@
 10. Each of a grid's figures is read exactly as printed, trailing zeros included, into its own
     column's entry.
 11. Unless the editor asked to skip it, no figure in a grid goes unchecked in silence: it's in an
-    entry, listed as not checked, or refused.
+    entry, listed as not checked, or refused. That goes for a figure in any of Unicode's decimal
+    digits, and outside LaTeX for a row that was pasted whole into its term.
 12. Whatever `--decimals` is, the verdicts, the figures that each contradiction names, the
     explanations and the exit code are the same.
 13. No author is accused because of a later panel's model numbers. A row with no term, whose cells

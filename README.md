@@ -104,12 +104,19 @@ cell is listed before the summary, which doesn't change the exit code:
 
     Not checked: line 6 (Observations).
 
+Outside LaTeX, so is a row whose term has a digit and whose models' cells are all empty or absent,
+since it may have been pasted with other separators. For listing a row, every Unicode decimal digit
+counts, as in `０.５０` or `𝟎.𝟓𝟎`, but only 0 to 9 make a number.
+
 **Its limits**
 - It goes by shape alone. A mean above its bracketed standard deviation is taken for an entry, and may
   be called impossible, so take such rows out.
 - One ROWS and one set of cutoffs cover the whole file. Check tables that differ in separate runs.
 - Errors with no brackets, beside their estimates, or in a row with a term of its own aren't read.
   Nor are figures in the first cell, which is always the term.
+- A pasted row is only listed, and so is a title such as `Table 3`. A figure in the term isn't even
+  listed in LaTeX, or if the models' cells have text but no digit, as in `b 0.50,Yes`. `²`, `½` and
+  `①` aren't decimal digits.
 - A row of errors that are exactly (1), (2) and so on is taken to number the models. So is one such as
   (3), (4). Their estimates are then listed as not checked, or refused if the block is left short.
 - Other model numbers are read as figures, and can get the row above them called impossible, or the

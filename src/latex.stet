@@ -34,7 +34,7 @@ pub fn read(text: Str) -> Document {
 
   var loose_lines = List<Int>()
   for at, loose in outside.lines() {
-    if find_unescaped(loose, '&') is not none and loose.bytes.any(c => c.is_digit()) {
+    if find_unescaped(loose, '&') is not none and printed.has_digit(loose) {
       loose_lines.push(at + 1)
     }
   }
@@ -70,7 +70,14 @@ fn read_rows(body: Str, first_line: Int) -> List<PrintedRow> {
   while not source.is_at_end() {
     term = read_cell(edit source)
     line = first_line + lines.line_at(source.offset()) - 1
-    var row = PrintedRow { line, term: term.text, model_count: term.span - 1, cells: Map() }
+    var row = PrintedRow {
+      line,
+      term: term.text,
+      model_count: term.span - 1,
+      cells: Map(),
+      is_latex: true,
+    }
+
     while source.eat("&") {
       cell = read_cell(edit source)
       (column, typeset) = (row.model_count + 1, as_typeset(cell.text))

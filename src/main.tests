@@ -389,7 +389,7 @@ test "a grid with tabs has its limits checked, and a swap found between models" 
         It would be explained if:
           - this entry and line 4, column 1 have swapped the standard error
 
-      Not checked: line 2 (Cohort).
+      Not checked: line 1 (Table 3: Earnings), line 2 (Cohort).
       2 entries: 2 impossible, 0 possible.
 
       """

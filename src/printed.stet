@@ -12,6 +12,7 @@ pub data PrintedRow {
   term: Text,
   model_count: Int,
   cells: Map<Int, Text>,
+  is_latex: Bool = false,
   with_unknown_command: Set<Int> = Set(),  // The columns whose cells have one, in LaTeX.
 }
 
@@ -56,13 +57,15 @@ spec fn Arrangement.has(self, row: PrintedRow) -> Bool {
 
 pub fn arrange(table: [PrintedRow]) -> Arrangement {
   // No row that may hold a figure is lost.
-  claim every row in table { row.is_ignored() or not row.has_digit() or result.has(row) }
+  claim every row in table {
+    row.is_ignored() or not row.may_hold_figure() or result.has(row)
+  }
 
   rows = table.filter(row => not row.is_ignored())
   var blocks = List<List<PrintedRow>>(), strays = List<PrintedRow>(), start = 0
   while start < rows.size {
     invariant every row in rows[..start] {
-      not row.has_digit() or strays.has(row) or any block in blocks { block.has(row) }
+      not row.may_hold_figure() or strays.has(row) or any block in blocks { block.has(row) }
     }
 
     var end = start + 1
@@ -74,7 +77,7 @@ pub fn arrange(table: [PrintedRow]) -> Arrangement {
     if run.size > 1 and not run[0].is_bracketed() and run[0].has_number() {
       blocks.push(run)
     } else {
-      strays.append(run.filter(row => row.has_digit()))
+      strays.append(run.filter(row => row.may_hold_figure()))
     }
 
     start = end
@@ -115,4 +118,11 @@ fn PrintedRow.has_number(self) -> Bool {
   @cells.any((_, cell) => Figure.parse(cutoffs.split_mark(cell).0) is not none)
 }
 
-fn PrintedRow.has_digit(self) -> Bool { @cells.any((_, cell) => cell.bytes.any(c => c.is_digit())) }
+// A row that was pasted with other separators has all its figures in its term.
+fn PrintedRow.may_hold_figure(self) -> Bool {
+  if @cells.is_empty() { return not @is_latex and has_digit(@term) }
+  @cells.any((_, cell) => has_digit(cell))
+}
+
+// Any script's digits count, though only 0 to 9 make a number.
+pub fn has_digit(text: Str) -> Bool { text.chars.any(c => unicode.is_digit(c)) }

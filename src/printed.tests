@@ -43,6 +43,10 @@ test "a row is a stray if it's in no block, and a model's cell has a digit" {
   ]) == ([], [1, 2, 3, 5, 6])
 }
 
+test "a row with nothing but a term is a stray if that has a digit" {
+  expect lines_of(["Table 2", "Panel A,,", "b 0.50,--,", "Model 2,,Yes"]) == ([], [1, 3])
+}
+
 test "a row that numbers the models is ignored, but other whole numbers are errors" {
   expect lines_of(["Cohort,1990,,2000", each(",(1),(2),(3)", ",(1),,(2)")]) == ([], [1])
   expect lines_of(["a,15,25", each(",(2),(1)", ",(1),(1)", ",(2),(4)", ",,(2)", ",(1)*,(2)")])
