@@ -815,3 +815,37 @@ test "pasted rows of a grid are listed, as are those in other digits" with scena
     }
   })
 }
+
+test "a tabular whose rows end in tabularnewline is checked" with scenarios {
+  with_tool(() => {
+    input = """
+      \\begin\{tabular}\{lc}
+      a & 0.50*** \\\\
+       & (0.10) \\\\
+       & [5.00] \\\\
+      \\end\{tabular}
+      \\begin\{tabular}\{lc}
+      Variable & OLS\\tabularnewline[1ex]
+      b & 0.132***\\tabularnewline
+       & (0.055)\\tabularnewline
+       & [2.40]\\tabularnewline
+      \\end\{tabular}
+
+      """
+    outcome = run_command("--grid se,t {star_options}", input: input)
+    expect outcome.exit_code == 1
+    expect outcome.stdout == """
+      Line 8, column 1, b: impossible
+        Contradiction:
+          ratio 2.40             means 2.395 to 2.405
+          so the absolute ratio  must be 2.395 to 2.405
+          but stars ***          means an absolute ratio of at least 2.575
+        One change could remove this, to the stars.
+        It would be explained if:
+          - the stars should be **
+
+      2 entries: 1 impossible, 1 possible.
+
+      """
+  })
+}
