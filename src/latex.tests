@@ -17,6 +17,27 @@ test "a row's line is that of its first &, and the last row needs no end" {
     == ["4 log wage: 1=0.450 of 2", "5 : 1=(0.1) of 2", "6 b: 1=2 of 1"]
 }
 
+data RowEnd { is_spelled_out: Bool, has_star: Bool, spacing: Spacing }
+
+table Spacing  | text: Str {
+  nothing      | ""
+  length       | "[1ex]"
+  spaced       | " [-1.8ex]"
+  named_length | `[\jot]`
+  rule         | `\hline`
+}
+
+test "each row is read on its own line, however the rows are ended" (ends: List<RowEnd>) {
+  var body = "", expected = List<Text>()
+  for at, end in ends {
+    command = if end.is_spelled_out { `\tabularnewline` } else { `\\` }
+    body.add("[18, 25] & {at}{command}{if end.has_star { "*" } else { "" }}{end.spacing.text}\n")
+    expected.push("{at + 1} [18, 25]: 1={at} of 1")
+  }
+
+  expect rows_in(body) == expected
+}
+
 test "rules and spacing are dropped" {
   dropped = each(
     `\hline\hline`,
