@@ -97,8 +97,8 @@
 - A mark anywhere in a `skip` cell, as in `[0.04**]`, leaves the stars unknown, even if the estimate
   has a mark of its own.
 - A refused grid lists the first problem in each block's shape, or else in each of its columns.
-- In LaTeX, `\\` inside braces, as in `\shortstack{a\\b}`, doesn't end the row. Square brackets after
-  `\\` or a rule are dropped only if they hold a length. A line break in a cell is a space, and a
-  cell whose math mode isn't closed isn't a number.
+- In LaTeX, `\\` or `\tabularnewline` inside braces, as in `\shortstack{a\\b}`, doesn't end the row.
+  Square brackets after a row's end or a rule are dropped only if they hold a length. A line break in
+  a cell is a space, and a cell whose math mode isn't closed isn't a number.
 - LaTeX's `\ast`, `\dagger`, `\dag`, `\ddagger` and `\ddag` are the marks *, † and ‡. In a cell with an
   odd number of `$`, escaped or not, or with an unmatched `\(`, they and `\sym` are unknown commands.

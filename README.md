@@ -96,8 +96,8 @@ estimates. ROWS lists what's under each estimate, in order, between commas: `se`
 
 A file that contains `\begin{tabular}` is LaTeX, and each tabular is a separate table. Comments,
 rules and spacing are dropped, and `\multicolumn` counts as that many cells. Figures may use math
-mode and superscript marks, as in `$-$0.45$^{**}$`, `0.45\sym{**}` or `\(0.45^\dagger\)`. A row's line
-is that of its first `&`.
+mode and superscript marks, as in `$-$0.45$^{**}$`, `0.45\sym{**}` or `\(0.45^\dagger\)`. A row ends
+with `\\` or `\tabularnewline`, with or without a length, and its line is that of its first `&`.
 
 The report names an entry as in `Line 2, column 2, union`. Any other row with a digit in a model's
 cell is listed before the summary, which doesn't change the exit code:
@@ -128,6 +128,7 @@ counts, as in `０.５０` or `𝟎.𝟓𝟎`, but only 0 to 9 make a number.
 - An unknown command in a `skip` cell may be no mark at all, so `[\textless 0.001]` can hide lost
   stars. Beside an entry's own mark it's ignored, even if it adds to that mark. So is a mark that's
   neither known nor a command, such as `$^{a}$` or `\#`, and any command in a file that isn't LaTeX.
+- Rows that end in any other way, such as `\cr`, are read as one, so only the first line is named.
 - Macros aren't expanded, and a tabular that's unclosed or nested is refused. Other environments, such
   as `longtable` and `tabular*`, aren't read. Their lines are listed if they have a separating `&` and
   a digit, and a file with no entries at all is refused.

@@ -92,10 +92,17 @@ fn read_rows(body: Str, first_line: Int) -> List<PrintedRow> {
     }
 
     rows.push(row)
-    if source.eat(`\\*`) or source.eat(`\\`) { skip_length(edit source) }
+    _ = eat_token(edit source)  // The row's end, unless it's the last row and has none.
+    _ = source.eat("*")
+    skip_length(edit source)
   }
 
   rows
+}
+
+fn is_at_row_end(source: Scanner) -> Bool {
+  var ahead = source
+  source.rest.starts_with(`\`) and eat_token(edit ahead) is `\\` | `\tabularnewline`
 }
 
 data Cell { text: Text, span: Int }
@@ -104,7 +111,7 @@ data Cell { text: Text, span: Int }
 fn read_cell(edit source: Scanner) -> Cell {
   var text = "", span = 1, depth = 0
   while not source.is_at_end() and not source.rest.starts_with("&") {
-    if depth <= 0 and source.rest.starts_with(`\\`) { break }
+    if depth <= 0 and is_at_row_end(source) { break }
     token = eat_token(edit source)
     if skip_rule(edit source, token) { continue }
     if token == `\multicolumn` and eat_multicolumn(edit source) is some(wide) {

@@ -71,6 +71,8 @@ test "other markup stays in its cell, and hides no other" {
   markup = each(
     `\hlinewd{1pt}`,
     `\shortstack{1\\2}`,
+    `\shortstack{1\tabularnewline2}`,
+    `\tabularnewlines`,
     `\multicolumn{0}{c}{1}`,
     `\multicolumn{2}{c}{1`,
     `1}`,
