@@ -849,3 +849,12 @@ test "a tabular whose rows end in tabularnewline is checked" with scenarios {
       """
   })
 }
+
+test "a grid that lacks --stars is told to give just that" with scenarios {
+  with_tool(() => {
+    expect run_command("--grid se", input: "a,0.50***\n,(0.10)\n") == CommandResult {
+      exit_code: 2,
+      stderr: "regcheck: line 1: stars need their cutoffs: give --stars, such as \"* p<0.1, ** p<0.05\" or none\n",
+    }
+  })
+}
