@@ -1,6 +1,7 @@
 // These tests print drawn entries as a paper would, and hold what's read to the entries themselves.
 import random
 import unicode
+import ./cutoffs { Settings }
 import ./grid
 import ./helpers { Cells, careless_table, usual }
 import ./report
@@ -375,6 +376,45 @@ test "a row outside the tabulars is listed, whatever its digits" {
   text = outside.join("") + `\begin{tabular}{lc} a & 0.5 \\ & (0.1) \end{tabular}`
   expect grid.read(text, grid.read_layout("se"), usual).unchecked.map(row => row.line)
     == List.filled_by(outside.size, at => at + 1)
+}
+
+// Returns the message, or none if the entry is accepted.
+fn complaint(settings: Settings, is_grid: Bool) -> Text? {
+  {
+    if is_grid {
+      _ = grid.read("a,0.5*\n,[0.1; 0.9]", grid.read_layout("ci"), settings)
+    } else {
+      _ = sheet.read("estimate,lower,upper\n0.5*,0.1,0.9", settings)
+    }
+  } catch sheet.Unreadable(e) {
+    return e.problems[0].message
+  }
+
+  none
+}
+
+test "whichever cutoff is missing, a grid is told of its option, and a typed row of its column too" {
+  settings = Settings {
+    stars: each("", "* p<0.1", "* t>1.645"),
+    confidence: each("", "95%", "1.96se"),
+    freedom: each("", "normal"),
+  }
+
+  has_level = settings.stars == "* p<0.1" or settings.confidence == "95%"
+  (option, column) = if has_level and settings.freedom.is_empty() {
+    ("--df", "df")
+  } else if settings.confidence.is_empty() {
+    ("--confidence", "confidence")
+  } else if settings.stars.is_empty() {
+    ("--stars", "star_cutoffs")
+  } else {
+    expect complaint(settings, is_grid: each(true, false)) is none
+    return
+  }
+
+  typed = complaint(settings, is_grid: false) else panic("a cutoff is missing")
+  expect typed.contains(": give {option} or a {column} column, such as ")
+  expect complaint(settings, is_grid: true) == typed.replace(" or a {column} column", "")
 }
 
 // Changes one byte of a valid file, or cuts the file short there.
