@@ -87,6 +87,7 @@
 - A bracketed row that's in no block, such as a stray `(0.12)`, is listed as not checked, and isn't
   refused.
 - A grid with no entries is refused, so that exit code 0 never means that nothing was checked.
+- A grid that lacks a cutoff is told only of the option. A typed row is told of its column too.
 - In `--grid ROWS`, spaces around a name are ignored, and `t,z` is a repeat.
 - A row only numbers the models if it has no term, and its cells that aren't empty are (1), (2) and
   so on, from 1 and in order. So `Model (1) (2)` is listed as not checked.

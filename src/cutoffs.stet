@@ -14,7 +14,21 @@ pub data Cutoff { text: Text, basis: Basis, stated: Fraction, low: Fraction, hig
 // A mark such as **, and the cutoff that earns it.
 pub data Grade { mark: Text, cutoff: Cutoff }
 
-pub data BadCutoff { message: Text }
+pub data BadCutoff { message: Text, missing: Missing? = none }
+
+// Where a cutoff that wasn't given can be.
+pub table Missing | option: Str    | column: Str    | examples: Str {
+  stars           | "--stars"      | "star_cutoffs" | `"* p<0.1, ** p<0.05" or none`
+  confidence      | "--confidence" | "confidence"   | "95%, 1.96se or none"
+  freedom         | "--df"         | "df"           | "normal, 120 or 30+"
+}
+
+// Returns the message, with how to give a cutoff that's missing. A grid has no columns for them.
+pub fn BadCutoff.with_advice(self, has_columns: Bool) -> Text {
+  missing = @missing else return @message
+  column = if has_columns { " or a {missing.column} column" } else { "" }
+  "{@message}: give {missing.option}{column}, such as {missing.examples}"
+}
 
 // The cutoffs as an editor writes them, in options or in cells. Empty text means not given.
 pub data Settings { stars: Text = "", confidence: Text = "", freedom: Text = "" }
@@ -187,9 +201,8 @@ fn from_percentage(text: Str, level: Fraction, freedom: Freedom?) -> Cutoff {
 fn from_level(text: Str, level: Fraction, freedom: Freedom?) -> Cutoff {
   size = level.numerator.divide_to_float(level.denominator) else fail level_out_of_range(text)
   checked = Level.of(size) else fail level_out_of_range(text)
-  known = freedom else fail BadCutoff {
-    message: "\"{text}\" needs the degrees of freedom: give --df or a df column, such as normal, 120 or 30+",
-  }
+  known = freedom
+    else fail BadCutoff { message: "\"{text}\" needs the degrees of freedom", missing: :freedom }
 
   (low, high) = critical.bracket(checked, known)
   Cutoff { text, basis: :level, stated: level, low, high }

@@ -129,7 +129,7 @@ fn read_blocks(blocks: [Block], layout: [Content], settings: Settings) -> List<R
     }
   } catch BadCutoff(bad) {
     // This would spoil the later entries too, so reading stops.
-    problems.push(Problem { line, message: bad.message })
+    problems.push(Problem { line, message: bad.with_advice(has_columns: false) })
   }
 
   if not problems.is_empty() { fail Unreadable { problems } }

@@ -79,7 +79,7 @@ pub fn read(text: Str, defaults: Settings) -> List<Row> {
     problems.push(match e {
       Problem(problem) => problem
       BadCell(bad) => Problem { line: reader.line, message: bad.message }
-      BadCutoff(bad) => Problem { line: reader.line, message: bad.message }
+      BadCutoff(bad) => Problem { line: reader.line, message: bad.with_advice(has_columns: true) }
     })
   }
 
@@ -271,9 +271,7 @@ pub fn with_cutoffs(
   var entry = Entry { figures }
   if entry.figures.has(:lower) or entry.figures.has(:upper) {
     if settings.confidence.is_empty() {
-      fail BadCutoff {
-        message: "limits need their cutoff: give --confidence or a confidence column, such as 95%, 1.96se or none",
-      }
+      fail BadCutoff { message: "limits need their cutoff", missing: :confidence }
     }
 
     entry.confidence = given.confidence
@@ -284,9 +282,7 @@ pub fn with_cutoffs(
     entry.stars = Stars.marked(legend, mark)
       else fail BadCell { message: "the mark \"{mark}\" isn't one of the star cutoffs" }
   } else if settings.stars.is_empty() and not mark.is_empty() {
-    fail BadCutoff {
-      message: "stars need their cutoffs: give --stars or a star_cutoffs column, such as \"* p<0.1, ** p<0.05\" or none",
-    }
+    fail BadCutoff { message: "stars need their cutoffs", missing: :stars }
   }
 
   entry
