@@ -61,6 +61,11 @@ pub fn arrange(table: [PrintedRow]) -> Arrangement {
     row.is_ignored() or not row.may_hold_figure() or result.has(row)
   }
 
+  // No block takes a later panel's model numbers for figures.
+  claim every block in result.blocks {
+    every row in block { not row.may_number_models() }
+  }
+
   rows = table.filter(row => not row.is_ignored())
   var blocks = List<List<PrintedRow>>(), strays = List<PrintedRow>(), start = 0
   while start < rows.size {
@@ -68,8 +73,14 @@ pub fn arrange(table: [PrintedRow]) -> Arrangement {
       not row.may_hold_figure() or strays.has(row) or any block in blocks { block.has(row) }
     }
 
+    invariant every block in blocks {
+      every row in block { not row.may_number_models() }
+    }
+
     var end = start + 1
     while end < rows.size and rows[end].is_bracketed() and not rows[end].may_number_models() {
+      invariant every row in rows[start + 1..end] { not row.may_number_models() }
+
       end += 1
     }
 
@@ -93,6 +104,8 @@ fn PrintedRow.is_ignored(self) -> Bool {
 
 // Whether it counts on as a later panel's models do, as in (3), (4). Errors could do that too.
 fn PrintedRow.may_number_models(self) -> Bool {
+  claim if result { @is_bracketed() }
+
   if not @term.is_empty() or @cells.size < 2 { return false }
   cells = @cells.values()
   first = whole_number_in(cells[0]) else return false
