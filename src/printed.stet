@@ -73,10 +73,6 @@ pub fn arrange(table: [PrintedRow]) -> Arrangement {
       not row.may_hold_figure() or strays.has(row) or any block in blocks { block.has(row) }
     }
 
-    invariant every block in blocks {
-      every row in block { not row.may_number_models() }
-    }
-
     var end = start + 1
     while end < rows.size and rows[end].is_bracketed() and not rows[end].may_number_models() {
       invariant every row in rows[start + 1..end] { not row.may_number_models() }
