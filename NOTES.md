@@ -1,10 +1,12 @@
 # Notes
 
 ## Open questions about the spec
-- **What should `--decimals N` show when N places would hide a contradiction's gap?** With 2, "must
-  be 0.19266 to 0.21496" and "means 0.215 to 0.225" would become 0.19 to 0.22 and 0.21 to 0.23, which
-  meet. It's taken that rule 4 comes first. So those two ranges get the fewest places that keep them
-  apart, even past 12, and all the others keep N, including the rest of that contradiction.
+- **Should `\cr` end a LaTeX row too?** Its rows are read as one, so only the first line is listed,
+  which falls short of rule 11. It's taken that it shouldn't, since the ticket names only
+  `\tabularnewline`, and every other file has to keep its report.
+- **Should a row of only marks under a block count for its entries?** It has no digit, so it's dropped
+  whether it has `***` or `\textdagger`, and the entry above has no stars. It's left so, for the same
+  reason, and rule 14 is taken to cover only a block's own cells.
 
 ## Rules that must always hold
 1. No author is wrongly accused: an entry is called impossible only when no unrounded values could
@@ -35,7 +37,8 @@
     that aren't empty are two or more whole numbers in round brackets, counting up by one from 2 or
     more, is never part of a block, and is listed as not checked.
 14. No author is accused because of a mark that LaTeX spells with an unknown command. If an entry
-    has no mark of its own, any such command in its `skip` cells leaves its stars unknown.
+    has no mark of its own, any such command in its `skip` cells leaves its stars unknown. If it has
+    one, it's tested by that.
 15. No row vanishes into a quoted cell. One that holds both a line break and the file's separator is
     refused as broken quoting, under the line where it opens.
 
@@ -82,6 +85,8 @@
 - If any row can't be read, no entry gets a verdict. Each such row is listed, but a bad header, a
   bad or missing cutoff, broken quoting, or an unclosed or nested tabular stops the reading there.
 - A lone CR in a quoted cell is a line break, though it doesn't add to the lines' numbers.
+- Where `--decimals N` would hide a contradiction's gap, those two ranges get the fewest places that
+  keep them apart, even past 12. All the others keep N, including the rest of that contradiction.
 - With `--decimals`, a level's critical value is still the widened one, so 95% with 6 is 1.959000 to
   1.960000. Ranges that are joined by "or" are rounded separately, and may then overlap.
 - A bracketed row that's in no block, such as a stray `(0.12)`, is listed as not checked, and isn't
@@ -89,8 +94,8 @@
 - A grid with no entries is refused, so that exit code 0 never means that nothing was checked.
 - A grid that lacks a cutoff is told only of the option. A typed row is told of its column too.
 - In `--grid ROWS`, spaces around a name are ignored, and `t,z` is a repeat.
-- A row only numbers the models if it has no term, and its cells that aren't empty are (1), (2) and
-  so on, from 1 and in order. So `Model (1) (2)` is listed as not checked.
+- A row is ignored as numbering the models if it has no term, and its cells that aren't empty are
+  (1), (2) and so on, from 1 and in order. So `Model (1) (2)` is listed as not checked.
 - A row that counts on from (2) or more ends a block, as a heading does, so the bracketed rows under
   it are listed too. Its whole numbers may be of any size, with spaces, leading zeros or commas.
 - In a grid, a point is a missing figure too, as in `(.)` or `[., .]`. A mark with no estimate is

@@ -128,6 +128,7 @@ counts, as in `０.５０` or `𝟎.𝟓𝟎`, but only 0 to 9 make a number.
 - An unknown command in a `skip` cell may be no mark at all, so `[\textless 0.001]` can hide lost
   stars. Beside an entry's own mark it's ignored, even if it adds to that mark. So is a mark that's
   neither known nor a command, such as `$^{a}$` or `\#`, and any command in a file that isn't LaTeX.
+- A row of only marks, under a block, is neither read nor listed, so the entry above it has no stars.
 - Rows that end in any other way, such as `\cr`, are read as one, so only the first line is named.
 - Macros aren't expanded, and a tabular that's unclosed or nested is refused. Other environments, such
   as `longtable` and `tabular*`, aren't read. Their lines are listed if they have a separating `&` and
@@ -165,7 +166,9 @@ out. That the report then shows the right ones under each entry is only tested.
 - When a typed row is accepted, each number in it has become its own column's figure, unchanged.
 - When a grid is accepted, each number in a block, outside `skip` rows, is in its own column's entry,
   unchanged, as the figure that ROWS names. Any other row with a digit in a model's cell is on the
-  list of rows that weren't checked, unless it only numbers the models.
+  list of rows that weren't checked, unless it only numbers the models from (1). Outside LaTeX, so is
+  a row that has only a term, with a digit in it.
+- A row that's found to count on from (2) or more is in no block. Recognizing one is only tested.
 - An entry is called impossible only if no values could produce it, even as a fixed coefficient. This
   takes its figures, its mark and its cutoffs' ranges as they were read.
 - That verdict ties the stars to the limits in just two cases. If both are set by levels, they come
@@ -192,12 +195,14 @@ out. That the report then shows the right ones under each entry is only tested.
   changes neither the number nor its sign.
 
 **Only tested**
-- Reading the file: splitting it into rows and cells, numbering the lines, the header, which texts
-  are numbers, taking off brackets and marks, and which quantity each column stands for.
+- Reading the file: splitting it into rows and cells, refusing ditto marks, numbering the lines, the
+  header, which texts are numbers, taking off brackets and marks, and which quantity each column
+  stands for.
 - That no typed row is dropped, that a row that can't be read has the file refused, and that a good
   file isn't refused.
 - Reading a grid: ROWS, all of LaTeX, which rows are ignored, have a digit or make a block, splitting
-  a `ci` cell, and the marks. Also that a grid gets the same report as its entries typed a row each.
+  a `ci` cell, and the marks, including when an unknown command leaves the stars unknown. Also that a
+  grid gets the same report as its entries typed a row each.
 - The cutoffs: reading them, giving each entry its own, putting the marks in order, and the critical
   values for a level, which use floating point and are then widened.
 - That each impossible entry gets a contradiction, with no figure to spare, and that no range is
