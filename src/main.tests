@@ -858,3 +858,199 @@ test "a grid that lacks --stars is told to give just that" with scenarios {
     }
   })
 }
+
+test "a typed row's own cutoffs and marks are read, in any spelling" with scenarios {
+  with_tool(() => {
+    input = """
+      term,coef,se,stars,star_cutoffs,df
+      Panel A,,,,,
+      a,0.210,0.100,*,,8
+      b,0.210,0.100,?,,
+      c,0.180,(0.100)†,,† t>1.645; * t>1.96,
+      d,0.210∗∗,0.100,**,,
+
+      """
+    write_file("t.csv", input)
+    outcome = run_command("t.csv {star_options}")
+    expect outcome.exit_code == 0
+    expect outcome.stdout
+      == "4 entries: 0 impossible, 3 possible, 1 with too few figures to test.\n"
+  })
+}
+
+test "a column that has shifted is explained, under each row's labels" with scenarios {
+  with_tool(() => {
+    input = """
+      table,model,term,estimate,se,t
+      T1,OLS,a,0.453,0.064,3.57
+      T1,OLS,b,-0.081,0.850,-1.27
+      T1,OLS,c,1.920,0.333,2.26
+
+      """
+    outcome = run_command("", input: input)
+    expect outcome.exit_code == 1
+    expect outcome.stdout == """
+      Line 2, T1, OLS, a: impossible
+        Contradiction:
+          estimate 0.453        means 0.4525 to 0.4535
+          standard error 0.064  means 0.0635 to 0.0645
+          so the ratio          must be 7.015 to 7.142
+          but ratio 3.57        means 3.565 to 3.575
+        One change could remove this, to the estimate, the standard error or the ratio.
+        None of the simple explanations fits.
+
+      Line 3, T1, OLS, b: impossible
+        Contradiction:
+          estimate -0.081       means -0.0815 to -0.0805
+          standard error 0.850  means 0.8495 to 0.8505
+          so the ratio          must be -0.096 to -0.094
+          but ratio -1.27       means -1.275 to -1.265
+        One change could remove this, to the estimate, the standard error or the ratio.
+        It would be explained if:
+          - a column has shifted, and the standard error of line 2 (a) should be here
+
+      Line 4, T1, OLS, c: impossible
+        Contradiction:
+          estimate 1.920        means 1.9195 to 1.9205
+          standard error 0.333  means 0.3325 to 0.3335
+          so the ratio          must be 5.755 to 5.776
+          but ratio 2.26        means 2.255 to 2.265
+        One change could remove this, to the estimate, the standard error or the ratio.
+        It would be explained if:
+          - a column has shifted, and the standard error of line 3 (b) should be here
+
+      3 entries: 3 impossible, 0 possible.
+
+      """
+  })
+}
+
+test "a contradiction says what the stars and the confidence mean together" with scenarios {
+  with_tool(() => {
+    input = """
+      term,estimate,lower
+      union,0.300**,-0.010
+
+      """
+    outcome =
+      run_command("--stars '* p<0.1, ** p<0.05, *** p<0.01' --confidence 95% --df 5+", input: input)
+    expect outcome.exit_code == 1
+    expect outcome.stdout == """
+      Line 2, union: impossible
+        Contradiction:
+          confidence 95%          means a margin of 1.959 to 2.571 standard errors
+          estimate 0.300          means 0.2995 to 0.3005
+          stars **                means an absolute ratio of 1.959 to 4.033
+          stars and confidence    mean that the limits leave zero out
+          so the lower limit      must be 0 to 0.1546
+          but lower limit -0.010  means -0.0105 to -0.0095
+        One change could remove this, to the confidence, the estimate, the lower limit or the stars.
+        It would be explained if:
+          - there should be no stars
+          - the stars should be *
+          - the lower limit should be 0.010 (a wrong sign)
+          - the limits are 99% limits
+
+      1 entry: 1 impossible, 0 possible.
+
+      """
+  })
+}
+
+test "--decimals covers a critical value, and each of two ranges" with scenarios {
+  with_tool(() => {
+    input = """
+      term,se,abs_ratio,upper
+      age,0.127,3.57,0.250
+
+      """
+    outcome = run_command("--confidence 1.96se --decimals 1", input: input)
+    expect outcome.exit_code == 1
+    expect outcome.stdout == """
+      Line 2, age: impossible
+        Contradiction:
+          confidence 1.96se      means a margin of 1.9 to 2.0 standard errors
+          standard error 0.127   means 0.1 to 0.2
+          absolute ratio 3.57    means 3.5 to 3.6
+          so the upper limit     must be -0.3 to -0.2 or 0.6 to 0.8
+          but upper limit 0.250  means 0.2 to 0.3
+        One change could remove this, to the confidence, the standard error, the absolute ratio or the upper limit.
+        It would be explained if:
+          - the absolute ratio should be 0.00357 (a misplaced decimal point)
+
+      1 entry: 1 impossible, 0 possible.
+
+      """
+  })
+}
+
+test "--ranges lists a grid's figures in a typed row's order, without a missing limit"
+    with scenarios {
+  with_tool(() => {
+    input = """
+      age,-0.453
+      ,"[-0.702, .]"
+      ,(3.57)
+
+      """
+    outcome = run_command("--grid ci,abs_ratio --confidence 1.96se --ranges", input: input)
+    expect outcome.exit_code == 0
+    expect outcome.stdout == """
+      Line 1, column 1, age: possible
+        estimate -0.453      means -0.4535 to -0.4525  narrowed: -0.4535 to -0.4525
+        absolute ratio 3.57  means 3.565 to 3.575      narrowed: 3.565 to 3.575
+        lower limit -0.702   means -0.7025 to -0.7015  narrowed: -0.7025 to -0.7015
+
+      1 entry: 0 impossible, 1 possible.
+
+      """
+  })
+}
+
+test "model numbers may be spelled loosely from (2) on, but only exactly from (1)" with scenarios {
+  with_tool(() => {
+    input = """
+      ,(1),--,(2)
+      pay,40***,,10
+      ,(3),,(14)
+      ,( 9 ),--,(010)
+      hours,50***,,60***
+      ,(01),,(02)
+
+      """
+    outcome = run_command("--grid se {star_options}", input: input)
+    expect outcome.exit_code == 0
+    expect outcome.stdout == "Not checked: line 4.\n4 entries: 0 impossible, 4 possible.\n"
+  })
+}
+
+test "a skip cell's mark leaves the stars unknown, but a sign or an escape doesn't" with scenarios {
+  with_tool(() => {
+    input = """
+      \\begin\{tabular}\{lcccc}
+      a & 0.50 & 0.05 & 0.05 & 0.50* \\\\
+       & (0.10) & (0.10) & (0.10) & (0.10) \\\\
+       & [\\$5]$^\\ast$ & [62\\%] & (+0.6) & [0.00]\\sym\{**} \\\\
+      \\end\{tabular}
+
+      """
+    outcome = run_command("--grid se,skip {star_options}", input: input)
+    expect outcome.exit_code == 0
+    expect outcome.stdout
+      == "4 entries: 0 impossible, 2 possible, 2 with too few figures to test.\n"
+  })
+}
+
+test "a typed row that lacks --stars is told of its column too" with scenarios {
+  with_tool(() => {
+    input = """
+      term,estimate,se
+      union,0.45**,0.10
+
+      """
+    outcome = run_command("", input: input)
+    expect outcome.exit_code == 2
+    expect outcome.stdout == ""
+    expect outcome.stderr.contains("give --stars or a star_cutoffs column")
+  })
+}
