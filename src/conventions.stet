@@ -36,8 +36,8 @@ table Rounding | toward: Int | away: Int | description: Str {
 }
 
 fn fits(entry: Entry, rounding: Rounding) -> Bool {
-  figures = entry.figures.map((column, figure) => Fact {
-    quantity: column.quantity,
+  figures = entry.figures.map((kind, figure) => Fact {
+    quantity: kind.quantity,
     range: range_of(figure, rounding),
   })
 

@@ -6,26 +6,31 @@ import ./fraction { Fraction, Rational }
 import ./linear { Point }
 import ./range { End, Range }
 
-pub table Column | quantity: Quantity {
-  estimate       | :estimate
-  error          | :error
-  ratio          | :ratio
-  absolute_ratio | :absolute_ratio
-  lower          | :lower
-  upper          | :upper
+// The figures that a paper may print for an entry.
+pub table FigureKind | quantity: Quantity {
+  estimate           | :estimate
+  error              | :error
+  ratio              | :ratio
+  absolute_ratio     | :absolute_ratio
+  lower              | :lower
+  upper              | :upper
 }
 
 // `rank` counts the grades that the entry has earned, so it's 0 for an entry with no mark.
 pub data Stars { legend: Frozen<List<Grade>>, rank: Size } where rank <= legend.size
 
 // What's missing says nothing: the stars are none if the table doesn't use them.
-pub data Entry { figures: Map<Column, Figure>, stars: Stars? = none, confidence: Cutoff? = none }
+pub data Entry {
+  figures: Map<FigureKind, Figure>,
+  stars: Stars? = none,
+  confidence: Cutoff? = none,
+}
 
 // Whether these unrounded values could have been printed as this entry. No figure can come from the
 // ratio of a fixed coefficient, which would be divided by zero.
 pub spec fn Entry.can_come_from(self, point: Point) -> Bool {
   @meets_cutoffs(point)
-    and every column, figure in @figures { figure.can_come_from(column.quantity.at(point)) }
+    and every kind, figure in @figures { figure.can_come_from(kind.quantity.at(point)) }
 }
 
 // A fixed coefficient could print this entry, but no positive standard error could.
@@ -98,7 +103,7 @@ pub fn Entry.facts(self) -> List<Fact> {
   claim every point: Point { facts.all_fit(result, point) == @can_come_from(point) }
 
   var known =
-    @figures.map((column, figure) => Fact { quantity: column.quantity, range: figure.range() })
+    @figures.map((kind, figure) => Fact { quantity: kind.quantity, range: figure.range() })
   if @confidence is some(cutoff) {
     known.push(Fact {
       quantity: :multiplier,

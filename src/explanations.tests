@@ -132,8 +132,8 @@ fn significant(text: Str) -> Text {
 }
 
 fn passes_if_rounded(kind: Kind, entry: Entry) -> Bool {
-  figures = entry.figures.map((column, figure) => Fact {
-    quantity: column.quantity,
+  figures = entry.figures.map((figure_kind, figure) => Fact {
+    quantity: figure_kind.quantity,
     range: if kind == :cut_short { before_cutting(figure) } else { before_rounding_twice(figure) },
   })
 

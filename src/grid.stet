@@ -1,14 +1,14 @@
 // Reads a table as a paper prints it, with each estimate's other figures in the rows under it.
 import unicode
 import ./cutoffs { BadCutoff, Cutoffs, Settings }
-import ./entry { Column }
+import ./entry { FigureKind }
 import ./figure { Figure }
 import ./latex { Document }
 import ./printed { PrintedRow }
 import ./sheet { BadCell, Problem, Row, Unreadable }
 
 // What one row of a block holds.
-pub type Content = figure(Column) | limits | skipped
+pub type Content = figure(FigureKind) | limits | skipped
 
 table content_named(name: Str) -> Content? {
   "se"                  => :figure(:error)
@@ -95,16 +95,16 @@ spec fn is_listed(line: Int, unchecked: [Unchecked]) -> Bool {
   any row in unchecked { row.line == line }
 }
 
-// The layout names each of the block's rows, and each model that has a figure there has its entry.
+// The layout names each of the block's rows, and each column that has a figure there has its entry.
 spec fn is_read(block: [PrintedRow], layout: [Content], rows: [Row]) -> Bool {
   block.size == layout.size and every printed_row in block {
-    every model, _ in printed_row.cells { is_model_read(block, model, layout, rows) }
+    every column, _ in printed_row.cells { is_column_read(block, column, layout, rows) }
   }
 }
 
-spec fn is_model_read(block: [PrintedRow], model: Int, layout: [Content], rows: [Row]) -> Bool {
-  holds_figures(Map(), block, model, layout)
-    or any row in rows { is_entry_of(row, block, model, layout) }
+spec fn is_column_read(block: [PrintedRow], column: Int, layout: [Content], rows: [Row]) -> Bool {
+  holds_figures(Map(), block, column, layout)
+    or any row in rows { is_entry_of(row, block, column, layout) }
 }
 
 data Block { table_index: Int, rows: List<PrintedRow> }
@@ -152,13 +152,13 @@ fn Block.entries(
   }
 
   var rows = List<Row>()
-  models = @models()
-  for at, model in models {
+  columns = @columns()
+  for at, column in columns {
     invariant if problems.is_empty() {
-      every done in models[..at] { is_model_read(@rows, done, layout, rows) }
+      every done in columns[..at] { is_column_read(@rows, done, layout, rows) }
     }
 
-    row = @entry(model, layout, settings, given) catch Problem(problem) {
+    row = @entry(column, layout, settings, given) catch Problem(problem) {
       problems.push(problem)
       continue
     }
@@ -176,126 +176,126 @@ fn Block.flaw(self, layout: [Content]) -> Text? {
     return "this block has {under}, but --grid names {layout.size - 1}"
   }
 
-  odd = try @rows.first_where(row => row.model_count != @rows[0].model_count)
-  "this block's rows differ in length, with {@rows[0].model_count + 1} cells in the first and {odd.model_count + 1} in another"
+  odd = try @rows.first_where(row => row.column_count != @rows[0].column_count)
+  "this block's rows differ in length, with {@rows[0].column_count + 1} cells in the first and {odd.column_count + 1} in another"
 }
 
 // Returns the columns that have anything in them, from left to right.
-fn Block.models(self) -> List<Int> {
+fn Block.columns(self) -> List<Int> {
   claim every row in @rows {
-    every model, _ in row.cells { result.has(model) }
+    every column, _ in row.cells { result.has(column) }
   }
 
   Set.of(@rows.flat_map(row => row.cells.keys())).keys().sorted()
 }
 
-// Returns none if the model has no estimate here, and nothing under it.
-fn Block.entry(self, model: Int, layout: [Content], settings: Settings, given: Cutoffs) -> Row? {
-  claim if succeeds and result is some(row) { is_entry_of(row, @rows, model, layout) }
-  claim if succeeds and result is none { holds_figures(Map(), @rows, model, layout) }
+// Returns none if the column has no estimate here, and nothing under it.
+fn Block.entry(self, column: Int, layout: [Content], settings: Settings, given: Cutoffs) -> Row? {
+  claim if succeeds and result is some(row) { is_entry_of(row, @rows, column, layout) }
+  claim if succeeds and result is none { holds_figures(Map(), @rows, column, layout) }
 
   top = @rows[0]
-  figures = @figures(model, layout)
-  Mark { text: mark, line: mark_line } = @mark(model, layout)
+  figures = @figures(column, layout)
+  Mark { text: mark, line: mark_line } = @mark(column, layout)
   if not figures.has(:estimate) {
-    if figures.keys().first() is some(column) {
-      row = @row_of(column, layout) else panic("a figure comes from a row")
-      fail problem(row.line, model, "the {column.quantity.label} is under no estimate")
+    if figures.keys().first() is some(kind) {
+      row = @row_of(kind, layout) else panic("a figure comes from a row")
+      fail problem(row.line, column, "the {kind.quantity.label} is under no estimate")
     }
 
     if not mark.is_empty() {
-      fail problem(mark_line, model, "the mark {mark} has no estimate")
+      fail problem(mark_line, column, "the mark {mark} has no estimate")
     }
 
     return none
   }
 
-  stated = if @may_have_skipped_mark(model, layout, mark) { sheet.unreported } else { mark[..] }
+  stated = if @may_have_skipped_mark(column, layout, mark) { sheet.unreported } else { mark[..] }
   entry = sheet.with_cutoffs(figures, stated, settings, given) catch BadCell(bad) {
-    fail problem(mark_line, model, bad.message)
+    fail problem(mark_line, column, bad.message)
   }
 
   Row {
     line: top.line,
-    column: model,
+    column,
     table_name: "{@table_index}",
-    model: "{model}",
+    model: "{column}",
     term: top.term,
     settings,
     entry,
   }
 }
 
-spec fn is_entry_of(row: Row, block: [PrintedRow], model: Int, layout: [Content]) -> Bool {
+spec fn is_entry_of(row: Row, block: [PrintedRow], column: Int, layout: [Content]) -> Bool {
   block.size > 0
     and row.line == block[0].line
-    and row.column == model
-    and holds_figures(row.entry.figures, block, model, layout)
+    and row.column == column
+    and holds_figures(row.entry.figures, block, column, layout)
 }
 
 // The figures are in the order of a typed row's, whatever the layout, and so are the explanations.
-fn Block.figures(self, model: Int, layout: [Content]) -> Map<Column, Figure> {
-  claim if succeeds { holds_figures(result, @rows, model, layout) }
+fn Block.figures(self, column: Int, layout: [Content]) -> Map<FigureKind, Figure> {
+  claim if succeeds { holds_figures(result, @rows, column, layout) }
 
-  var figures = Map<Column, Figure>()
-  for at, column in Column.all {
-    invariant every other: Column {
+  var figures = Map<FigureKind, Figure>()
+  for at, kind in FigureKind.all {
+    invariant every other: FigureKind {
       if Int(other) < at {
-        holds_figure(figures, @rows, model, layout, other)
+        holds_figure(figures, @rows, column, layout, other)
       } else {
         not figures.has(other)
       }
     }
 
-    row = @row_of(column, layout) else continue
-    cell = row.cells.get(model) else continue
-    figure = sheet.read_figure(part_of(cell, column), column) catch bad {
-      fail problem(row.line, model, bad.message)
+    row = @row_of(kind, layout) else continue
+    cell = row.cells.get(column) else continue
+    figure = sheet.read_figure(part_of(cell, kind), kind) catch bad {
+      fail problem(row.line, column, bad.message)
     }
 
-    if figure is some(found) { figures[column] = found }
+    if figure is some(found) { figures[kind] = found }
   }
 
   figures
 }
 
-// Each number in this model's cells has become the figure that its row is named for. None is
+// Each number in this column's cells has become the figure that its row is named for. None is
 // skipped, and none is made up.
 spec fn holds_figures(
-  figures: Map<Column, Figure>,
+  figures: Map<FigureKind, Figure>,
   block: [PrintedRow],
-  model: Int,
+  column: Int,
   layout: [Content],
 ) -> Bool {
-  every column: Column { holds_figure(figures, block, model, layout, column) }
+  every kind: FigureKind { holds_figure(figures, block, column, layout, kind) }
 }
 
 spec fn holds_figure(
-  figures: Map<Column, Figure>,
+  figures: Map<FigureKind, Figure>,
   block: [PrintedRow],
-  model: Int,
+  column: Int,
   layout: [Content],
-  column: Column,
+  kind: FigureKind,
 ) -> Bool {
-  content: Content = if column is :lower | :upper { :limits } else { :figure(column) }
+  content: Content = if kind is :lower | :upper { :limits } else { :figure(kind) }
   if layout.find(content) is some(at)
       and at < block.size
-      and block[at].cells.get(model) is some(cell) {
-    number_in(cell, column) returns number and figures.get(column)?.text == number
+      and block[at].cells.get(column) is some(cell) {
+    number_in(cell, kind) returns number and figures.get(kind)?.text == number
   } else {
-    not figures.has(column)
+    not figures.has(kind)
   }
 }
 
-fn number_in(cell: Str, column: Column) -> Text? { sheet.number_in(part_of(cell, column), column) }
+fn number_in(cell: Str, kind: FigureKind) -> Text? { sheet.number_in(part_of(cell, kind), kind) }
 
-fn Block.row_of(self, column: Column, layout: [Content]) -> read PrintedRow? {
-  @rows[try layout.find(if column is :lower | :upper { :limits } else { :figure(column) })]
+fn Block.row_of(self, kind: FigureKind, layout: [Content]) -> read PrintedRow? {
+  @rows[try layout.find(if kind is :lower | :upper { :limits } else { :figure(kind) })]
 }
 
 // Returns the part of a cell that has this figure. That's all of it, except for a limit.
-fn part_of(cell: Str, column: Column) -> Str {
-  match column {
+fn part_of(cell: Str, kind: FigureKind) -> Str {
+  match kind {
     :lower => limits_in(cell).0
     :upper => limits_in(cell).1
     else => cell
@@ -333,14 +333,14 @@ fn not_limits(cell: Str) -> BadCell {
 // The text is empty for an entry with no mark.
 data Mark { text: Text, line: Int }
 
-fn Block.mark(self, model: Int, layout: [Content]) -> Mark {
+fn Block.mark(self, column: Int, layout: [Content]) -> Mark {
   var mark = Mark { text: "", line: @rows[0].line }
   for at, row in @rows {
     if layout[at] == :skipped { continue }
-    text = cutoffs.split_mark(row.cells.get(model) else continue).1
+    text = cutoffs.split_mark(row.cells.get(column) else continue).1
     if text.is_empty() or text == mark.text { continue }
     if not mark.text.is_empty() {
-      fail problem(row.line, model, "this entry has two different marks, {mark.text} and {text}")
+      fail problem(row.line, column, "this entry has two different marks, {mark.text} and {text}")
     }
 
     mark = Mark { text, line: row.line }
@@ -350,11 +350,11 @@ fn Block.mark(self, model: Int, layout: [Content]) -> Mark {
 }
 
 // An unknown command may spell a mark, unless the entry has its own.
-fn Block.may_have_skipped_mark(self, model: Int, layout: [Content], own_mark: Str) -> Bool {
+fn Block.may_have_skipped_mark(self, column: Int, layout: [Content], own_mark: Str) -> Bool {
   for at, row in @rows {
     if layout[at] != :skipped { continue }
-    if row.cells.get(model) is some(cell) and has_mark(cell) { return true }
-    if own_mark.is_empty() and row.with_unknown_command.has(model) { return true }
+    if row.cells.get(column) is some(cell) and has_mark(cell) { return true }
+    if own_mark.is_empty() and row.with_unknown_command.has(column) { return true }
   }
 
   false
@@ -372,6 +372,4 @@ fn has_mark(cell: Str) -> Bool {
   false
 }
 
-fn problem(line: Int, model: Int, message: Str) -> Problem {
-  Problem { line, column: model, message }
-}
+fn problem(line: Int, column: Int, message: Str) -> Problem { Problem { line, column, message } }

@@ -9,7 +9,7 @@ fn outcome(names: Str, lines: [Str], settings: Settings = usual) -> List<Text> {
   }
 
   found.rows.map(row => {
-    figures = row.entry.figures.map((column, figure) => "{column.name}={figure.text}").join(" ")
+    figures = row.entry.figures.map((kind, figure) => "{kind.name}={figure.text}").join(" ")
     mark = if row.entry.stars is some(stars) { stars.mark() else "" } else { "?" }
     "{row.line}.{row.column else 0} {row.term}: {figures}{mark}"
   })

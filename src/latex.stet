@@ -73,14 +73,14 @@ fn read_rows(body: Str, first_line: Int) -> List<PrintedRow> {
     var row = PrintedRow {
       line,
       term: term.text,
-      model_count: term.span - 1,
+      column_count: term.span - 1,
       cells: Map(),
       is_latex: true,
     }
 
     while source.eat("&") {
       cell = read_cell(edit source)
-      (column, typeset) = (row.model_count + 1, as_typeset(cell.text))
+      (column, typeset) = (row.column_count + 1, as_typeset(cell.text))
       row.fill(column, typeset)
 
       // A command that's known has been replaced by what it prints.
@@ -88,7 +88,7 @@ fn read_rows(body: Str, first_line: Int) -> List<PrintedRow> {
         row.with_unknown_command.add(column)
       }
 
-      row.model_count += cell.span
+      row.column_count += cell.span
     }
 
     rows.push(row)

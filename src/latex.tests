@@ -6,7 +6,7 @@ fn rows_in(body: Str) -> List<Text> {
     .filter(row => not (row.term.is_empty() and row.cells.is_empty()))
     .map(row => {
       cells = row.cells.map((column, cell) => " {column}={cell}").join("")
-      "{row.line} {row.term}:{cells} of {row.model_count}"
+      "{row.line} {row.term}:{cells} of {row.column_count}"
     })
 }
 

@@ -1,11 +1,11 @@
 // The separate statements that an entry makes, any of which may be the one that's wrong.
-import ./entry { Column, Entry }
+import ./entry { FigureKind, Entry }
 import ./facts { Fact, Quantity }
 import ./fraction { Rational }
 import ./linear { Point }
 import ./range { Range }
 
-pub type Part = figure(Column) | stars | confidence
+pub type Part = figure(FigureKind) | stars | confidence
 
 // One part of an entry: how it was printed, and the range that it puts on a quantity. `places` is
 // how many decimals it takes to compare another range with that one.
@@ -16,9 +16,9 @@ pub data Statement { which: Part, printed: Text, fact: Fact, places: Size }
 pub spec fn Statement.is_made_by(self, entry: Entry) -> Bool {
   opaque
   match @which {
-    :figure(column) => entry.figures.get(column) is some(figure)
+    :figure(kind) => entry.figures.get(kind) is some(figure)
       and @printed == figure.text
-      and @fact.quantity == column.quantity
+      and @fact.quantity == kind.quantity
       and every x: Rational { @fact.range.has(x) == figure.can_come_from(x) }
     :stars => entry.stars is some(stars)
       and @printed == (stars.mark() else "(none)")
@@ -42,7 +42,7 @@ const cutoff_places = 3
 
 pub fn Part.label(self) -> Str {
   match self {
-    :figure(column) => column.quantity.label
+    :figure(kind) => kind.quantity.label
     :stars => "stars"
     :confidence => "confidence"
   }
@@ -63,12 +63,12 @@ pub fn statements(entry: Entry) -> List<Statement> {
     })
   }
 
-  for column in Column.all {
-    figure = entry.figures.get(column) else continue
+  for kind in FigureKind.all {
+    figure = entry.figures.get(kind) else continue
     found.push(Statement {
-      which: :figure(column),
+      which: :figure(kind),
       printed: figure.text,
-      fact: Fact { quantity: column.quantity, range: figure.range() },
+      fact: Fact { quantity: kind.quantity, range: figure.range() },
       places: max(1 - figure.exponent, 0),
     })
   }
@@ -110,7 +110,7 @@ pub fn Statement.narrowed(self, entry: Entry, decimals: Size?) -> List<Range> {
 pub fn restrict(entry: Entry, kept: [Statement]) -> Entry {
   parts = kept.map(statement => statement.which)
   var rest = entry
-  rest.figures.retain((column, _) => parts.has(:figure(column)))
+  rest.figures.retain((kind, _) => parts.has(:figure(kind)))
   if not parts.has(:stars) { rest.stars = none }
   if not parts.has(:confidence) { rest.confidence = none }
   rest

@@ -10,7 +10,7 @@ import ./sheet { Problem, Unreadable }
 pub data PrintedRow {
   line: Int,
   term: Text,
-  model_count: Int,
+  column_count: Int,
   cells: Map<Int, Text>,
   is_latex: Bool = false,
   with_unknown_command: Set<Int> = Set(),  // The columns whose cells have one, in LaTeX.
@@ -26,7 +26,7 @@ pub fn read_separated(text: Str) -> List<PrintedRow> {
       var row = PrintedRow {
         line: reader.line,
         term: cells[0],
-        model_count: cells.size - 1,
+        column_count: cells.size - 1,
         cells: Map(),
       }
 

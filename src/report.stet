@@ -4,7 +4,7 @@ import printf
 import unicode
 import ./contradiction { Contradiction, Sides }
 import ./conventions
-import ./entry { Column, Entry }
+import ./entry { FigureKind, Entry }
 import ./facts { Quantity }
 import ./figure { Figure }
 import ./grid { Unchecked }
@@ -118,8 +118,8 @@ const fixed_advice =
 // An estimate and its error alone, for example, fit whatever they are. Counting them as possible
 // would suggest that they had passed a test.
 fn can_clash(entry: Entry) -> Bool {
-  ratios = entry.figures.count((column, _) => column is :ratio | :absolute_ratio)
-  located = entry.figures.count((column, _) => column is :estimate | :lower | :upper | :ratio)
+  ratios = entry.figures.count((kind, _) => kind is :ratio | :absolute_ratio)
+  located = entry.figures.count((kind, _) => kind is :estimate | :lower | :upper | :ratio)
   if located >= 2 or ratios + Int(entry.stars is not none) >= 2 { return true }
   if entry.figures.has(:lower) or entry.figures.has(:upper) { return lone_limit_can_clash(entry) }
   tests_stars = entry.stars is not none and not entry.may_be_fixed()
@@ -135,7 +135,7 @@ fn lone_limit_can_clash(entry: Entry) -> Bool {
   if has_error { return has_margin or stars.range().high is not none }
 
   // All that's left is a mark that says that the limits include zero.
-  above_zero = Map.of_pairs([(Column.lower, Figure.of(Integer.from_int(1), 0))])
+  above_zero = Map.of_pairs([(FigureKind.lower, Figure.of(Integer.from_int(1), 0))])
   not Entry { ..entry, figures: above_zero }.is_possible()
 }
 

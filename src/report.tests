@@ -63,8 +63,8 @@ test "a ratio beside its absolute value, or a limit beside a ratio's size or a m
 // Returns lines that fill up to three of the columns of figures, grouped by which ones they fill.
 fn lines_by_layout() -> Map<List<Bool>, List<List<Text>>> {
   var lines: List<List<Text>> = [[]]
-  for column in Column.all {
-    is_signed = column is not :error | :absolute_ratio
+  for kind in FigureKind.all {
+    is_signed = kind is not :error | :absolute_ratio
     choices: List<Text> = if is_signed { ["", "0.1", "9.0", "-9.0"] } else { ["", "0.1", "9.0"] }
     lines = lines.flat_map(line => choices.map(cell => line + [cell]))
   }

@@ -2,7 +2,7 @@
 import csv
 import unicode
 import ./cutoffs { BadCutoff, Cutoffs, Settings }
-import ./entry { Column, Entry, Stars }
+import ./entry { FigureKind, Entry, Stars }
 import ./figure { Figure }
 
 // `column` is the model's number, for an entry that was read from a grid.
@@ -29,7 +29,7 @@ pub data BadCell { message: Text }
 
 // What a column of the file holds.
 type Field =
-  | figure(Column)
+  | figure(FigureKind)
   | stars
   | star_cutoffs
   | confidence
@@ -65,9 +65,9 @@ pub fn read(text: Str, defaults: Settings) -> List<Row> {
   var rows = List<Row>(), problems = List<Problem>()
   {
     fields = read_header(next_cells(edit reader, separator) else [])
-    var layout = Layout { fields, defaults, parsed: Map() }
+    var row_reader = RowReader { fields, defaults, parsed: Map() }
     while next_cells(edit reader, separator) is some(cells) {
-      row = layout.read_row(reader.line, cells) catch BadCell(bad) {
+      row = row_reader.read_row(reader.line, cells) catch BadCell(bad) {
         problems.push(Problem { line: reader.line, message: bad.message })
         continue
       }
@@ -146,16 +146,16 @@ fn read_header(names: [Text]) -> List<Field> {
 const known_columns = "use table, model, term, estimate, se, ratio, abs_ratio, lower, upper, stars, star_cutoffs, confidence, df or note"
 
 // Critical values are slow to work out, so `parsed` keeps the cutoffs that have been seen.
-type Layout { fields: List<Field>, defaults: Settings, parsed: Map<Settings, Cutoffs> }
+type RowReader { fields: List<Field>, defaults: Settings, parsed: Map<Settings, Cutoffs> }
 
 // Returns none for a row with no figures, which is a heading such as "Panel A".
-fn Layout.read_row(edit self, line: Int, cells: [Text]) -> Row? {
+fn RowReader.read_row(edit self, line: Int, cells: [Text]) -> Row? {
   claim if succeeds and result is some(row) {
     row.line == line and (old self).holds_figures(cells, row.entry.figures)
   }
 
   claim if succeeds and result is none {
-    every column: Column { (old self).number(cells, column) is none }
+    every kind: FigureKind { (old self).number(cells, kind) is none }
   }
 
   if cells.size != @fields.size {
@@ -184,16 +184,16 @@ fn Layout.read_row(edit self, line: Int, cells: [Text]) -> Row? {
 }
 
 // Returns the figures, and the mark that's in the stars column or after one of them.
-fn Layout.read_figures(self, cells: [Text]) -> (Map<Column, Figure>, Text) {
+fn RowReader.read_figures(self, cells: [Text]) -> (Map<FigureKind, Figure>, Text) {
   claim if succeeds { @holds_figures(cells, result.0) }
 
-  var figures = Map<Column, Figure>(), mark = cutoffs.plain_mark(@cell(cells, :stars) else "")
-  for at, column in Column.all {
-    invariant every other: Column {
+  var figures = Map<FigureKind, Figure>(), mark = cutoffs.plain_mark(@cell(cells, :stars) else "")
+  for at, kind in FigureKind.all {
+    invariant every other: FigureKind {
       if Int(other) < at { @holds_figure(cells, figures, other) } else { not figures.has(other) }
     }
 
-    written = @cell(cells, :figure(column)) else continue
+    written = @cell(cells, :figure(kind)) else continue
     attached = cutoffs.split_mark(written).1
     if not attached.is_empty() {
       if not mark.is_empty() and mark != attached {
@@ -203,52 +203,52 @@ fn Layout.read_figures(self, cells: [Text]) -> (Map<Column, Figure>, Text) {
       mark = attached
     }
 
-    if read_figure(written, column) is some(figure) { figures[column] = figure }
+    if read_figure(written, kind) is some(figure) { figures[kind] = figure }
   }
 
   (figures, mark)
 }
 
 // Each cell's number has become its own column's figure. None is skipped, and none is made up.
-spec fn Layout.holds_figures(self, cells: [Text], figures: Map<Column, Figure>) -> Bool {
-  every column: Column { @holds_figure(cells, figures, column) }
+spec fn RowReader.holds_figures(self, cells: [Text], figures: Map<FigureKind, Figure>) -> Bool {
+  every kind: FigureKind { @holds_figure(cells, figures, kind) }
 }
 
-spec fn Layout.holds_figure(
+spec fn RowReader.holds_figure(
   self,
   cells: [Text],
-  figures: Map<Column, Figure>,
-  column: Column,
+  figures: Map<FigureKind, Figure>,
+  kind: FigureKind,
 ) -> Bool {
-  if @number(cells, column) returns number { figures.get(column)?.text == number }
+  if @number(cells, kind) returns number { figures.get(kind)?.text == number }
 }
 
-fn Layout.number(self, cells: [Text], column: Column) -> Text? {
-  number_in(try @cell(cells, :figure(column)), column)
+fn RowReader.number(self, cells: [Text], kind: FigureKind) -> Text? {
+  number_in(try @cell(cells, :figure(kind)), kind)
 }
 
 // Returns none if the figure is missing.
-pub fn read_figure(cell: Str, column: Column) -> Figure? {
-  claim if succeeds { result?.text == number_in(cell, column) }
+pub fn read_figure(cell: Str, kind: FigureKind) -> Figure? {
+  claim if succeeds { result?.text == number_in(cell, kind) }
 
-  Figure.parse(try number_in(cell, column))
-    else fail BadCell { message: "the {column.quantity.label} \"{cell}\" isn't a number" }
+  Figure.parse(try number_in(cell, kind))
+    else fail BadCell { message: "the {kind.quantity.label} \"{cell}\" isn't a number" }
 }
 
 // Returns what's in a figure's cell, without its mark and brackets, or none if it's missing.
-pub fn number_in(cell: Str, column: Column) -> Text? {
-  number = without_brackets(cutoffs.split_mark(cell).0, column)
+pub fn number_in(cell: Str, kind: FigureKind) -> Text? {
+  number = without_brackets(cutoffs.split_mark(cell).0, kind)
   if number == "." { none } else { number }  // This is how Stata prints a missing number.
 }
 
 // Returns none if the cell is empty, or the file has no such column.
-fn Layout.cell(self, cells: [Text], field: Field) -> Str? {
+fn RowReader.cell(self, cells: [Text], field: Field) -> Str? {
   cell = cells[try @fields.find(field)]
   if cell.is_empty() { none } else { cell }
 }
 
 pub fn with_cutoffs(
-  take figures: Map<Column, Figure>,
+  take figures: Map<FigureKind, Figure>,
   mark: Str,
   settings: Settings,
   given: Cutoffs,
@@ -292,8 +292,8 @@ pub fn with_cutoffs(
 pub const unreported = "?"
 
 // Brackets around an estimate or a limit are left to be refused, since they may mean a minus sign.
-fn without_brackets(cell: Str, column: Column) -> Str {
-  inside = match column {
+fn without_brackets(cell: Str, kind: FigureKind) -> Str {
+  inside = match kind {
     :estimate => none
     :lower => cell.strip_prefix("[")
     :upper => cell.strip_suffix("]")

@@ -1,5 +1,5 @@
 // Tests the simple mistakes that can be made within one entry.
-import ./entry { Column, Entry, Stars }
+import ./entry { FigureKind, Entry, Stars }
 import ./figure { Figure }
 import ./wording { listed }
 
@@ -10,7 +10,7 @@ pub data Slip { description: Text, mended: Entry }
 pub fn find(entry: Entry) -> List<Slip> {
   claim every slip in result { slip.mended.is_possible() }
 
-  candidates = wrong_stars(entry) + wrong_columns(entry) + padded_zeros(entry) + misprints(entry)
+  candidates = wrong_stars(entry) + wrong_kinds(entry) + padded_zeros(entry) + misprints(entry)
   candidates.filter(slip => slip.mended.is_possible())
 }
 
@@ -28,7 +28,7 @@ fn wrong_stars(entry: Entry) -> List<Slip> {
   })
 }
 
-fn wrong_columns(entry: Entry) -> List<Slip> {
+fn wrong_kinds(entry: Entry) -> List<Slip> {
   var slips = List<Slip>()
   for first, a in entry.figures {
     for second, b in entry.figures {
@@ -42,7 +42,7 @@ fn wrong_columns(entry: Entry) -> List<Slip> {
 
   // Some papers put standard errors in parentheses and some put ratios, so one passes for the
   // other.
-  for (printed, meant) in mistaken_columns {
+  for (printed, meant) in mistaken_kinds {
     if entry.figures.has(meant) { continue }
     var mended = entry
     figure = mended.figures.swap_remove(printed) else continue
@@ -55,7 +55,7 @@ fn wrong_columns(entry: Entry) -> List<Slip> {
   slips
 }
 
-const mistaken_columns: [(Column, Column)] = [
+const mistaken_kinds: [(FigureKind, FigureKind)] = [
   (:error, :ratio),
   (:error, :absolute_ratio),
   (:ratio, :error),
@@ -69,12 +69,12 @@ fn padded_zeros(entry: Entry) -> List<Slip> {
   if not mended.is_possible() { return [] }
 
   // Put back the zeros that do no harm.
-  for column, printed in entry.figures {
-    restored = with_figure(mended, column, printed)
+  for kind, printed in entry.figures {
+    restored = with_figure(mended, kind, printed)
     if restored.is_possible() {
       mended = restored
     } else {
-      changes.push("the {column.quantity.label} {mended.figures[column].text}")
+      changes.push("the {kind.quantity.label} {mended.figures[kind].text}")
     }
   }
 
@@ -83,7 +83,7 @@ fn padded_zeros(entry: Entry) -> List<Slip> {
 
 fn misprints(entry: Entry) -> List<Slip> {
   var slips = List<Slip>()
-  for column, figure in entry.figures {
+  for kind, figure in entry.figures {
     for (cause, readings) in [
       ("a wrong sign", with_sign_changed(figure)),
       ("a misplaced decimal point", with_point_moved(figure)),
@@ -91,8 +91,8 @@ fn misprints(entry: Entry) -> List<Slip> {
     ] {
       for reading in readings {
         slips.push(Slip {
-          description: "the {column.quantity.label} should be {reading.text} ({cause})",
-          mended: with_figure(entry, column, reading),
+          description: "the {kind.quantity.label} should be {reading.text} ({cause})",
+          mended: with_figure(entry, kind, reading),
         })
       }
     }
@@ -132,7 +132,7 @@ fn with_digits_transposed(figure: Figure) -> List<Figure> {
   readings
 }
 
-fn with_figure(take entry: Entry, column: Column, figure: Figure) -> Entry {
-  entry.figures[column] = figure
+fn with_figure(take entry: Entry, kind: FigureKind, figure: Figure) -> Entry {
+  entry.figures[kind] = figure
   entry
 }

@@ -1,5 +1,5 @@
 // Tests whether figures were copied into the wrong row of a table, or under the wrong model.
-import ./entry { Column, Entry, Stars }
+import ./entry { FigureKind, Entry, Stars }
 import ./parts { Part }
 import ./sheet { Row }
 import ./wording { listed }
@@ -62,8 +62,8 @@ pub fn find(rows: [Row], is_possible: [Bool]) -> List<List<MixUp>> {
 
   var partners = List.filled(rows.size, List<Partner>())
   positions = List.filled_by(rows.size, at => at)
-  for _, column in positions.group_by(at => (rows[at].table_name, rows[at].model)) {
-    add_partners(edit partners, column, is_possible)
+  for _, down in positions.group_by(at => (rows[at].table_name, rows[at].model)) {
+    add_partners(edit partners, down, is_possible)
   }
 
   for _, across in positions.group_by(at => (rows[at].table_name, rows[at].term)) {
@@ -148,7 +148,7 @@ fn with_parts_of(entry: Entry, bundle: [Part], donor: Entry) -> Entry? {
     invariant has_parts_of(mended, entry, bundle[..at], donor)
 
     match moved {
-      :figure(column) => mended.figures[column] = try donor.figures.get(column)
+      :figure(kind) => mended.figures[kind] = try donor.figures.get(kind)
       :stars =>
         mended.stars = try Stars.marked((try entry.stars).legend, (try donor.stars).mark() else "")
       :confidence => mended.confidence = donor.confidence
@@ -174,9 +174,9 @@ spec fn has_parts_of(mended: Entry, entry: Entry, bundle: [Part], donor: Entry) 
 
   has_right_stars
     and mended.confidence == (if bundle.has(:confidence) { donor } else { entry }).confidence
-    and every column: Column {
-      mended.figures.get(column)
-        == (if bundle.has(:figure(column)) { donor } else { entry }).figures.get(column)
+    and every kind: FigureKind {
+      mended.figures.get(kind)
+        == (if bundle.has(:figure(kind)) { donor } else { entry }).figures.get(kind)
     }
 }
 
