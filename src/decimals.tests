@@ -10,8 +10,9 @@ import ./fraction { Fraction }
 import ./helpers { Sample, careless_table, ranges_on, read_cells, rows_of }
 import ./parts
 import ./range { End, Range }
+import ./reading { Row }
 import ./report
-import ./sheet { Row }
+import ./sheet
 
 type Decimals = Int where 0 <= it <= 12
 

@@ -1,11 +1,12 @@
 // Reads a table as a paper prints it, with each estimate's other figures in the rows under it.
 import unicode
+import ./cells { BadCell, in_brackets, number_in, read_figure }
 import ./cutoffs { BadCutoff, Cutoffs, Settings }
 import ./entry { FigureKind }
 import ./figure { Figure }
 import ./latex { Document }
 import ./printed { PrintedRow }
-import ./sheet { BadCell, Problem, Row, Unreadable }
+import ./reading { Grid, Problem, Row, Unchecked, Unreadable }
 
 // What one row of a block holds.
 pub type Content = figure(FigureKind) | limits | skipped
@@ -38,12 +39,6 @@ pub fn read_layout(names: Str) -> List<Content> {
 
   layout
 }
-
-// Both are in reading order.
-pub data Grid { rows: List<Row>, unchecked: List<Unchecked> }
-
-// A row that may hold a figure, but is in no entry.
-pub data Unchecked { line: Int, term: Text }
 
 pub fn read(text: Str, layout: [Content], settings: Settings) -> Grid {
   document = if latex.is_latex(text) {
@@ -210,8 +205,8 @@ fn Block.entry(self, column: Int, layout: [Content], settings: Settings, given: 
     return none
   }
 
-  stated = if @may_have_skipped_mark(column, layout, mark) { sheet.unreported } else { mark[..] }
-  entry = sheet.with_cutoffs(figures, stated, settings, given) catch BadCell(bad) {
+  stated = if @may_have_skipped_mark(column, layout, mark) { reading.unreported } else { mark[..] }
+  entry = reading.with_cutoffs(figures, stated, settings, given) catch BadCell(bad) {
     fail problem(mark_line, column, bad.message)
   }
 
@@ -249,7 +244,7 @@ fn Block.figures(self, column: Int, layout: [Content]) -> Map<FigureKind, Figure
 
     row = @row_of(kind, layout) else continue
     cell = row.cells.get(column) else continue
-    figure = sheet.read_figure(part_of(cell, kind), kind) catch bad {
+    figure = read_figure(part_of(cell, kind), kind) catch bad {
       fail problem(row.line, column, bad.message)
     }
 
@@ -281,13 +276,13 @@ spec fn holds_figure(
   if layout.find(content) is some(at)
       and at < block.size
       and block[at].cells.get(column) is some(cell) {
-    number_in(cell, kind) returns number and figures.get(kind)?.text == number
+    number_for(cell, kind) returns number and figures.get(kind)?.text == number
   } else {
     not figures.has(kind)
   }
 }
 
-fn number_in(cell: Str, kind: FigureKind) -> Text? { sheet.number_in(part_of(cell, kind), kind) }
+fn number_for(cell: Str, kind: FigureKind) -> Text? { number_in(part_of(cell, kind), kind) }
 
 fn Block.row_of(self, kind: FigureKind, layout: [Content]) -> read PrintedRow? {
   @rows[try layout.find(if kind is :lower | :upper { :limits } else { :figure(kind) })]
@@ -306,22 +301,22 @@ fn part_of(cell: Str, kind: FigureKind) -> Str {
 fn limits_in(cell: Str) -> (Str, Str) {
   bare = cutoffs.split_mark(cell).0
   if bare is "." | "(.)" | "[.]" { return (".", ".") }
-  inside = sheet.in_brackets(bare) else fail not_limits(cell)
-  var reading: (Str, Str)? = none
+  inside = in_brackets(bare) else fail not_limits(cell)
+  var found: (Str, Str)? = none
   for at, c in inside.bytes {
     if c is not ',' | ';' { continue }
     (lower, upper) = (unicode.trim(inside[..at]), unicode.trim(inside[at + 1..]))
     if not (is_limit(lower) and is_limit(upper)) { continue }
-    if reading is not none {
+    if found is not none {
       fail BadCell {
         message: "the limits \"{cell}\" have two readings: put a semicolon between them",
       }
     }
 
-    reading = (lower, upper)
+    found = (lower, upper)
   }
 
-  reading else fail not_limits(cell)
+  found else fail not_limits(cell)
 }
 
 fn is_limit(text: Str) -> Bool { text == "." or Figure.parse(text) is not none }

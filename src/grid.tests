@@ -4,7 +4,7 @@ import ./helpers { usual }
 fn outcome(names: Str, lines: [Str], settings: Settings = usual) -> List<Text> {
   found = read(lines.join("\n"), read_layout(names), settings) catch Unreadable(e) {
     return e.problems.map(
-      problem => "{sheet.place(problem.line, problem.column)}: {problem.message}"
+      problem => "{reading.place(problem.line, problem.column)}: {problem.message}"
     )
   }
 

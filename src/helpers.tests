@@ -3,7 +3,8 @@ import ./cutoffs { Settings }
 import ./entry { Entry }
 import ./figure { Figure }
 import ./range { End, Range }
-import ./sheet { Row }
+import ./reading { Row }
+import ./sheet
 
 pub const usual = Settings {
   stars: "* p<0.1, ** p<0.05, *** p<0.01",

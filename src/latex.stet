@@ -4,7 +4,7 @@ import scan { Scanner }
 import unicode
 import ./cutoffs
 import ./printed { PrintedRow }
-import ./sheet { Problem, Unreadable }
+import ./reading { Problem, Unreadable }
 
 const opening = `\begin{tabular}`
 const closing = `\end{tabular}`

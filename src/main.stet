@@ -7,7 +7,8 @@ import cli
 import io
 import system
 import ./cutoffs { Settings }
-import ./grid { Grid }
+import ./grid
+import ./reading { Grid }
 import ./report
 import ./sheet
 
@@ -67,7 +68,7 @@ fn main() -> u8 {
     Grid { rows: sheet.read(text, defaults), unchecked: [] }
   }) catch e {
     for problem in e.problems {
-      _ = complain(2, "{sheet.place(problem.line, problem.column)}: {problem.message}")
+      _ = complain(2, "{reading.place(problem.line, problem.column)}: {problem.message}")
     }
 
     return 2

@@ -1,5 +1,5 @@
 // The separate statements that an entry makes, any of which may be the one that's wrong.
-import ./entry { FigureKind, Entry }
+import ./entry { Entry, FigureKind }
 import ./facts { Fact, Quantity }
 import ./fraction { Rational }
 import ./linear { Point }

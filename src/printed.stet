@@ -2,9 +2,11 @@
 import big { Integer }
 import csv
 import unicode
+import ./cells { between }
 import ./cutoffs
 import ./figure { Figure }
-import ./sheet { Problem, Unreadable }
+import ./reading { Problem, Unreadable }
+import ./separated
 
 // `cells` has the models' cells that aren't empty, by column. The first model is column 1.
 pub data PrintedRow {
@@ -22,7 +24,7 @@ pub fn read_separated(text: Str) -> List<PrintedRow> {
   var reader = csv.reader(text, separator)
   var rows = List<PrintedRow>()
   {
-    while sheet.next_row(edit reader, separator) is some(cells) {
+    while separated.next_row(edit reader, separator) is some(cells) {
       var row = PrintedRow {
         line: reader.line,
         term: cells[0],
@@ -114,7 +116,7 @@ fn PrintedRow.may_number_models(self) -> Bool {
 
 // Returns none unless the cell is a whole number in round brackets.
 fn whole_number_in(cell: Str) -> Integer? {
-  inside = unicode.trim(try sheet.between(cell, "(", ")"))
+  inside = unicode.trim(try between(cell, "(", ")"))
   if not inside.bytes.all(c => c.is_digit() or c == ',') { return none }
   Figure.parse(inside)?.units
 }

@@ -4,13 +4,12 @@ import printf
 import unicode
 import ./contradiction { Contradiction, Sides }
 import ./conventions
-import ./entry { FigureKind, Entry }
+import ./entry { Entry, FigureKind }
 import ./facts { Quantity }
 import ./figure { Figure }
-import ./grid { Unchecked }
 import ./parts { Statement }
 import ./range { Range }
-import ./sheet { Row }
+import ./reading { Row, Unchecked }
 import ./slips
 import ./swaps
 import ./wording { listed }

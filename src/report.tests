@@ -1,6 +1,7 @@
 import random
 import ./cutoffs { Settings }
 import ./helpers { Cells, Sample, careless_table, entry_of, ranges_on, read_cells, usual }
+import ./sheet
 
 fn argued(line: Str, settings: Settings = usual) -> Text {
   argument(contradiction.find(entry_of(line, settings))[0], none)

@@ -4,6 +4,7 @@ import unicode
 import ./cutoffs { Settings }
 import ./grid
 import ./helpers { Cells, careless_table, usual }
+import ./reading { Grid, Unreadable }
 import ./report
 import ./sheet
 
@@ -177,7 +178,7 @@ test "every figure is in its own column's entry, or listed, or else the grid is 
 }
 
 // Reads lines that were printed in this format. The first is line 2 of the file.
-fn read_lines(lines: [Text], format: Format, names: Str = "se") -> grid.Grid {
+fn read_lines(lines: [Text], format: Format, names: Str = "se") -> Grid {
   (top, bottom) = if format == :latex {
     (`\begin{tabular}{lccc}`, `\end{tabular}`)
   } else {
@@ -323,8 +324,8 @@ test "whatever quotes the labels have, each row is read or listed, or else the f
   found = (if is_grid {
     grid.read(text, grid.read_layout("se"), usual)
   } else {
-    grid.Grid { rows: sheet.read(text, usual), unchecked: [] }
-  }) catch sheet.Unreadable(_) {
+    Grid { rows: sheet.read(text, usual), unchecked: [] }
+  }) catch Unreadable(_) {
     expect labels.any(pair => pair.has(:ditto))
     return
   }
@@ -386,7 +387,7 @@ fn complaint(settings: Settings, is_grid: Bool) -> Text? {
     } else {
       _ = sheet.read("estimate,lower,upper\n0.5*,0.1,0.9", settings)
     }
-  } catch sheet.Unreadable(e) {
+  } catch Unreadable(e) {
     return e.problems[0].message
   }
 
@@ -426,11 +427,7 @@ test "a damaged grid is refused or read, and never causes a panic" (position: u1
   ).bytes
   at = Int(position) % input.size
   if byte is some(other) { input[at] = other } else { input.truncate(at) }
-  found = grid.read(
-    input.utf8_lossy(),
-    grid.read_layout("ci,skip"),
-    usual,
-  ) catch sheet.Unreadable(e) {
+  found = grid.read(input.utf8_lossy(), grid.read_layout("ci,skip"), usual) catch Unreadable(e) {
     expect not e.problems.is_empty()
     return
   }

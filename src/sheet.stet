@@ -1,31 +1,11 @@
-// Reads an editor's file, which has a header and then a row for each entry.
+// Reads typed rows, which have a header and then a row for each entry.
 import csv
-import unicode
+import ./cells { BadCell, number_in, read_figure }
 import ./cutoffs { BadCutoff, Cutoffs, Settings }
-import ./entry { FigureKind, Entry, Stars }
+import ./entry { FigureKind }
 import ./figure { Figure }
-
-// `column` is the model's number, for an entry that was read from a grid.
-pub data Row {
-  line: Int,
-  column: Int? = none,
-  table_name: Text,
-  model: Text,
-  term: Text,
-  settings: Settings,
-  entry: Entry,
-}
-
-pub fn place(line: Int, column: Int?) -> Text {
-  if column is some(number) { "line {line}, column {number}" } else { "line {line}" }
-}
-
-pub data Problem { line: Int, column: Int? = none, message: Text }
-
-// Holds the first problem on each line, so that they can all be mended at once.
-pub data Unreadable { problems: List<Problem> }
-
-pub data BadCell { message: Text }
+import ./reading { Problem, Row, Unreadable }
+import ./separated
 
 // What a column of the file holds.
 type Field =
@@ -100,30 +80,9 @@ fn separator_of(text: Str) -> csv.Separator {
 // Returns the trimmed cells of the next row that isn't blank.
 fn next_cells(edit reader: csv.Reader, separator: csv.Separator) -> List<Text>? {
   loop {
-    cells = try next_row(edit reader, separator)
+    cells = try separated.next_row(edit reader, separator)
     if cells.any(cell => not cell.is_empty()) { return cells }
   }
-}
-
-// Returns the trimmed cells of the next row, and fails with a Problem if its quoting is broken.
-pub fn next_row(edit reader: csv.Reader, separator: csv.Separator) -> List<Text>? {
-  has_row = reader.next() catch bad {
-    fail Problem { line: bad.line, message: "{bad.kind.message()}" }
-  }
-
-  if not has_row { return none }
-
-  // Two ditto marks make valid CSV, with the rows between them in one cell.
-  for at, cell in reader.row {
-    if cell.has(separator) and (cell.has('\n') or cell.has('\r')) {
-      fail Problem {
-        line: reader.line + reader.row[..at].sum(earlier => earlier.count("\n")),
-        message: "a quoted cell has both a line break and a separator: is its quote a ditto mark?",
-      }
-    }
-  }
-
-  reader.row.map(cell => Text(unicode.trim(cell)))
 }
 
 // An unknown name is refused, since a column that was passed over would go unchecked.
@@ -179,7 +138,7 @@ fn RowReader.read_row(edit self, line: Int, cells: [Text]) -> Row? {
     model: @cell(cells, :model) else "",
     term: @cell(cells, :term) else "",
     settings,
-    entry: with_cutoffs(figures, mark, settings, @parsed[settings]),
+    entry: reading.with_cutoffs(figures, mark, settings, @parsed[settings]),
   }
 }
 
@@ -227,84 +186,8 @@ fn RowReader.number(self, cells: [Text], kind: FigureKind) -> Text? {
   number_in(try @cell(cells, :figure(kind)), kind)
 }
 
-// Returns none if the figure is missing.
-pub fn read_figure(cell: Str, kind: FigureKind) -> Figure? {
-  claim if succeeds { result?.text == number_in(cell, kind) }
-
-  Figure.parse(try number_in(cell, kind))
-    else fail BadCell { message: "the {kind.quantity.label} \"{cell}\" isn't a number" }
-}
-
-// Returns what's in a figure's cell, without its mark and brackets, or none if it's missing.
-pub fn number_in(cell: Str, kind: FigureKind) -> Text? {
-  number = without_brackets(cutoffs.split_mark(cell).0, kind)
-  if number == "." { none } else { number }  // This is how Stata prints a missing number.
-}
-
 // Returns none if the cell is empty, or the file has no such column.
 fn RowReader.cell(self, cells: [Text], field: Field) -> Str? {
   cell = cells[try @fields.find(field)]
   if cell.is_empty() { none } else { cell }
-}
-
-pub fn with_cutoffs(
-  take figures: Map<FigureKind, Figure>,
-  mark: Str,
-  settings: Settings,
-  given: Cutoffs,
-) -> Entry {
-  claim if succeeds { identical(result.figures, old figures) }
-  claim if succeeds {
-    has_limits = result.figures.has(:lower) or result.figures.has(:upper)
-    result.confidence == if has_limits { given.confidence } else { none }
-  }
-
-  // Where stars are in use, no mark escapes its test, and nor does the lack of one.
-  claim if succeeds {
-    (result.stars is not none) == (given.legend is not none and mark != "?")
-  }
-
-  claim if succeeds and result.stars is some(stars) {
-    stars.legend == given.legend and stars.is_marked(mark)
-  }
-
-  var entry = Entry { figures }
-  if entry.figures.has(:lower) or entry.figures.has(:upper) {
-    if settings.confidence.is_empty() {
-      fail BadCutoff { message: "limits need their cutoff", missing: :confidence }
-    }
-
-    entry.confidence = given.confidence
-  }
-
-  if mark == unreported { return entry }
-  if given.legend is some(legend) {
-    entry.stars = Stars.marked(legend, mark)
-      else fail BadCell { message: "the mark \"{mark}\" isn't one of the star cutoffs" }
-  } else if settings.stars.is_empty() and not mark.is_empty() {
-    fail BadCutoff { message: "stars need their cutoffs", missing: :stars }
-  }
-
-  entry
-}
-
-// In the stars column, this says that the paper doesn't report whether the entry is significant.
-pub const unreported = "?"
-
-// Brackets around an estimate or a limit are left to be refused, since they may mean a minus sign.
-fn without_brackets(cell: Str, kind: FigureKind) -> Str {
-  inside = match kind {
-    :estimate => none
-    :lower => cell.strip_prefix("[")
-    :upper => cell.strip_suffix("]")
-    :error | :ratio | :absolute_ratio => in_brackets(cell)
-  }
-
-  unicode.trim(inside else cell)
-}
-
-pub fn in_brackets(text: Str) -> Str? { between(text, "(", ")") else between(text, "[", "]") }
-
-pub fn between(text: Str, opening: Str, closing: Str) -> Str? {
-  (try text.strip_prefix(opening)).strip_suffix(closing)
 }

@@ -1,5 +1,5 @@
 // Tests the simple mistakes that can be made within one entry.
-import ./entry { FigureKind, Entry, Stars }
+import ./entry { Entry, FigureKind, Stars }
 import ./figure { Figure }
 import ./wording { listed }
 

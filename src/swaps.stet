@@ -1,7 +1,7 @@
 // Tests whether figures were copied into the wrong row of a table, or under the wrong model.
-import ./entry { FigureKind, Entry, Stars }
+import ./entry { Entry, FigureKind, Stars }
 import ./parts { Part }
-import ./sheet { Row }
+import ./reading { Row }
 import ./wording { listed }
 
 // How many impossible entries, on each side of an entry, are tried as its partner in a swap.
@@ -41,7 +41,7 @@ pub spec fn MixUp.explains(self, rows: [Row], at: Int) -> Bool {
 
 pub fn MixUp.description(self, rows: [Row], at: Size) -> Text {
   other = rows[@other]
-  var place = sheet.place(other.line, other.column)
+  var place = reading.place(other.line, other.column)
   if not other.term.is_empty() and other.term != rows[at].term { place.add(" ({other.term})") }
 
   names = listed(@bundle.map(one => "the {one.label()}"), "and")

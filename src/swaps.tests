@@ -1,4 +1,5 @@
 import ./helpers { usual }
+import ./sheet
 
 // Reads lines of table,model,term,estimate,se,ratio, and lists each row's mix-ups after its line.
 fn explained(lines: [Str]) -> List<Text> {

@@ -1,0 +1,76 @@
+// What comes of reading a file, whether it has typed rows or a grid.
+import ./cells { BadCell }
+import ./cutoffs { BadCutoff, Cutoffs, Settings }
+import ./entry { Entry, FigureKind, Stars }
+import ./figure { Figure }
+
+// Both are in reading order.
+pub data Grid { rows: List<Row>, unchecked: List<Unchecked> }
+
+// A row that may hold a figure, but is in no entry.
+pub data Unchecked { line: Int, term: Text }
+
+// `column` is the model's number, for an entry that was read from a grid.
+pub data Row {
+  line: Int,
+  column: Int? = none,
+  table_name: Text,
+  model: Text,
+  term: Text,
+  settings: Settings,
+  entry: Entry,
+}
+
+pub fn place(line: Int, column: Int?) -> Text {
+  if column is some(number) { "line {line}, column {number}" } else { "line {line}" }
+}
+
+pub data Problem { line: Int, column: Int? = none, message: Text }
+
+// A file is refused with all the problems that were found, so that they can be mended at once.
+pub data Unreadable { problems: List<Problem> }
+
+// Makes an entry, and fails if it needs a cutoff that wasn't given.
+pub fn with_cutoffs(
+  take figures: Map<FigureKind, Figure>,
+  mark: Str,
+  settings: Settings,
+  given: Cutoffs,
+) -> Entry {
+  claim if succeeds { identical(result.figures, old figures) }
+  claim if succeeds {
+    has_limits = result.figures.has(:lower) or result.figures.has(:upper)
+    result.confidence == if has_limits { given.confidence } else { none }
+  }
+
+  // Where stars are in use, no mark escapes its test, and nor does the lack of one.
+  claim if succeeds {
+    (result.stars is not none) == (given.legend is not none and mark != "?")
+  }
+
+  claim if succeeds and result.stars is some(stars) {
+    stars.legend == given.legend and stars.is_marked(mark)
+  }
+
+  var entry = Entry { figures }
+  if entry.figures.has(:lower) or entry.figures.has(:upper) {
+    if settings.confidence.is_empty() {
+      fail BadCutoff { message: "limits need their cutoff", missing: :confidence }
+    }
+
+    entry.confidence = given.confidence
+  }
+
+  if mark == unreported { return entry }
+  if given.legend is some(legend) {
+    entry.stars = Stars.marked(legend, mark)
+      else fail BadCell { message: "the mark \"{mark}\" isn't one of the star cutoffs" }
+  } else if settings.stars.is_empty() and not mark.is_empty() {
+    fail BadCutoff { message: "stars need their cutoffs", missing: :stars }
+  }
+
+  entry
+}
+
+// In the stars column, this says that the paper doesn't report whether the entry is significant.
+pub const unreported = "?"
