@@ -10,7 +10,7 @@ import ./fraction { Fraction }
 import ./helpers { Sample, careless_table, ranges_on, read_cells, rows_of }
 import ./parts
 import ./range { End, Range }
-import ./reading { Row }
+import ./reading { PlacedEntry }
 import ./report
 import ./sheet
 
@@ -75,7 +75,7 @@ fn expected_ranges(entry: Entry, decimals: Size) -> List<List<Range>> {
   cells
 }
 
-fn expect_rounded(rows: [Row], decimals: Size) {
+fn expect_rounded(rows: [PlacedEntry], decimals: Size) {
   plain = report.check(rows, shows_ranges: true)
   rounded = report.check(rows, shows_ranges: true, decimals: decimals)
   expect without_ranges(rounded.text()) == without_ranges(plain.text())

@@ -6,7 +6,7 @@ import ./entry { FigureKind }
 import ./figure { Figure }
 import ./latex { Document }
 import ./printed { PrintedRow }
-import ./reading { Grid, Problem, Row, Unchecked, Unreadable }
+import ./reading { Grid, PlacedEntry, Problem, Unchecked, Unreadable }
 
 // What one row of a block holds.
 pub type Content = figure(FigureKind) | limits | skipped
@@ -54,7 +54,7 @@ fn read_document(document: Document, layout: [Content], settings: Settings) -> G
   // Unless the grid is refused, every block is read, and every other row with a figure is listed.
   claim if succeeds {
     every table in document.tables {
-      every block in printed.arrange(table).blocks { is_read(block, layout, result.rows) }
+      every block in printed.arrange(table).blocks { is_read(block, layout, result.entries) }
     }
   }
 
@@ -83,7 +83,7 @@ fn read_document(document: Document, layout: [Content], settings: Settings) -> G
 
   unchecked.append(document.loose_lines.map(line => Unchecked { line, term: "" }))
   unchecked.sort_by(row => row.line)
-  Grid { rows: read_blocks(blocks, layout, settings), unchecked }
+  Grid { entries: read_blocks(blocks, layout, settings), unchecked }
 }
 
 spec fn is_listed(line: Int, unchecked: [Unchecked]) -> Bool {
@@ -91,36 +91,41 @@ spec fn is_listed(line: Int, unchecked: [Unchecked]) -> Bool {
 }
 
 // The layout names each of the block's rows, and each column that has a figure there has its entry.
-spec fn is_read(block: [PrintedRow], layout: [Content], rows: [Row]) -> Bool {
-  block.size == layout.size and every printed_row in block {
-    every column, _ in printed_row.cells { is_column_read(block, column, layout, rows) }
+spec fn is_read(block: [PrintedRow], layout: [Content], entries: [PlacedEntry]) -> Bool {
+  block.size == layout.size and every row in block {
+    every column, _ in row.cells { is_column_read(block, column, layout, entries) }
   }
 }
 
-spec fn is_column_read(block: [PrintedRow], column: Int, layout: [Content], rows: [Row]) -> Bool {
+spec fn is_column_read(
+  block: [PrintedRow],
+  column: Int,
+  layout: [Content],
+  entries: [PlacedEntry],
+) -> Bool {
   holds_figures(Map(), block, column, layout)
-    or any row in rows { is_entry_of(row, block, column, layout) }
+    or any placed in entries { is_entry_of(placed, block, column, layout) }
 }
 
 data Block { table_index: Int, rows: List<PrintedRow> }
 
-fn read_blocks(blocks: [Block], layout: [Content], settings: Settings) -> List<Row> {
+fn read_blocks(blocks: [Block], layout: [Content], settings: Settings) -> List<PlacedEntry> {
   claim if succeeds {
     every block in blocks { is_read(block.rows, layout, result) }
   }
 
   first = blocks.first()
     else fail Unreadable { problems: [Problem { line: 1, message: "the file has no entries" }] }
-  var rows = List<Row>(), problems = List<Problem>(), line = first.rows[0].line
+  var entries = List<PlacedEntry>(), problems = List<Problem>(), line = first.rows[0].line
   {
     given = settings.parse()
     for at, block in blocks {
       invariant if problems.is_empty() {
-        every done in blocks[..at] { is_read(done.rows, layout, rows) }
+        every done in blocks[..at] { is_read(done.rows, layout, entries) }
       }
 
       line = block.rows[0].line
-      rows.append(block.entries(layout, settings, given, edit problems))
+      entries.append(block.entries(layout, settings, given, edit problems))
     }
   } catch BadCutoff(bad) {
     // This would spoil the later entries too, so reading stops.
@@ -128,7 +133,7 @@ fn read_blocks(blocks: [Block], layout: [Content], settings: Settings) -> List<R
   }
 
   if not problems.is_empty() { fail Unreadable { problems } }
-  rows
+  entries
 }
 
 fn Block.entries(
@@ -137,7 +142,7 @@ fn Block.entries(
   settings: Settings,
   given: Cutoffs,
   edit problems: List<Problem>,
-) -> List<Row> {
+) -> List<PlacedEntry> {
   claim problems.size >= (old problems).size
   claim if succeeds and problems.is_empty() { is_read(@rows, layout, result) }
 
@@ -146,22 +151,22 @@ fn Block.entries(
     return []
   }
 
-  var rows = List<Row>()
+  var entries = List<PlacedEntry>()
   columns = @columns()
   for at, column in columns {
     invariant if problems.is_empty() {
-      every done in columns[..at] { is_column_read(@rows, done, layout, rows) }
+      every done in columns[..at] { is_column_read(@rows, done, layout, entries) }
     }
 
-    row = @entry(column, layout, settings, given) catch Problem(problem) {
+    placed = @entry(column, layout, settings, given) catch Problem(problem) {
       problems.push(problem)
       continue
     }
 
-    if row is some(found) { rows.push(found) }
+    if placed is some(found) { entries.push(found) }
   }
 
-  rows
+  entries
 }
 
 // Says what's wrong with the block's shape, if anything.
@@ -185,8 +190,14 @@ fn Block.columns(self) -> List<Int> {
 }
 
 // Returns none if the column has no estimate here, and nothing under it.
-fn Block.entry(self, column: Int, layout: [Content], settings: Settings, given: Cutoffs) -> Row? {
-  claim if succeeds and result is some(row) { is_entry_of(row, @rows, column, layout) }
+fn Block.entry(
+  self,
+  column: Int,
+  layout: [Content],
+  settings: Settings,
+  given: Cutoffs,
+) -> PlacedEntry? {
+  claim if succeeds and result is some(placed) { is_entry_of(placed, @rows, column, layout) }
   claim if succeeds and result is none { holds_figures(Map(), @rows, column, layout) }
 
   top = @rows[0]
@@ -210,22 +221,25 @@ fn Block.entry(self, column: Int, layout: [Content], settings: Settings, given: 
     fail problem(mark_line, column, bad.message)
   }
 
-  Row {
+  PlacedEntry {
     line: top.line,
-    column,
-    table_name: "{@table_index}",
-    model: "{column}",
+    origin: :grid(@table_index, column),
     term: top.term,
     settings,
     entry,
   }
 }
 
-spec fn is_entry_of(row: Row, block: [PrintedRow], column: Int, layout: [Content]) -> Bool {
+spec fn is_entry_of(
+  placed: PlacedEntry,
+  block: [PrintedRow],
+  column: Int,
+  layout: [Content],
+) -> Bool {
   block.size > 0
-    and row.line == block[0].line
-    and row.column == column
-    and holds_figures(row.entry.figures, block, column, layout)
+    and placed.line == block[0].line
+    and placed.origin.column() == column
+    and holds_figures(placed.entry.figures, block, column, layout)
 }
 
 // The figures are in the order of a typed row's, whatever the layout, and so are the explanations.

@@ -8,10 +8,10 @@ fn outcome(names: Str, lines: [Str], settings: Settings = usual) -> List<Text> {
     )
   }
 
-  found.rows.map(row => {
+  found.entries.map(row => {
     figures = row.entry.figures.map((kind, figure) => "{kind.name}={figure.text}").join(" ")
     mark = if row.entry.stars is some(stars) { stars.mark() else "" } else { "?" }
-    "{row.line}.{row.column else 0} {row.term}: {figures}{mark}"
+    "{row.line}.{row.origin.column() else 0} {row.term}: {figures}{mark}"
   })
 }
 
@@ -123,7 +123,7 @@ test "each tabular is a table of its own, and what isn't checked is in line orde
   block = `a & 1 \\ & (3) \\`
   lines = [opening, block, "b & 2", closing, "c & 3", opening, `& (4) \\`, block, closing]
   found = read(lines.join("\n"), read_layout("se"), usual)
-  expect found.rows.map(row => row.line) == [2, 8]
-  expect found.rows[0].table_name != found.rows[1].table_name
+  expect found.entries.map(row => row.line) == [2, 8]
+  expect found.entries[0].origin.table_key() != found.entries[1].origin.table_key()
   expect found.unchecked.map(row => "{row.line}{row.term}") == ["3b", "5", "7"]
 }

@@ -3,7 +3,7 @@ import ./cutoffs { Settings }
 import ./entry { Entry }
 import ./figure { Figure }
 import ./range { End, Range }
-import ./reading { Row }
+import ./reading { PlacedEntry }
 import ./sheet
 
 pub const usual = Settings {
@@ -13,7 +13,7 @@ pub const usual = Settings {
 }
 
 // Reads lines of estimate,se,ratio,lower,upper.
-pub fn rows_of(lines: Str, settings: Settings = usual) -> List<Row> {
+pub fn rows_of(lines: Str, settings: Settings = usual) -> List<PlacedEntry> {
   sheet.read("estimate,se,ratio,lower,upper\n{lines}", settings)
 }
 
@@ -61,7 +61,7 @@ pub fn cells(estimate: Str, error: Str, ratio: Str, stars: Str) -> Cells {
   row
 }
 
-pub fn read_cells(table: [Cells]) -> List<Row> {
+pub fn read_cells(table: [Cells]) -> List<PlacedEntry> {
   lines = table.map(row => row.values().join(",")).join("\n")
   header = "estimate,se,ratio,lower,upper,abs_ratio,stars,star_cutoffs,confidence,df"
   sheet.read("{header}\n{lines}", Settings {})

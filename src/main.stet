@@ -42,7 +42,7 @@ fn main() -> u8 {
   claim before report.check(checked, _, unchecked, _) {
     (any sheet.read(_, _) returned rows { identical(checked, rows) })
       or any grid.read(_, _, _) returned found {
-        identical(checked, found.rows) and unchecked == found.unchecked
+        identical(checked, found.entries) and unchecked == found.unchecked
       }
   }
 
@@ -62,10 +62,10 @@ fn main() -> u8 {
   input = io.reader_or_stdin(options.file?.path()).read_all() catch e { return complain(2, "{e}") }
   text = input.utf8() else return complain(2, "the table isn't UTF-8 text")
   defaults = Settings { stars: options.stars, confidence: options.confidence, freedom: options.df }
-  Grid { rows, unchecked } = (if layout is some(contents) {
+  Grid { entries, unchecked } = (if layout is some(contents) {
     grid.read(text, contents, defaults)
   } else {
-    Grid { rows: sheet.read(text, defaults), unchecked: [] }
+    Grid { entries: sheet.read(text, defaults), unchecked: [] }
   }) catch e {
     for problem in e.problems {
       _ = complain(2, "{reading.place(problem.line, problem.column)}: {problem.message}")
@@ -75,7 +75,7 @@ fn main() -> u8 {
   }
 
   outcome = report.check(
-    rows,
+    entries,
     shows_ranges: options.ranges,
     unchecked: unchecked,
     decimals: options.decimals,

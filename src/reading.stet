@@ -5,20 +5,27 @@ import ./entry { Entry, FigureKind, Stars }
 import ./figure { Figure }
 
 // Both are in reading order.
-pub data Grid { rows: List<Row>, unchecked: List<Unchecked> }
+pub data Grid { entries: List<PlacedEntry>, unchecked: List<Unchecked> }
 
 // A row that may hold a figure, but is in no entry.
 pub data Unchecked { line: Int, term: Text }
 
-// `column` is the model's number, for an entry that was read from a grid.
-pub data Row {
-  line: Int,
-  column: Int? = none,
-  table_name: Text,
-  model: Text,
-  term: Text,
-  settings: Settings,
-  entry: Entry,
+// An entry, with where it stands in the file and the cutoffs that it was given.
+pub data PlacedEntry { line: Int, origin: Origin, term: Text, settings: Settings, entry: Entry }
+
+// The table and the model that an entry belongs to. A typed row names them, and a grid counts them.
+pub type Origin = typed(table_name: Text, model: Text) | grid(table_index: Int, column: Int)
+
+pub fn Origin.column(self) -> Int? {
+  if self is :grid(_, column) { column } else { none }
+}
+
+// Two entries of a file have the same key just if they're in the same table.
+pub fn Origin.table_key(self) -> Text {
+  match self {
+    :typed(table_name, _) => table_name
+    :grid(table_index, _) => "{table_index}"
+  }
 }
 
 pub fn place(line: Int, column: Int?) -> Text {

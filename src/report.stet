@@ -1,4 +1,4 @@
-// Checks each row, and writes the report that an editor reads.
+// Checks each entry, and writes the report that an editor reads.
 import big { Integer }
 import printf
 import unicode
@@ -9,12 +9,12 @@ import ./facts { Quantity }
 import ./figure { Figure }
 import ./parts { Statement }
 import ./range { Range }
-import ./reading { Row, Unchecked }
+import ./reading { PlacedEntry, Unchecked }
 import ./slips
 import ./swaps
 import ./wording { listed }
 
-// There's a section for each row, which is empty if the row isn't listed.
+// There's a section for each entry, which is empty if the entry isn't listed.
 pub data Report { sections: List<Text>, not_checked: Text, summary: Text, impossible_count: Int }
 
 pub fn Report.text(self) -> Text { "{@sections.join("")}{@not_checked}{@summary}" }
@@ -22,42 +22,46 @@ pub fn Report.text(self) -> Text { "{@sections.join("")}{@not_checked}{@summary}
 // With `shows_ranges`, the report lists the possible entries too. `decimals` is how many places
 // its ranges have, which otherwise depends on each figure's precision.
 pub fn check(
-  rows: [Row],
+  entries: [PlacedEntry],
   shows_ranges: Bool = false,
   unchecked: [Unchecked] = [],
   decimals: Size? = none,
 ) -> Report {
-  claim result.impossible_count == rows.count(row => not row.entry.is_possible())
+  claim result.impossible_count == entries.count(placed => not placed.entry.is_possible())
   claim every row in unchecked { result.not_checked.contains(mention(row)) }
-  claim result.sections.size == rows.size
-  claim every at, row in rows {
-    is_true_of(result.sections[at], row, row.entry.is_possible(), shows_ranges)
+  claim result.sections.size == entries.size
+  claim every at, placed in entries {
+    is_true_of(result.sections[at], placed, placed.entry.is_possible(), shows_ranges)
   }
 
-  verdicts = rows.map(row => row.entry.verdict())
+  verdicts = entries.map(placed => placed.entry.verdict())
   is_possible = verdicts.map(verdict => verdict != :impossible)
-  mix_ups = swaps.find(rows, is_possible)
+  mix_ups = swaps.find(entries, is_possible)
   var sections = List<Text>(), impossible_count = 0, fixed_count = 0, untested_count = 0
-  for at, row in rows {
+  for at, placed in entries {
     invariant sections.size == at
     invariant every done in 0..at {
-      is_true_of(sections[done], rows[done], is_possible[done], shows_ranges)
+      is_true_of(sections[done], entries[done], is_possible[done], shows_ranges)
     }
 
     if not is_possible[at] {
       impossible_count += 1
-      described = mix_ups[at].map(mix_up => mix_up.description(rows, at))
-      body = diagnosis(row.entry, decimals) + explanations(row, described)
-      sections.push(section(row, "impossible", body))
+      described = mix_ups[at].map(mix_up => mix_up.description(entries, at))
+      body = diagnosis(placed.entry, decimals) + explanations(placed, described)
+      sections.push(section(placed, "impossible", body))
     } else if verdicts[at] == :only_if_fixed {
       fixed_count += 1
-      sections.push(section(row, only_if_fixed, fixed_advice))
-    } else if not can_clash(row.entry) {
+      sections.push(section(placed, only_if_fixed, fixed_advice))
+    } else if not can_clash(placed.entry) {
       untested_count += 1
-      sections.push(if shows_ranges { section(row, untested, "") } else { "" })
+      sections.push(if shows_ranges { section(placed, untested, "") } else { "" })
     } else {
       sections.push(
-        if shows_ranges { section(row, "possible", narrowed(row.entry, decimals)) } else { "" }
+        if shows_ranges {
+          section(placed, "possible", narrowed(placed.entry, decimals))
+        } else {
+          ""
+        }
       )
     }
   }
@@ -65,25 +69,34 @@ pub fn check(
   Report {
     sections,
     not_checked: not_checked(unchecked),
-    summary: summary(rows.size, impossible_count, fixed_count, untested_count),
+    summary: summary(entries.size, impossible_count, fixed_count, untested_count),
     impossible_count,
   }
 }
 
-// A row is called impossible, under its own line number, just if it is. The same goes for one
+// An entry is called impossible, under its own line number, just if it is. The same goes for one
 // that's possible only if fixed.
-pub spec fn is_true_of(section: [u8], row: Row, is_possible: Bool, shows_ranges: Bool) -> Bool {
-  if not is_possible { return gives_verdict(section, row, "impossible") }
-  if row.entry.fits_only_if_fixed() { return gives_verdict(section, row, "possible only if fixed") }
+pub spec fn is_true_of(
+  section: [u8],
+  placed: PlacedEntry,
+  is_possible: Bool,
+  shows_ranges: Bool,
+) -> Bool {
+  if not is_possible { return gives_verdict(section, placed, "impossible") }
+  if placed.entry.fits_only_if_fixed() {
+    return gives_verdict(section, placed, "possible only if fixed")
+  }
+
   if not shows_ranges { return section.size == 0 }
-  gives_verdict(section, row, "possible") or gives_verdict(section, row, "too few figures to test")
+  gives_verdict(section, placed, "possible")
+    or gives_verdict(section, placed, "too few figures to test")
 }
 
-// The section's first line begins with the row's number, and ends with the verdict.
-spec fn gives_verdict(section: [u8], row: Row, verdict: [u8]) -> Bool {
+// The section's first line begins with the entry's number, and ends with the verdict.
+spec fn gives_verdict(section: [u8], placed: PlacedEntry, verdict: [u8]) -> Bool {
   opaque
   first = section.cut('\n').0
-  number = "Line " + signed_decimal(row.line)
+  number = "Line " + signed_decimal(placed.line)
   (first.starts_with(number + ":") or first.starts_with(number + ","))
     and first.ends_with(": " + verdict)
 }
@@ -138,11 +151,11 @@ fn lone_limit_can_clash(entry: Entry) -> Bool {
   not Entry { ..entry, figures: above_zero }.is_possible()
 }
 
-fn section(row: Row, verdict: Str, body: Str) -> Text {
+fn section(placed: PlacedEntry, verdict: Str, body: Str) -> Text {
   proved require not verdict.has('\n')
-  claim gives_verdict(result, row, verdict)
+  claim gives_verdict(result, placed, verdict)
 
-  first = "Line {row.line}{labels(row)}: {verdict}"
+  first = "Line {placed.line}{labels(placed)}: {verdict}"
   rest = "{indented(body)}\n"
   "{first}\n{rest}"
 }
@@ -161,15 +174,14 @@ fn narrowed(entry: Entry, decimals: Size?) -> Text {
   unicode.format_table(lines, [])
 }
 
-// Returns the row's labels, with a comma before each. They can't start a line of their own.
-fn labels(row: Row) -> Text {
+// Returns the entry's labels, with a comma before each. They can't start a line of their own.
+fn labels(placed: PlacedEntry) -> Text {
   claim result.is_empty() or result.starts_with(",")
   claim not result.has('\n')
 
-  all: List<Text> = if row.column is some(number) {
-    ["column {number}", row.term]
-  } else {
-    [row.table_name, row.model, row.term]
+  all: List<Text> = match placed.origin {
+    :typed(table_name, model) => [table_name, model, placed.term]
+    :grid(_, column) => ["column {column}", placed.term]
   }
 
   given = all.filter(label => not label.is_empty())
@@ -192,10 +204,10 @@ fn diagnosis(entry: Entry, decimals: Size?) -> Text {
   text
 }
 
-fn explanations(row: Row, mix_ups: [Text]) -> Text {
+fn explanations(placed: PlacedEntry, mix_ups: [Text]) -> Text {
   found = mix_ups
-    + slips.find(row.entry).map(slip => slip.description)
-    + conventions.find(row.entry, row.settings)
+    + slips.find(placed.entry).map(slip => slip.description)
+    + conventions.find(placed.entry, placed.settings)
   if found.is_empty() { return "None of the simple explanations fits.\n" }
   lines = found.map(description => "  - {printf.replace_control_chars(description)}\n")
   "It would be explained if:\n{lines.join("")}"

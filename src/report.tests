@@ -186,7 +186,7 @@ test "an entry from a grid is named by its line and column, and so is its partne
     "table,model,term,estimate,se,t\n1,2,a,0.453***,0.850,3.57\n1,2,b,1.920**,0.127,2.26\n",
     usual,
   )
-  for edit row in rows { row.column = 2 }
+  for edit row in rows { row.origin = :grid(1, 2) }
   report = check(rows).text()
   expect report.starts_with("Line 2, column 2, a: impossible\n")
   expect report.contains("- this entry and line 3, column 2 (b) have swapped the standard error\n")

@@ -97,8 +97,9 @@ fn Paper.typed_report(self) -> Text {
     report.check(rows, shows_ranges: true).text().replace("this line and", "this entry and")
   for at, row in rows {
     (line, column) = @places[at]
+    :typed(table, model) = row.origin else panic("it was typed")
     text = text
-      .replace("Line {row.line}, {row.table_name}, {row.model}", "Line {line}, column {column}")
+      .replace("Line {row.line}, {table}, {model}", "Line {line}, column {column}")
       .replace("line {row.line}", "line {line}, column {column}")
   }
 
@@ -111,7 +112,7 @@ test "a grid gets the same report as its entries do when they're typed a row eac
   for turn in 0..30 {
     paper = draw_paper(edit rng, Format.all[turn % 3])
     found = grid.read(paper.lines.join("\n"), grid.read_layout(paper.names.join(",")), usual)
-    text = report.check(found.rows, shows_ranges: true, unchecked: found.unchecked).text()
+    text = report.check(found.entries, shows_ranges: true, unchecked: found.unchecked).text()
     expect text == paper.typed_report()
     reports.add(text)
   }
@@ -159,11 +160,11 @@ fn accounts_for(middle: [Drawn], format: Format) -> Bool {
   if format == :latex { lines.push(`\end{tabular}`) }
   found = grid.read(lines.join("\n"), grid.read_layout("se"), usual) catch _ { return false }
   for (line, column) in figures {
-    readers = found.rows.filter(
+    readers = found.entries.filter(
       row => row.entry.figures.any((_, figure) => figure.text == "{line}.{column}0")
     )
     is_listed = found.unchecked.any(row => row.line == line)
-    expect readers.map(row => row.column) == if is_listed { [] } else { [some(column)] }
+    expect readers.map(row => row.origin.column()) == if is_listed { [] } else { [some(column)] }
   }
 
   true
@@ -220,7 +221,7 @@ test "however the panels number their models, the entries are just the paper's o
   }
 
   found = read_lines(rows.map(cells => printed_row(format, cells)), format)
-  expect found.rows.map(row => row.line) == entry_lines
+  expect found.entries.map(row => row.line) == entry_lines
   expect found.unchecked.map(row => row.line) == listed
 }
 
@@ -231,7 +232,7 @@ test "whole numbers are errors, unless they could be the models' numbers" {
   under = errors.map(error => ",({error})").join("")
   found = read_lines([top, under, "y,0.5", ",(0.1)"], :commas)
   numberings: List<List<Int>> = [[1], [1, 2], [1, 2, 3], [2, 3], [2, 3, 4], [3, 4]]
-  expect found.rows.count(row => row.term == "x")
+  expect found.entries.count(row => row.term == "x")
     == if numberings.has(errors) { 0 } else { errors.size }
 }
 
@@ -277,7 +278,7 @@ fn marks_with(skipped: Str, own_mark: Str, format: Format) -> List<Text?> {
     printed_row(format, cells)
   })
 
-  read_lines(lines, format, "skip,se,skip").rows
+  read_lines(lines, format, "skip,se,skip").entries
     .map(row => row.entry.stars.map(stars => Text(stars.mark() else "")))
 }
 
@@ -324,13 +325,13 @@ test "whatever quotes the labels have, each row is read or listed, or else the f
   found = (if is_grid {
     grid.read(text, grid.read_layout("se"), usual)
   } else {
-    Grid { rows: sheet.read(text, usual), unchecked: [] }
+    Grid { entries: sheet.read(text, usual), unchecked: [] }
   }) catch Unreadable(_) {
     expect labels.any(pair => pair.has(:ditto))
     return
   }
 
-  expect found.rows.map(row => row.line) + found.unchecked.map(row => row.line) == lines
+  expect found.entries.map(row => row.line) + found.unchecked.map(row => row.line) == lines
 }
 
 // Returns all of Unicode's decimal digits.
@@ -369,7 +370,7 @@ test "a figure in any digits is listed, whichever cell it was pasted into" {
   }
 
   found = read_lines(lines + sound, format)
-  expect found.rows.size == 1 and found.unchecked.map(row => row.line) == listed
+  expect found.entries.size == 1 and found.unchecked.map(row => row.line) == listed
 }
 
 test "a row outside the tabulars is listed, whatever its digits" {
@@ -432,5 +433,5 @@ test "a damaged grid is refused or read, and never causes a panic" (position: u1
     return
   }
 
-  expect not found.rows.is_empty()
+  expect not found.entries.is_empty()
 }

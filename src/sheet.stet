@@ -4,7 +4,7 @@ import ./cells { BadCell, number_in, read_figure }
 import ./cutoffs { BadCutoff, Cutoffs, Settings }
 import ./entry { FigureKind }
 import ./figure { Figure }
-import ./reading { Problem, Row, Unreadable }
+import ./reading { PlacedEntry, Problem, Unreadable }
 import ./separated
 
 // What a column of the file holds.
@@ -39,20 +39,20 @@ table field_named(key: Str) -> Field? {
 }
 
 // A row's own cutoffs take the place of the defaults.
-pub fn read(text: Str, defaults: Settings) -> List<Row> {
+pub fn read(text: Str, defaults: Settings) -> List<PlacedEntry> {
   separator = separator_of(text)
   var reader = csv.reader(text, separator)
-  var rows = List<Row>(), problems = List<Problem>()
+  var entries = List<PlacedEntry>(), problems = List<Problem>()
   {
     fields = read_header(next_cells(edit reader, separator) else [])
     var row_reader = RowReader { fields, defaults, parsed: Map() }
     while next_cells(edit reader, separator) is some(cells) {
-      row = row_reader.read_row(reader.line, cells) catch BadCell(bad) {
+      placed = row_reader.read_row(reader.line, cells) catch BadCell(bad) {
         problems.push(Problem { line: reader.line, message: bad.message })
         continue
       }
 
-      if row is some(found) { rows.push(found) }
+      if placed is some(found) { entries.push(found) }
     }
   } catch e {
     // Each of these would spoil the later rows too, so reading stops.
@@ -63,12 +63,12 @@ pub fn read(text: Str, defaults: Settings) -> List<Row> {
     })
   }
 
-  if problems.is_empty() and rows.is_empty() {
+  if problems.is_empty() and entries.is_empty() {
     problems.push(Problem { line: reader.line, message: "the file has no entries" })
   }
 
   if not problems.is_empty() { fail Unreadable { problems } }
-  rows
+  entries
 }
 
 // The header decides. Its names have letters, which the blank rows before it don't.
@@ -108,9 +108,9 @@ const known_columns = "use table, model, term, estimate, se, ratio, abs_ratio, l
 type RowReader { fields: List<Field>, defaults: Settings, parsed: Map<Settings, Cutoffs> }
 
 // Returns none for a row with no figures, which is a heading such as "Panel A".
-fn RowReader.read_row(edit self, line: Int, cells: [Text]) -> Row? {
-  claim if succeeds and result is some(row) {
-    row.line == line and (old self).holds_figures(cells, row.entry.figures)
+fn RowReader.read_row(edit self, line: Int, cells: [Text]) -> PlacedEntry? {
+  claim if succeeds and result is some(placed) {
+    placed.line == line and (old self).holds_figures(cells, placed.entry.figures)
   }
 
   claim if succeeds and result is none {
@@ -132,10 +132,9 @@ fn RowReader.read_row(edit self, line: Int, cells: [Text]) -> Row? {
   }
 
   if not @parsed.has(settings) { @parsed[settings] = settings.parse() }
-  Row {
+  PlacedEntry {
     line,
-    table_name: @cell(cells, :table_name) else "",
-    model: @cell(cells, :model) else "",
+    origin: :typed(@cell(cells, :table_name) else "", @cell(cells, :model) else ""),
     term: @cell(cells, :term) else "",
     settings,
     entry: reading.with_cutoffs(figures, mark, settings, @parsed[settings]),

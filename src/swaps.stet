@@ -1,7 +1,7 @@
 // Tests whether figures were copied into the wrong row of a table, or under the wrong model.
 import ./entry { Entry, FigureKind, Stars }
 import ./parts { Part }
-import ./reading { Row }
+import ./reading { PlacedEntry }
 import ./wording { listed }
 
 // How many impossible entries, on each side of an entry, are tried as its partner in a swap.
@@ -23,61 +23,62 @@ const bundles: List<List<Part>> = [
   [:figure(:estimate), :figure(:error), :stars],
 ]
 
-// A row that another may have been mixed up with.
+// An entry that another may have been mixed up with.
 data Partner { at: Size, is_adjacent: Bool }
 
-// The row's `bundle` belongs to the `other` row. In a swap, the reverse is true as well, and in a
-// shift, nothing is said of the other row.
+// The entry's `bundle` belongs to the `other` entry. In a swap, the reverse is true as well, and in
+// a shift, nothing is said of the other entry.
 pub data MixUp { other: Size, bundle: List<Part>, is_swap: Bool }
 
-// With the mix-up undone, this row is possible. If it's a swap, so is the other.
-pub spec fn MixUp.explains(self, rows: [Row], at: Int) -> Bool {
+// With the mix-up undone, this entry is possible. If it's a swap, so is the other.
+pub spec fn MixUp.explains(self, entries: [PlacedEntry], at: Int) -> Bool {
   opaque
-  0 <= at < rows.size
-    and @other < rows.size
-    and fits(rows[at].entry, @bundle, rows[@other].entry)
-    and (not @is_swap or fits(rows[@other].entry, @bundle, rows[at].entry))
+  0 <= at < entries.size
+    and @other < entries.size
+    and fits(entries[at].entry, @bundle, entries[@other].entry)
+    and (not @is_swap or fits(entries[@other].entry, @bundle, entries[at].entry))
 }
 
-pub fn MixUp.description(self, rows: [Row], at: Size) -> Text {
-  other = rows[@other]
-  var place = reading.place(other.line, other.column)
-  if not other.term.is_empty() and other.term != rows[at].term { place.add(" ({other.term})") }
+pub fn MixUp.description(self, entries: [PlacedEntry], at: Size) -> Text {
+  other = entries[@other]
+  column = other.origin.column()
+  var place = reading.place(other.line, column)
+  if not other.term.is_empty() and other.term != entries[at].term { place.add(" ({other.term})") }
 
   names = listed(@bundle.map(one => "the {one.label()}"), "and")
   if @is_swap {
-    "this {if other.column is none { "line" } else { "entry" }} and {place} have swapped {names}"
+    "this {if column is none { "line" } else { "entry" }} and {place} have swapped {names}"
   } else {
     "a column has shifted, and {names} of {place} should be here"
   }
 }
 
-// Returns, for each row, the mix-ups that would each explain it. A possible row has none.
-pub fn find(rows: [Row], is_possible: [Bool]) -> List<List<MixUp>> {
-  require is_possible.size == rows.size
-  claim result.size == rows.size
+// Returns, for each entry, the mix-ups that would each explain it. A possible entry has none.
+pub fn find(entries: [PlacedEntry], is_possible: [Bool]) -> List<List<MixUp>> {
+  require is_possible.size == entries.size
+  claim result.size == entries.size
   claim every at, found in result {
-    every mix_up in found { mix_up.explains(rows, at) }
+    every mix_up in found { mix_up.explains(entries, at) }
   }
 
-  var partners = List.filled(rows.size, List<Partner>())
-  positions = List.filled_by(rows.size, at => at)
-  for _, down in positions.group_by(at => (rows[at].table_name, rows[at].model)) {
+  var partners = List.filled(entries.size, List<Partner>())
+  positions = List.filled_by(entries.size, at => at)
+  for _, down in positions.group_by(at => entries[at].origin) {
     add_partners(edit partners, down, is_possible)
   }
 
-  for _, across in positions.group_by(at => (rows[at].table_name, rows[at].term)) {
+  for _, across in positions.group_by(at => (entries[at].origin.table_key(), entries[at].term)) {
     add_partners(edit partners, across, is_possible)
   }
 
-  List.filled_by(rows.size, at => if is_possible[at] {
+  List.filled_by(entries.size, at => if is_possible[at] {
     []
   } else {
-    mix_ups(rows, at, partners[at])
+    mix_ups(entries, at, partners[at])
   })
 }
 
-// A swap usually spoils both rows, so a possible row is only tried if it's next to the other.
+// A swap usually spoils both entries, so a possible entry is only tried if it's next to the other.
 fn add_partners(edit partners: [List<Partner>], group: [Int], is_possible: [Bool]) {
   places = List.filled_by(group.size, place => place).filter(place => not is_possible[group[place]])
   for index, place in places {
@@ -92,12 +93,12 @@ fn add_partners(edit partners: [List<Partner>], group: [Int], is_possible: [Bool
   }
 }
 
-fn mix_ups(rows: [Row], at: Size, partners: [Partner]) -> List<MixUp> {
-  claim every mix_up in result { mix_up.explains(rows, at) }
+fn mix_ups(entries: [PlacedEntry], at: Size, partners: [Partner]) -> List<MixUp> {
+  claim every mix_up in result { mix_up.explains(entries, at) }
 
-  promising = promising_bundles(rows[at].entry)
+  promising = promising_bundles(entries[at].entry)
   var found = List<MixUp>()
-  for partner in partners { found.append(mix_ups_with(rows, at, partner, promising)) }
+  for partner in partners { found.append(mix_ups_with(entries, at, partner, promising)) }
   found
 }
 
@@ -110,18 +111,23 @@ fn promising_bundles(entry: Entry) -> List<List<Part>> {
   })
 }
 
-fn mix_ups_with(rows: [Row], at: Size, partner: Partner, promising: [List<Part>]) -> List<MixUp> {
-  claim every mix_up in result { mix_up.explains(rows, at) }
+fn mix_ups_with(
+  entries: [PlacedEntry],
+  at: Size,
+  partner: Partner,
+  promising: [List<Part>],
+) -> List<MixUp> {
+  claim every mix_up in result { mix_up.explains(entries, at) }
 
-  (entry, other) = (rows[at].entry, rows[partner.at].entry)
+  (entry, other) = (entries[at].entry, entries[partner.at].entry)
   fitting = promising.filter(bundle => fits(entry, bundle, other))
   swapped = fitting.filter(bundle => fits(other, bundle, entry))
   prove every bundle in fitting {
-    MixUp { other: partner.at, bundle, is_swap: false }.explains(rows, at)
+    MixUp { other: partner.at, bundle, is_swap: false }.explains(entries, at)
   }
 
   prove every bundle in swapped {
-    MixUp { other: partner.at, bundle, is_swap: true }.explains(rows, at)
+    MixUp { other: partner.at, bundle, is_swap: true }.explains(entries, at)
   }
 
   if not swapped.is_empty() {
@@ -158,7 +164,7 @@ fn with_parts_of(entry: Entry, bundle: [Part], donor: Entry) -> Entry? {
   mended
 }
 
-// Just the bundle has moved. A mark that moves is judged by the cutoffs of the row that it joins.
+// Just the bundle has moved. A mark that moves is judged by the cutoffs of the entry that it joins.
 spec fn has_parts_of(mended: Entry, entry: Entry, bundle: [Part], donor: Entry) -> Bool {
   has_right_stars = if bundle.has(:stars) {
     mended.stars is some(stars)
