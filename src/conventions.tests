@@ -1,5 +1,5 @@
 import random
-import ./helpers { entry_of, rows_of, usual }
+import ./helpers { entry_of, read_typed, usual }
 
 fn explained(line: Str, settings: Settings = usual) -> List<Text> {
   entry = entry_of(line, settings)
@@ -92,8 +92,9 @@ test "Student's t is offered just if one number of degrees, 20 or more, makes th
     .filter(line => not entry_of(line, settings).is_possible())
   var can_pass = Set<Text>()
   for degrees in distinct_degrees(settings) {
-    for at, row in rows_of(lines.join("\n"), Settings { ..settings, freedom: "{degrees}" }) {
-      if row.entry.is_possible() { can_pass.add(lines[at]) }
+    reading = read_typed(lines.join("\n"), Settings { ..settings, freedom: "{degrees}" })
+    for at, placed in reading.entries {
+      if placed.entry.is_possible() { can_pass.add(lines[at]) }
     }
   }
 

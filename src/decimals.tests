@@ -7,10 +7,10 @@ import ./cutoffs { Settings }
 import ./entry { Entry }
 import ./facts
 import ./fraction { Fraction }
-import ./helpers { Sample, careless_table, ranges_on, read_cells, rows_of }
+import ./helpers { Sample, careless_table, ranges_on, read_cells, read_typed }
 import ./parts
 import ./range { End, Range }
-import ./reading { PlacedEntry }
+import ./reading { Reading }
 import ./report
 import ./sheet
 
@@ -75,9 +75,9 @@ fn expected_ranges(entry: Entry, decimals: Size) -> List<List<Range>> {
   cells
 }
 
-fn expect_rounded(rows: [PlacedEntry], decimals: Size) {
-  plain = report.check(rows, shows_ranges: true)
-  rounded = report.check(rows, shows_ranges: true, decimals: decimals)
+fn expect_rounded(reading: Reading, decimals: Size) {
+  plain = report.check(reading, shows_ranges: true)
+  rounded = report.check(reading, shows_ranges: true, decimals: decimals)
   expect without_ranges(rounded.text()) == without_ranges(plain.text())
   expect rounded.impossible_count == plain.impossible_count
   for at, section in rounded.sections {
@@ -86,7 +86,7 @@ fn expect_rounded(rows: [PlacedEntry], decimals: Size) {
 
     // An end's denominator counts its places, so == compares those as well as its value.
     if section.contains(": possible\n") or section.contains(": impossible\n") {
-      expect shown == expected_ranges(rows[at].entry, decimals)
+      expect shown == expected_ranges(reading.entries[at].entry, decimals)
     }
   }
 }
@@ -103,11 +103,11 @@ test "the same goes for small figures, with any ends" (sample: Sample, decimals:
 
 test "a gap of any width gets the fewest places that show it, even past 12" {
   zeros = "0".repeat(each(0..20))
-  expect_rounded(rows_of("1.{zeros}0,1.{zeros}0,1.{zeros}9,,"), each(0, 2, 12))
+  expect_rounded(read_typed("1.{zeros}0,1.{zeros}0,1.{zeros}9,,"), each(0, 2, 12))
 }
 
 test "ranges that only touch at an open end get the places that keep it open" {
-  rows = rows_of("0.5,0.10,,0.6,", Settings { confidence: "none" })
-  text = report.check(rows, decimals: each(0, 1, 2)).text()
+  reading = read_typed("0.5,0.10,,0.6,", Settings { confidence: "none" })
+  text = report.check(reading, decimals: each(0, 1, 2)).text()
   expect text.contains("must be less than 0.55\n") and text.contains("means 0.55 to 0.65\n")
 }

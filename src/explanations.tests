@@ -80,7 +80,8 @@ fn explains(kind: Kind, words: Str, take table: List<Cells>, at: Int) -> Bool {
       if not is_misprint(kind, row[named[0]], meant) { return false }
       table[at][named[0]] = meant
     }
-    :cut_short | :rounded_twice => return passes_if_rounded(kind, read_cells([row])[0].entry)
+    :cut_short | :rounded_twice =>
+      return passes_if_rounded(kind, read_cells([row]).entries[0].entry)
     :level => {
       table[at]["confidence"] = word_after(words, "limits are ")
       if words.ends_with("from the normal distribution") { table[at]["df"] = "normal" }
@@ -98,7 +99,7 @@ fn passes(row: Cells) -> Bool { report.check(read_cells([row])).impossible_count
 fn passes_with_some_degrees(take row: Cells) -> Bool {
   for degrees in 20..=100_001 {
     row["df"] = "{degrees}"
-    if read_cells([row])[0].entry.is_possible() { return true }
+    if read_cells([row]).entries[0].entry.is_possible() { return true }
   }
 
   false

@@ -6,7 +6,7 @@ import ./entry { FigureKind }
 import ./figure { Figure }
 import ./latex { Document }
 import ./printed { PrintedRow }
-import ./reading { Grid, PlacedEntry, Problem, Unchecked, Unreadable }
+import ./reading { PlacedEntry, Problem, Reading, Unchecked, Unreadable }
 
 // What one row of a block holds.
 pub type Content = figure(FigureKind) | limits | skipped
@@ -40,7 +40,7 @@ pub fn read_layout(names: Str) -> List<Content> {
   layout
 }
 
-pub fn read(text: Str, layout: [Content], settings: Settings) -> Grid {
+pub fn read(text: Str, layout: [Content], settings: Settings) -> Reading {
   document = if latex.is_latex(text) {
     latex.read(text)
   } else {
@@ -50,7 +50,7 @@ pub fn read(text: Str, layout: [Content], settings: Settings) -> Grid {
   read_document(document, layout, settings)
 }
 
-fn read_document(document: Document, layout: [Content], settings: Settings) -> Grid {
+fn read_document(document: Document, layout: [Content], settings: Settings) -> Reading {
   // Unless the grid is refused, every block is read, and every other row with a figure is listed.
   claim if succeeds {
     every table in document.tables {
@@ -83,7 +83,7 @@ fn read_document(document: Document, layout: [Content], settings: Settings) -> G
 
   unchecked.append(document.loose_lines.map(line => Unchecked { line, term: "" }))
   unchecked.sort_by(row => row.line)
-  Grid { entries: read_blocks(blocks, layout, settings), unchecked }
+  Reading { entries: read_blocks(blocks, layout, settings), unchecked }
 }
 
 spec fn is_listed(line: Int, unchecked: [Unchecked]) -> Bool {

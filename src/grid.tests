@@ -3,15 +3,13 @@ import ./helpers { usual }
 // Describes each entry, or else each problem.
 fn outcome(names: Str, lines: [Str], settings: Settings = usual) -> List<Text> {
   found = read(lines.join("\n"), read_layout(names), settings) catch Unreadable(e) {
-    return e.problems.map(
-      problem => "{reading.place(problem.line, problem.column)}: {problem.message}"
-    )
+    return e.problems.map(problem => problem.text())
   }
 
-  found.entries.map(row => {
-    figures = row.entry.figures.map((kind, figure) => "{kind.name}={figure.text}").join(" ")
-    mark = if row.entry.stars is some(stars) { stars.mark() else "" } else { "?" }
-    "{row.line}.{row.origin.column() else 0} {row.term}: {figures}{mark}"
+  found.entries.map(placed => {
+    figures = placed.entry.figures.map((kind, figure) => "{kind.name}={figure.text}").join(" ")
+    mark = if placed.entry.stars is some(stars) { stars.mark() else "" } else { "?" }
+    "{placed.line}.{placed.origin.column() else 0} {placed.term}: {figures}{mark}"
   })
 }
 
@@ -123,7 +121,7 @@ test "each tabular is a table of its own, and what isn't checked is in line orde
   block = `a & 1 \\ & (3) \\`
   lines = [opening, block, "b & 2", closing, "c & 3", opening, `& (4) \\`, block, closing]
   found = read(lines.join("\n"), read_layout("se"), usual)
-  expect found.entries.map(row => row.line) == [2, 8]
+  expect found.entries.map(placed => placed.line) == [2, 8]
   expect found.entries[0].origin.table_key() != found.entries[1].origin.table_key()
   expect found.unchecked.map(row => "{row.line}{row.term}") == ["3b", "5", "7"]
 }

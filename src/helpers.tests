@@ -3,7 +3,7 @@ import ./cutoffs { Settings }
 import ./entry { Entry }
 import ./figure { Figure }
 import ./range { End, Range }
-import ./reading { PlacedEntry }
+import ./reading { Reading }
 import ./sheet
 
 pub const usual = Settings {
@@ -13,11 +13,13 @@ pub const usual = Settings {
 }
 
 // Reads lines of estimate,se,ratio,lower,upper.
-pub fn rows_of(lines: Str, settings: Settings = usual) -> List<PlacedEntry> {
+pub fn read_typed(lines: Str, settings: Settings = usual) -> Reading {
   sheet.read("estimate,se,ratio,lower,upper\n{lines}", settings)
 }
 
-pub fn entry_of(line: Str, settings: Settings = usual) -> Entry { rows_of(line, settings)[0].entry }
+pub fn entry_of(line: Str, settings: Settings = usual) -> Entry {
+  read_typed(line, settings).entries[0].entry
+}
 
 type Hundredths = Int where -12 <= it <= 40
 
@@ -42,7 +44,7 @@ pub fn Sample.settings(self) -> Settings {
 }
 
 pub fn Sample.entry(self) -> Entry {
-  sheet.read("estimate,se,ratio,lower,upper,stars\n{@line()}", @settings())[0].entry
+  sheet.read("estimate,se,ratio,lower,upper,stars\n{@line()}", @settings()).entries[0].entry
 }
 
 // A row of a file, under the names that the report gives its cells.
@@ -61,7 +63,7 @@ pub fn cells(estimate: Str, error: Str, ratio: Str, stars: Str) -> Cells {
   row
 }
 
-pub fn read_cells(table: [Cells]) -> List<PlacedEntry> {
+pub fn read_cells(table: [Cells]) -> Reading {
   lines = table.map(row => row.values().join(",")).join("\n")
   header = "estimate,se,ratio,lower,upper,abs_ratio,stars,star_cutoffs,confidence,df"
   sheet.read("{header}\n{lines}", Settings {})

@@ -8,7 +8,6 @@ import io
 import system
 import ./cutoffs { Settings }
 import ./grid
-import ./reading { Grid }
 import ./report
 import ./sheet
 
@@ -39,18 +38,16 @@ fn main() -> u8 {
   claim after sheet.read(_, _) returned _ { report.check called }
   claim after grid.read(_, _, _) returned _ { report.check called }
   claim if sheet.read failed _ or grid.read failed _ { result == 2 }
-  claim before report.check(checked, _, unchecked, _) {
-    (any sheet.read(_, _) returned rows { identical(checked, rows) })
-      or any grid.read(_, _, _) returned found {
-        identical(checked, found.entries) and unchecked == found.unchecked
-      }
+  claim before report.check(checked, _, _) {
+    (any sheet.read(_, _) returned found { identical(checked, found) })
+      or any grid.read(_, _, _) returned found { identical(checked, found) }
   }
 
   // It gives no verdict without a check. --help is one way for cli.read to fail.
   claim if result <= 1 { report.check called or cli.read failed _ }
 
   // Unless it ends with an error, it prints the whole report, and its exit code agrees.
-  claim every report.check(_, _, _, _) returned outcome {
+  claim every report.check(_, _, _) returned outcome {
     result == 3 or (io.printed() == outcome.text() and result == Int(outcome.impossible_count > 0))
   }
 
@@ -62,24 +59,15 @@ fn main() -> u8 {
   input = io.reader_or_stdin(options.file?.path()).read_all() catch e { return complain(2, "{e}") }
   text = input.utf8() else return complain(2, "the table isn't UTF-8 text")
   defaults = Settings { stars: options.stars, confidence: options.confidence, freedom: options.df }
-  Grid { entries, unchecked } = (if layout is some(contents) {
-    grid.read(text, contents, defaults)
-  } else {
-    Grid { entries: sheet.read(text, defaults), unchecked: [] }
-  }) catch e {
-    for problem in e.problems {
-      _ = complain(2, "{reading.place(problem.line, problem.column)}: {problem.message}")
-    }
-
+  reading = match layout {
+    some(contents) => grid.read(text, contents, defaults)
+    none => sheet.read(text, defaults)
+  } catch e {
+    for problem in e.problems { _ = complain(2, problem.text()) }
     return 2
   }
 
-  outcome = report.check(
-    entries,
-    shows_ranges: options.ranges,
-    unchecked: unchecked,
-    decimals: options.decimals,
-  )
+  outcome = report.check(reading, shows_ranges: options.ranges, decimals: options.decimals)
   io.with_stdout(print => print(outcome.text())) catch e {
     return complain(3, "the report is incomplete: {e.text()}")
   }

@@ -4,8 +4,8 @@ import ./cutoffs { BadCutoff, Cutoffs, Settings }
 import ./entry { Entry, FigureKind, Stars }
 import ./figure { Figure }
 
-// Both are in reading order.
-pub data Grid { entries: List<PlacedEntry>, unchecked: List<Unchecked> }
+// Both are in reading order. Only a grid has unchecked rows.
+pub data Reading { entries: List<PlacedEntry>, unchecked: List<Unchecked> = [] }
 
 // A row that may hold a figure, but is in no entry.
 pub data Unchecked { line: Int, term: Text }
@@ -33,6 +33,8 @@ pub fn place(line: Int, column: Int?) -> Text {
 }
 
 pub data Problem { line: Int, column: Int? = none, message: Text }
+
+pub fn Problem.text(self) -> Text { "{place(@line, @column)}: {@message}" }
 
 // A file is refused with all the problems that were found, so that they can be mended at once.
 pub data Unreadable { problems: List<Problem> }

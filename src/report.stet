@@ -9,7 +9,7 @@ import ./facts { Quantity }
 import ./figure { Figure }
 import ./parts { Statement }
 import ./range { Range }
-import ./reading { PlacedEntry, Unchecked }
+import ./reading { PlacedEntry, Reading, Unchecked }
 import ./slips
 import ./swaps
 import ./wording { listed }
@@ -21,19 +21,15 @@ pub fn Report.text(self) -> Text { "{@sections.join("")}{@not_checked}{@summary}
 
 // With `shows_ranges`, the report lists the possible entries too. `decimals` is how many places
 // its ranges have, which otherwise depends on each figure's precision.
-pub fn check(
-  entries: [PlacedEntry],
-  shows_ranges: Bool = false,
-  unchecked: [Unchecked] = [],
-  decimals: Size? = none,
-) -> Report {
-  claim result.impossible_count == entries.count(placed => not placed.entry.is_possible())
-  claim every row in unchecked { result.not_checked.contains(mention(row)) }
-  claim result.sections.size == entries.size
-  claim every at, placed in entries {
+pub fn check(reading: Reading, shows_ranges: Bool = false, decimals: Size? = none) -> Report {
+  claim result.impossible_count == reading.entries.count(placed => not placed.entry.is_possible())
+  claim every row in reading.unchecked { result.not_checked.contains(mention(row)) }
+  claim result.sections.size == reading.entries.size
+  claim every at, placed in reading.entries {
     is_true_of(result.sections[at], placed, placed.entry.is_possible(), shows_ranges)
   }
 
+  Reading { entries, unchecked } = reading
   verdicts = entries.map(placed => placed.entry.verdict())
   is_possible = verdicts.map(verdict => verdict != :impossible)
   mix_ups = swaps.find(entries, is_possible)

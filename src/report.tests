@@ -45,20 +45,21 @@ test "a figure that's impossible by itself needs no other" {
 }
 
 test "a label can't send control characters to the terminal" {
-  rows = sheet.read("term,se\n\"a\u{1b}[2J\nb\",-1\n", Settings {})
-  expect check(rows).text().starts_with("Line 2, a\u{fffd}[2J\u{fffd}b: impossible\n")
+  reading = sheet.read("term,se\n\"a\u{1b}[2J\nb\",-1\n", Settings {})
+  expect check(reading).text().starts_with("Line 2, a\u{fffd}[2J\u{fffd}b: impossible\n")
 }
 
 test "entries that nothing could contradict are counted apart" {
-  rows = sheet.read("estimate,se,t,stars\n1,1,,?\n1,,,*\n,1,1,?\n1,,1,?\n,,2,*\n2,1,,*\n", usual)
-  expect rows.map(row => can_clash(row.entry)) == [false, false, false, true, true, true]
-  expect check(rows).text()
+  reading = sheet.read("estimate,se,t,stars\n1,1,,?\n1,,,*\n,1,1,?\n1,,1,?\n,,2,*\n2,1,,*\n", usual)
+  expect reading.entries.map(placed => can_clash(placed.entry))
+    == [false, false, false, true, true, true]
+  expect check(reading).text()
     == "6 entries: 0 impossible, 3 possible, 3 with too few figures to test.\n"
 }
 
 test "a ratio beside its absolute value, or a limit beside a ratio's size or a mark, is tested" {
-  rows = sheet.read("t,|t|,lower,stars\n2.0,2.0,,?\n,3.0,0.2,?\n,,-0.2,*\n", usual)
-  expect check(rows).text() == "3 entries: 0 impossible, 3 possible.\n"
+  reading = sheet.read("t,|t|,lower,stars\n2.0,2.0,,?\n,3.0,0.2,?\n,,-0.2,*\n", usual)
+  expect check(reading).text() == "3 entries: 0 impossible, 3 possible.\n"
 }
 
 // Returns lines that fill up to three of the columns of figures, grouped by which ones they fill.
@@ -79,27 +80,28 @@ test "an entry has too few figures to test just if no others in their places cou
   (mark, confidence) = (each("?", "", "*", "***"), each("95%", "none"))
   for _, lines in lines_by_layout() {
     body = lines.map(line => "{line.join(",")},{mark}\n").join("")
-    rows =
+    reading =
       sheet.read("estimate,se,t,|t|,lower,upper,stars\n{body}", Settings { ..usual, confidence })
-    could_fail = rows.any(row => not row.entry.is_possible())
-    for row in rows {
-      if row.entry.is_possible() { expect can_clash(row.entry) == could_fail }
+    could_fail = reading.entries.any(placed => not placed.entry.is_possible())
+    for placed in reading.entries {
+      if placed.entry.is_possible() { expect can_clash(placed.entry) == could_fail }
     }
   }
 }
 
 test "a fixed coefficient's range includes its error of zero, and its stars aren't tested" {
-  rows = sheet.read("estimate,se,stars\n1.00,0.00,\n1.00,0.00,?\n1.00,0.00,***\n", usual)
-  expect rows.map(row => can_clash(row.entry)) == [false, false, true]
+  reading = sheet.read("estimate,se,stars\n1.00,0.00,\n1.00,0.00,?\n1.00,0.00,***\n", usual)
+  expect reading.entries.map(placed => can_clash(placed.entry)) == [false, false, true]
   for at, errors in ["exactly 0", "0 to 0.005", "more than 0 and at most 0.005"] {
-    expect narrowed(rows[at].entry, none).ends_with("narrowed: {errors}\n")
+    expect narrowed(reading.entries[at].entry, none).ends_with("narrowed: {errors}\n")
   }
 }
 
 test "with decimals, one number is still exact, and an open end is closed only if it moves" {
-  rows = sheet.read("estimate,se,stars\n1.00,0.00,\n1.00,0.00,***\n", usual)
-  expect narrowed(rows[0].entry, 2).ends_with("narrowed: exactly 0.00\n")
-  expect narrowed(rows[1].entry, 2).ends_with("narrowed: more than 0.00 and at most 0.01\n")
+  reading = sheet.read("estimate,se,stars\n1.00,0.00,\n1.00,0.00,***\n", usual)
+  expect narrowed(reading.entries[0].entry, 2).ends_with("narrowed: exactly 0.00\n")
+  expect narrowed(reading.entries[1].entry, 2)
+    .ends_with("narrowed: more than 0.00 and at most 0.01\n")
 
   // Given an error, the estimate has to be above its lower limit.
   entry = entry_of("0.5,0.10,,0.5,", Settings { confidence: "none" })
@@ -110,11 +112,11 @@ test "with decimals, one number is still exact, and an open end is closed only i
 test "an entry is possible only if fixed just if every positive error would earn it a star" {
   (units, error, mark) = (each(-9..=9), each(0, 1), each("", "?"))
   (cutoff, shows_ranges) = (each(165, 420, 1250), each(true, false))
-  rows = sheet.read("estimate,se,stars\n{units}e-3,{error}e-3,{mark}\n", Settings {
+  reading = sheet.read("estimate,se,stars\n{units}e-3,{error}e-3,{mark}\n", Settings {
     stars: "* t>{cutoff}e-2",
   })
 
-  report = check(rows, shows_ranges)
+  report = check(reading, shows_ranges)
 
   // An error that's printed as zero is at most half a unit.
   least_ratio = 2 * units.abs() - 1
@@ -127,11 +129,11 @@ test "an entry is possible only if fixed just if every positive error would earn
 }
 
 test "any two entries get a full report, with an exact count" (first: Sample, second: Sample) {
-  rows = sheet.read(
+  reading = sheet.read(
     "estimate,se,ratio,lower,upper,stars\n{first.line()}\n{second.line()}",
     first.settings(),
   )
-  report = check(rows, shows_ranges: true)
+  report = check(reading, shows_ranges: true)
   expect report.text().count(": impossible\n  Contradiction:\n") == report.impossible_count
 }
 
@@ -155,14 +157,14 @@ fn quoted_cells(row: Cells, lines: [Str]) -> Cells {
 test "as it's printed, a contradiction quotes enough figures, and ranges that miss" (seed: u64) {
   var rng = random.new(seed)
   for row in careless_table(edit rng) {
-    for found in contradiction.find(read_cells([row])[0].entry) {
+    for found in contradiction.find(read_cells([row]).entries[0].entry) {
       for decimals in [none, some(rng.below(13))] {
         text = argument(found, decimals)
         lines = text.lines()
         implied = ranges_on(lines[lines.size - 2], "must be ")
         stated = ranges_on(lines[lines.size - 1], "means ")[0]
         expect implied.all(range => not range.is_empty() and not range.meets(stated))
-        expect not read_cells([quoted_cells(row, lines)])[0].entry.is_possible()
+        expect not read_cells([quoted_cells(row, lines)]).entries[0].entry.is_possible()
       }
     }
   }
@@ -173,21 +175,21 @@ test "a damaged file is refused or checked, and never causes a panic" (position:
   var input = copy "term,estimate,se,|t|,lower,upper,df,confidence\n\"a\",-4.5e-01***,(0.10),4.50,[-0.65,-0.25],30+,95%\n".bytes
   at = Int(position) % input.size
   if byte is some(other) { input[at] = other } else { input.truncate(at) }
-  rows = sheet.read(input.utf8_lossy(), usual) catch e {
+  reading = sheet.read(input.utf8_lossy(), usual) catch e {
     expect not e.problems.is_empty()
     return
   }
 
-  expect check(rows, shows_ranges: true).text().contains(" possible")
+  expect check(reading, shows_ranges: true).text().contains(" possible")
 }
 
 test "an entry from a grid is named by its line and column, and so is its partner" {
-  var rows = sheet.read(
+  var reading = sheet.read(
     "table,model,term,estimate,se,t\n1,2,a,0.453***,0.850,3.57\n1,2,b,1.920**,0.127,2.26\n",
     usual,
   )
-  for edit row in rows { row.origin = :grid(1, 2) }
-  report = check(rows).text()
+  for edit placed in reading.entries { placed.origin = :grid(1, 2) }
+  report = check(reading).text()
   expect report.starts_with("Line 2, column 2, a: impossible\n")
   expect report.contains("- this entry and line 3, column 2 (b) have swapped the standard error\n")
 }

@@ -4,7 +4,7 @@ import unicode
 import ./cutoffs { Settings }
 import ./grid
 import ./helpers { Cells, careless_table, usual }
-import ./reading { Grid, Unreadable }
+import ./reading { Reading, Unreadable }
 import ./report
 import ./sheet
 
@@ -92,15 +92,15 @@ fn draw_paper(edit rng: random.Rng, format: Format) -> Paper {
 fn Paper.typed_report(self) -> Text {
   // The blank lines keep a typed row's number apart from any in the paper.
   header = "\n".repeat(998) + "table,model,term,estimate,se,t,lower,upper,abs_ratio,stars\n"
-  rows = sheet.read(header + @typed.join("\n"), usual)
+  reading = sheet.read(header + @typed.join("\n"), usual)
   var text =
-    report.check(rows, shows_ranges: true).text().replace("this line and", "this entry and")
-  for at, row in rows {
+    report.check(reading, shows_ranges: true).text().replace("this line and", "this entry and")
+  for at, placed in reading.entries {
     (line, column) = @places[at]
-    :typed(table, model) = row.origin else panic("it was typed")
+    :typed(table, model) = placed.origin else panic("it was typed")
     text = text
-      .replace("Line {row.line}, {table}, {model}", "Line {line}, column {column}")
-      .replace("line {row.line}", "line {line}, column {column}")
+      .replace("Line {placed.line}, {table}, {model}", "Line {line}, column {column}")
+      .replace("line {placed.line}", "line {line}, column {column}")
   }
 
   text
@@ -112,7 +112,7 @@ test "a grid gets the same report as its entries do when they're typed a row eac
   for turn in 0..30 {
     paper = draw_paper(edit rng, Format.all[turn % 3])
     found = grid.read(paper.lines.join("\n"), grid.read_layout(paper.names.join(",")), usual)
-    text = report.check(found.entries, shows_ranges: true, unchecked: found.unchecked).text()
+    text = report.check(found, shows_ranges: true).text()
     expect text == paper.typed_report()
     reports.add(text)
   }
@@ -161,10 +161,11 @@ fn accounts_for(middle: [Drawn], format: Format) -> Bool {
   found = grid.read(lines.join("\n"), grid.read_layout("se"), usual) catch _ { return false }
   for (line, column) in figures {
     readers = found.entries.filter(
-      row => row.entry.figures.any((_, figure) => figure.text == "{line}.{column}0")
+      placed => placed.entry.figures.any((_, figure) => figure.text == "{line}.{column}0")
     )
     is_listed = found.unchecked.any(row => row.line == line)
-    expect readers.map(row => row.origin.column()) == if is_listed { [] } else { [some(column)] }
+    expect readers.map(placed => placed.origin.column())
+      == if is_listed { [] } else { [some(column)] }
   }
 
   true
@@ -179,7 +180,7 @@ test "every figure is in its own column's entry, or listed, or else the grid is 
 }
 
 // Reads lines that were printed in this format. The first is line 2 of the file.
-fn read_lines(lines: [Text], format: Format, names: Str = "se") -> Grid {
+fn read_lines(lines: [Text], format: Format, names: Str = "se") -> Reading {
   (top, bottom) = if format == :latex {
     (`\begin{tabular}{lccc}`, `\end{tabular}`)
   } else {
@@ -221,7 +222,7 @@ test "however the panels number their models, the entries are just the paper's o
   }
 
   found = read_lines(rows.map(cells => printed_row(format, cells)), format)
-  expect found.entries.map(row => row.line) == entry_lines
+  expect found.entries.map(placed => placed.line) == entry_lines
   expect found.unchecked.map(row => row.line) == listed
 }
 
@@ -232,7 +233,7 @@ test "whole numbers are errors, unless they could be the models' numbers" {
   under = errors.map(error => ",({error})").join("")
   found = read_lines([top, under, "y,0.5", ",(0.1)"], :commas)
   numberings: List<List<Int>> = [[1], [1, 2], [1, 2, 3], [2, 3], [2, 3, 4], [3, 4]]
-  expect found.entries.count(row => row.term == "x")
+  expect found.entries.count(placed => placed.term == "x")
     == if numberings.has(errors) { 0 } else { errors.size }
 }
 
@@ -279,7 +280,7 @@ fn marks_with(skipped: Str, own_mark: Str, format: Format) -> List<Text?> {
   })
 
   read_lines(lines, format, "skip,se,skip").entries
-    .map(row => row.entry.stars.map(stars => Text(stars.mark() else "")))
+    .map(placed => placed.entry.stars.map(stars => Text(stars.mark() else "")))
 }
 
 test "in LaTeX, any unknown command in a skip cell stands in for a mark that's missing" (
@@ -325,13 +326,13 @@ test "whatever quotes the labels have, each row is read or listed, or else the f
   found = (if is_grid {
     grid.read(text, grid.read_layout("se"), usual)
   } else {
-    Grid { entries: sheet.read(text, usual), unchecked: [] }
+    sheet.read(text, usual)
   }) catch Unreadable(_) {
     expect labels.any(pair => pair.has(:ditto))
     return
   }
 
-  expect found.entries.map(row => row.line) + found.unchecked.map(row => row.line) == lines
+  expect found.entries.map(placed => placed.line) + found.unchecked.map(row => row.line) == lines
 }
 
 // Returns all of Unicode's decimal digits.

@@ -4,7 +4,7 @@ import ./cells { BadCell, number_in, read_figure }
 import ./cutoffs { BadCutoff, Cutoffs, Settings }
 import ./entry { FigureKind }
 import ./figure { Figure }
-import ./reading { PlacedEntry, Problem, Unreadable }
+import ./reading { PlacedEntry, Problem, Reading, Unreadable }
 import ./separated
 
 // What a column of the file holds.
@@ -39,7 +39,7 @@ table field_named(key: Str) -> Field? {
 }
 
 // A row's own cutoffs take the place of the defaults.
-pub fn read(text: Str, defaults: Settings) -> List<PlacedEntry> {
+pub fn read(text: Str, defaults: Settings) -> Reading {
   separator = separator_of(text)
   var reader = csv.reader(text, separator)
   var entries = List<PlacedEntry>(), problems = List<Problem>()
@@ -68,7 +68,7 @@ pub fn read(text: Str, defaults: Settings) -> List<PlacedEntry> {
   }
 
   if not problems.is_empty() { fail Unreadable { problems } }
-  entries
+  Reading { entries }
 }
 
 // The header decides. Its names have letters, which the blank rows before it don't.

@@ -1,7 +1,7 @@
 fn figures_of(text: Str) -> Text {
   defaults = Settings { confidence: "none" }
-  read(text, defaults)
-    .map(row => row.entry.figures.map((_, figure) => figure.text).join(" "))
+  read(text, defaults).entries
+    .map(placed => placed.entry.figures.map((_, figure) => figure.text).join(" "))
     .join("; ")
 }
 
@@ -25,8 +25,8 @@ test "brackets are dropped where they can't mean a minus sign" {
 }
 
 test "headings and blank lines aren't entries, but count as lines" {
-  rows = read("term,estimate\nPanel A,\n\n,\nage,0.1\n", Settings {})
-  expect rows.map(row => "{row.line} {row.term}") == ["5 age"]
+  reading = read("term,estimate\nPanel A,\n\n,\nage,0.1\n", Settings {})
+  expect reading.entries.map(placed => "{placed.line} {placed.term}") == ["5 age"]
 }
 
 test "nothing is passed over in silence" {
@@ -39,7 +39,9 @@ test "nothing is passed over in silence" {
 
 const two_stars = Settings { stars: "* p<0.1, ** p<0.05", freedom: "normal" }
 
-fn ranks(text: Str) -> List<Int?> { read(text, two_stars).map(row => row.entry.stars?.rank) }
+fn ranks(text: Str) -> List<Int?> {
+  read(text, two_stars).entries.map(placed => placed.entry.stars?.rank)
+}
 
 test "a mark may follow a figure or have a column, and a question mark leaves it unknown" {
   expect ranks("estimate,se,stars\n1**,1,\n1,(1)*,\n1,1,**\n1*,1,*\n1,1,\n1,1,?\n")
@@ -53,17 +55,18 @@ test "a mark may follow a figure or have a column, and a question mark leaves it
 test "a coefficient that may be fixed needs no stars, but its lack of them is still recorded" {
   text = "estimate,se,t\n1.00,0.00,\n1.00,0.00,500\n1.00**,0.00,\n0,(.),\n"
   expect ranks(text) == [0, 0, 2, 0]
-  expect read(text, two_stars).map(row => row.entry.is_possible()) == [true, false, true, true]
+  expect read(text, two_stars).entries.map(placed => placed.entry.is_possible())
+    == [true, false, true, true]
 }
 
 test "a row's cutoffs replace the defaults" {
   expect ranks("estimate,star_cutoffs\n1**,\n1**,** t>3\n1**,none\n") == [2, 1, none]
-  rows = read("lower,confidence,df\n1,,\n1,,10\n1,90%,\n", Settings {
+  reading = read("lower,confidence,df\n1,,\n1,,10\n1,90%,\n", Settings {
     confidence: "95%",
     freedom: "normal",
   })
 
-  expect rows.filter_map(row => row.entry.confidence?.high.to_decimal(3))
+  expect reading.entries.filter_map(placed => placed.entry.confidence?.high.to_decimal(3))
     == ["1.96", "2.229", "1.645"]
 }
 
@@ -75,8 +78,8 @@ test "no cutoff is guessed, and a missing one is reported once" {
 }
 
 test "a row keeps its line number after a cell that has line breaks" {
-  rows = read("term,estimate\n\"a\nb\",1\n\nc,2\n", Settings {})
-  expect rows.map(row => row.line) == [2, 5]
+  reading = read("term,estimate\n\"a\nb\",1\n\nc,2\n", Settings {})
+  expect reading.entries.map(placed => placed.line) == [2, 5]
 }
 
 type Written = sound | heading | blank | misprinted | short
@@ -96,12 +99,12 @@ test "every row is read or else listed as unreadable, wherever it stands" (lines
     if line is :misprinted | :short { unreadable.push(at + 3) }
   }
 
-  rows = read(text, Settings {}) catch e {
+  reading = read(text, Settings {}) catch e {
     expect e.problems.map(problem => problem.line) == unreadable
     return
   }
 
-  expect unreadable.is_empty() and rows.map(row => row.line) == sound
+  expect unreadable.is_empty() and reading.entries.map(placed => placed.line) == sound
 }
 
 test "a blank line may come before a header that has tabs" {

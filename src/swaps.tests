@@ -3,12 +3,12 @@ import ./sheet
 
 // Reads lines of table,model,term,estimate,se,ratio, and lists each row's mix-ups after its line.
 fn explained(lines: [Str]) -> List<Text> {
-  rows = sheet.read("table,model,term,estimate,se,ratio\n{lines.join("\n")}", usual)
-  found = find(rows, rows.map(row => row.entry.is_possible()))
+  entries = sheet.read("table,model,term,estimate,se,ratio\n{lines.join("\n")}", usual).entries
+  found = find(entries, entries.map(placed => placed.entry.is_possible()))
   List
     .filled_by(
-      rows.size,
-      at => found[at].map(one => "{rows[at].line}: {one.description(rows, at)}"),
+      entries.size,
+      at => found[at].map(one => "{entries[at].line}: {one.description(entries, at)}"),
     )
     .flat_map(texts => texts)
 }
@@ -52,12 +52,12 @@ test "a column that has slipped by a row is found" {
 }
 
 test "a mark that the other row's cutoffs don't have can't be swapped in" {
-  rows = sheet.read("t,star_cutoffs\n1.0†,† t>1.96\n3.0,* t>1.96\n", usual)
-  expect find(rows, [false, false]).all(found => found.all(one => not one.bundle.has(:stars)))
+  entries = sheet.read("t,star_cutoffs\n1.0†,† t>1.96\n3.0,* t>1.96\n", usual).entries
+  expect find(entries, [false, false]).all(found => found.all(one => not one.bundle.has(:stars)))
 }
 
 test "a row that may be fixed loses that excuse when it's given another's error" {
-  rows = sheet.read("estimate,se\n3.000,(0.000)\n0.200***,(0.500)\n", usual)
-  expect find(rows, [true, false])
+  entries = sheet.read("estimate,se\n3.000,(0.000)\n0.200***,(0.500)\n", usual).entries
+  expect find(entries, [true, false])
     .all(found => found.all(one => not one.bundle.has(:figure(:error))))
 }
