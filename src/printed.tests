@@ -1,3 +1,5 @@
+import ./papers { Format, printed_row, read_lines }
+
 fn cells_of(text: Str) -> List<Text> {
   read_separated(text).map(row => {
     "{row.line} {row.term}:{row.cells.map((column, cell) => " {column}={cell}").join("")}"
@@ -47,7 +49,7 @@ test "a row with nothing but a term is a stray if that has a digit" {
   expect lines_of(["Table 2", "Panel A,,", "b 0.50,--,", "Model 2,,Yes"]) == ([], [1, 3])
 }
 
-test "a row that numbers the models is ignored, but other whole numbers are errors" {
+test "a row that numbers the models from (1) is ignored, unless it's miscounted or marked" {
   expect lines_of(["Cohort,1990,,2000", each(",(1),(2),(3)", ",(1),,(2)")]) == ([], [1])
   expect lines_of(["a,15,25", each(",(2),(1)", ",(1),(1)", ",(2),(4)", ",,(2)", ",(1)*,(2)")])
     == ([[1, 2]], [])
@@ -69,4 +71,51 @@ test "a row that only nearly counts on is in its block" {
   errors =
     each(",[3],[4]", ",(3.0),(4.0)", ",(0.3),(0.4)", ",(3),(4)*", ",(3),(4),(.)", ",(3e1),(4e1)")
   expect lines_of(["a,15,25", errors]) == ([[1, 2]], [])
+}
+
+// A numbering leaves the model at `gap` without a number, if there is one.
+type Piece = block | observations | years | blank | heading | numbering(first: First, gap: Gap)
+type First = u64 where it >= 1
+type Gap = Int where 0 <= it <= 3
+
+test "however the panels number their models, the entries are just the paper's own" (
+  pieces: List<Piece>,
+  format: Format,
+) {
+  var rows = List<List<Text>>(), entry_lines = List<Int>(), listed = List<Int>()
+  for piece in pieces + [Piece.block] {
+    line = rows.size + 2
+    match piece {
+      :block => {
+        rows.append([["x", "0.5***", "", ""], ["", "(0.1)", "", ""]])
+        entry_lines.push(line)
+      }
+      :observations => rows.push(["N", "526", "526", "526"])
+      :years => rows.push(["", "1990", "2000", "2010"])
+      :blank => rows.push(["", "", "", ""])
+      :heading => rows.push(["Panel B", "", "", ""])
+      :numbering(first, gap) => {
+        var cells = List.filled_by(if gap < 3 { 2 } else { 3 }, at => "({i128(first) + i128(at)})")
+        if gap < 3 { cells.insert(gap, "--") }
+        rows.push([Text("")] + cells)
+      }
+    }
+
+    if piece is not :block | :blank | :heading | :numbering(1, _) { listed.push(line) }
+  }
+
+  found = read_lines(rows.map(cells => printed_row(format, cells)), format)
+  expect found.entries.map(placed => placed.line) == entry_lines
+  expect found.unchecked.map(row => row.line) == listed
+}
+
+test "whole numbers are errors, unless they could be the models' numbers" {
+  errors = [each(0..6), each(0..6), each(0..6)].filter(error => error < 5)
+  if errors.is_empty() { return }
+  top = "x{",9".repeat(errors.size)}"
+  under = errors.map(error => ",({error})").join("")
+  found = read_lines([top, under, "y,0.5", ",(0.1)"], :commas)
+  numberings: List<List<Int>> = [[1], [1, 2], [1, 2, 3], [2, 3], [2, 3, 4], [3, 4]]
+  expect found.entries.count(placed => placed.term == "x")
+    == if numberings.has(errors) { 0 } else { errors.size }
 }
