@@ -7,12 +7,11 @@ import ./cutoffs { Settings }
 import ./entry { Entry }
 import ./facts
 import ./fraction { Fraction }
-import ./helpers { Sample, careless_table, ranges_on, read_cells, read_typed }
+import ./helpers { Sample, careless_table, ranges_on, read_cells, read_samples, read_typed }
 import ./parts
 import ./range { End, Range }
 import ./reading { Reading }
 import ./report
-import ./sheet
 
 type Decimals = Int where 0 <= it <= 12
 
@@ -97,8 +96,7 @@ test "only a careless table's ranges change, as the model's do" (seed: u64, deci
 }
 
 test "the same goes for small figures, with any ends" (sample: Sample, decimals: Decimals) {
-  input = "estimate,se,ratio,lower,upper,stars\n{sample.line()}"
-  expect_rounded(sheet.read(input, sample.settings()), decimals)
+  expect_rounded(read_samples([sample]), decimals)
 }
 
 test "a gap of any width gets the fewest places that show it, even past 12" {

@@ -1,11 +1,13 @@
-import ./helpers { usual }
+import ./helpers { refusal, usual }
 
-// Describes each entry, or else each problem.
-fn outcome(names: Str, lines: [Str], settings: Settings = usual) -> List<Text> {
-  found = read(lines.join("\n"), read_layout(names), settings) catch Unreadable(e) {
-    return e.problems.map(problem => problem.text())
-  }
+fn problems_in(names: Str, lines: [Text], settings: Settings = usual) -> List<Text> {
+  layout = read_layout(names)
+  refusal(() => read(lines.join("\n"), layout, settings))
+}
 
+// Describes each entry, by its line, its column, its term, its figures and its mark.
+fn entries_in(names: Str, lines: [Text]) -> List<Text> {
+  found = read(lines.join("\n"), read_layout(names), usual)
   found.entries.map(placed => {
     figures = placed.entry.figures.map((kind, figure) => "{kind.name}={figure.text}").join(" ")
     mark = if placed.entry.stars is some(stars) { stars.mark() else "" } else { "?" }
@@ -23,7 +25,7 @@ test "ROWS names each row under an estimate once" {
 }
 
 test "each estimate takes the figures below it, exactly as they're printed" {
-  expect outcome("t,se", [
+  expect entries_in("t,se", [
     "a,0.450***,--,-.10", ",(4.50),,[-1.0]", ",[0.100],,0.10", "b,,2,", ",,(2)*,", ",,,(.)",
   ])
     == [
@@ -34,7 +36,9 @@ test "each estimate takes the figures below it, exactly as they're printed" {
 }
 
 test "a block of the wrong shape is refused under its first line" {
-  expect outcome("se,t", ["a,1", ",(3)", "b,1", ",(3)", ",(3)", ",(3)", "c,1,", ",(3),", ",(3)"])
+  expect problems_in("se,t", [
+    "a,1", ",(3)", "b,1", ",(3)", ",(3)", ",(3)", "c,1,", ",(3),", ",(3)",
+  ])
     == [
       "line 1: this block has 1 bracketed row, but --grid names 2",
       "line 3: this block has 3 bracketed rows, but --grid names 2",
@@ -43,7 +47,7 @@ test "a block of the wrong shape is refused under its first line" {
 }
 
 test "a cell that can't be read is refused under its own line and column" {
-  expect outcome("se", ["a,1,(0.4),1,1*,1", ",(O.1),(3),(3),(3)**,(3)†"]) == [
+  expect problems_in("se", ["a,1,(0.4),1,1*,1", ",(O.1),(3),(3),(3)**,(3)†"]) == [
     "line 2, column 1: the standard error \"(O.1)\" isn't a number",
     "line 1, column 2: the estimate \"(0.4)\" isn't a number",
     "line 2, column 4: this entry has two different marks, * and **",
@@ -53,29 +57,29 @@ test "a cell that can't be read is refused under its own line and column" {
 
 test "a figure or a mark with no estimate is refused" {
   top = "a,1,{each("", "--", ".")}"
-  expect outcome("se", [top, ",(3),(3)"])
+  expect problems_in("se", [top, ",(3),(3)"])
     == ["line 2, column 2: the standard error is under no estimate"]
-  expect outcome("se", [top, ",(3),(.)*"]) == ["line 2, column 2: the mark * has no estimate"]
+  expect problems_in("se", [top, ",(3),(.)*"]) == ["line 2, column 2: the mark * has no estimate"]
 }
 
 test "no cutoff is guessed, and a missing one is reported once" {
-  lines = ["a,1,1", ",(3),(3)", "b,1*,1*", ",(3),(3)"]
-  [missing] = outcome("se", lines, Settings {}) else panic("there's one problem")
+  lines: List<Text> = ["a,1,1", ",(3),(3)", "b,1*,1*", ",(3),(3)"]
+  [missing] = problems_in("se", lines, Settings {}) else panic("there's one problem")
   expect missing.starts_with("line 3: stars need their cutoffs")
-  [bad] = outcome("se", lines, Settings { freedom: "lots" }) else panic("there's one problem")
+  [bad] = problems_in("se", lines, Settings { freedom: "lots" }) else panic("there's one problem")
   expect bad.starts_with("line 1: can't read the degrees of freedom")
 }
 
 test "a grid with no entries is refused" {
-  expect outcome("se", [each("", "N,100")]) == ["line 1: the file has no entries"]
+  expect problems_in("se", [each("", "N,100")]) == ["line 1: the file has no entries"]
 }
 
-fn with_limits(cell: Str) -> List<Text> { outcome("ci", ["a\t1", "\t{cell}"]) }
+fn with_limits(cell: Str) -> List<Text> { ["a\t1", "\t{cell}"] }
 
 test "both limits are in one pair of brackets, around a comma or a semicolon" {
-  expect with_limits(each("[-0.10,2.0]", "(-0.10; 2.0)", "[ -0.10 , 2.0 ]"))
+  expect entries_in("ci", with_limits(each("[-0.10,2.0]", "(-0.10; 2.0)", "[ -0.10 , 2.0 ]")))
     == ["1.1 a: estimate=1 lower=-0.10 upper=2.0"]
-  expect with_limits("[0.1, 2]**") == ["1.1 a: estimate=1 lower=0.1 upper=2**"]
+  expect entries_in("ci", with_limits("[0.1, 2]**")) == ["1.1 a: estimate=1 lower=0.1 upper=2**"]
   cell = each(
     "[0.1]",
     "[0.1, 2)",
@@ -86,33 +90,35 @@ test "both limits are in one pair of brackets, around a comma or a semicolon" {
     "[1*, 2]",
     "[0,1; 0,3]",
   )
-  expect with_limits(cell)
+  expect problems_in("ci", with_limits(cell))
     == ["line 2, column 1: the limits \"{cell}\" aren't two numbers in brackets"]
 }
 
 test "limits with commas of their own are read only if there's one way to" {
-  expect with_limits(each("[1,234, 567]", "[1,234;567]"))
+  expect entries_in("ci", with_limits(each("[1,234, 567]", "[1,234;567]")))
     == ["1.1 a: estimate=1 lower=1,234 upper=567"]
-  expect with_limits("[1,234]") == ["1.1 a: estimate=1 lower=1 upper=234"]
-  expect with_limits("[1,234.5,2,345.6]") == ["1.1 a: estimate=1 lower=1,234.5 upper=2,345.6"]
+  expect entries_in("ci", with_limits("[1,234]")) == ["1.1 a: estimate=1 lower=1 upper=234"]
+  expect entries_in("ci", with_limits("[1,234.5,2,345.6]"))
+    == ["1.1 a: estimate=1 lower=1,234.5 upper=2,345.6"]
   cell = each("[1,234,567]", "(-1,234,567.8)", "[1,234,567,890]")
-  expect with_limits(cell)
+  expect problems_in("ci", with_limits(cell))
     == ["line 2, column 1: the limits \"{cell}\" have two readings: put a semicolon between them"]
 }
 
 test "a point is a missing limit" {
-  expect with_limits(each("[.,.]", "(.)", "[.]")) == ["1.1 a: estimate=1"]
-  expect with_limits("[., 2]") == ["1.1 a: estimate=1 upper=2"]
+  expect entries_in("ci", with_limits(each("[.,.]", "(.)", "[.]"))) == ["1.1 a: estimate=1"]
+  expect entries_in("ci", with_limits("[., 2]")) == ["1.1 a: estimate=1 upper=2"]
 }
 
 test "a skipped cell is ignored, even under no estimate" {
   cell = each("[0.04]", "[<0.001]", "(+0.04)", "[1e+00]", "n.s.")
-  expect outcome("se,skip", ["a,1*,", ",(3),", ",{cell},[0.5]*"]) == ["1.1 a: estimate=1 error=3*"]
+  expect entries_in("se,skip", ["a,1*,", ",(3),", ",{cell},[0.5]*"])
+    == ["1.1 a: estimate=1 error=3*"]
 }
 
 test "a mark in a skipped cell leaves just that entry's stars unknown" {
   cell = each("[0.04]**", "[0.04**]", "[0.04]+", "(0.04+)", "†")
-  expect outcome("skip,se", ["a,1{each("", "*")},2", ",{cell},[0.5]", ",(3),(3)"])
+  expect entries_in("skip,se", ["a,1{each("", "*")},2", ",{cell},[0.5]", ",(3),(3)"])
     == ["1.1 a: estimate=1 error=3?", "1.2 a: estimate=2 error=3"]
 }
 

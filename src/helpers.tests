@@ -3,7 +3,7 @@ import ./cutoffs { Settings }
 import ./entry { Entry }
 import ./figure { Figure }
 import ./range { End, Range }
-import ./reading { Reading }
+import ./reading { Reading, Unreadable }
 import ./sheet
 
 pub const usual = Settings {
@@ -21,6 +21,12 @@ pub fn entry_of(line: Str, settings: Settings = usual) -> Entry {
   read_typed(line, settings).entries[0].entry
 }
 
+// Returns the problems that a file is refused with, in main's words. It's empty if there are none.
+pub fn refusal<T>(read: fn() -> T fails Unreadable) -> List<Text> {
+  _ = read() catch e { return e.problems.map(problem => problem.text()) }
+  []
+}
+
 type Hundredths = Int where -12 <= it <= 40
 
 // An entry of small figures, which are as likely to clash as not.
@@ -29,7 +35,7 @@ pub data Sample { cells: [Hundredths?; 5], is_coarse: [Bool; 5], stars: StarCoun
 
 pub type StarCount = Int where 0 <= it <= 3
 
-pub fn Sample.line(self) -> Text {
+fn Sample.line(self) -> Text {
   figures = List.filled_by(5, at => match @cells[at] {
     some(n) if at == 2 => "{n}e-1"
     some(n) => if @is_coarse[at] { "{n / 10}e-1" } else { "{n}e-2" }
@@ -39,13 +45,17 @@ pub fn Sample.line(self) -> Text {
   "{figures.join(",")},{"*".repeat(@stars)}"
 }
 
-pub fn Sample.settings(self) -> Settings {
+fn Sample.settings(self) -> Settings {
   if @is_rough { Settings { ..usual, freedom: "3+" } } else { usual }
 }
 
-pub fn Sample.entry(self) -> Entry {
-  sheet.read("estimate,se,ratio,lower,upper,stars\n{@line()}", @settings()).entries[0].entry
+// They all get the first one's cutoffs.
+pub fn read_samples(samples: [Sample]) -> Reading {
+  lines = samples.map(sample => sample.line()).join("\n")
+  sheet.read("estimate,se,ratio,lower,upper,stars\n{lines}", samples[0].settings())
 }
+
+pub fn Sample.entry(self) -> Entry { read_samples([self]).entries[0].entry }
 
 // A row of a file, under the names that the report gives its cells.
 pub type Cells = Map<Text, Text>

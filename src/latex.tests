@@ -1,4 +1,5 @@
 import ./figure
+import ./helpers
 
 // Describes each row that isn't blank, by its line, its term, its cells and its number of models.
 fn rows_in(body: Str) -> List<Text> {
@@ -81,17 +82,13 @@ test "other markup stays in its cell, and hides no other" {
     == ["1 a: 1={markup} 2=2} of 2", "1 b: 1=3 of 1"]
 }
 
-fn refusal_of(lines: [Str]) -> Text {
-  _ = read(lines.join("\n")) catch e { return "{e.problems[0].line}: {e.problems[0].message}" }
-  "accepted"
-}
-
 test "a tabular that's unclosed or nested is refused" {
-  expect refusal_of([opening, closing, opening, "% {closing}"]) == "3: this tabular isn't closed"
+  expect helpers.refusal(() => read("{opening}\n{closing}\n{opening}\n% {closing}"))
+    == ["line 3: this tabular isn't closed"]
   inner = each(opening + closing, `\multicolumn{1}{c}{\begin{tabular}{c}a\end{tabular}}`)
-  expect refusal_of(["", opening, inner, closing])
-    == "3: this tabular is inside the one from line 2"
-  expect refusal_of(["% {opening}", opening, closing]) == "accepted"
+  expect helpers.refusal(() => read("\n{opening}\n{inner}\n{closing}"))
+    == ["line 3: this tabular is inside the one from line 2"]
+  expect read("% {opening}\n{opening}\n{closing}") succeeds
 }
 
 test "a line outside the tabulars is loose if it has a separating & and a digit" {

@@ -1,22 +1,7 @@
 // Tests how a file is refused, whichever reader has it.
 import ./grid
-import ./helpers { usual }
+import ./helpers { refusal, usual }
 import ./sheet
-
-// Returns the message, or none if the entry is accepted.
-fn complaint(settings: Settings, is_grid: Bool) -> Text? {
-  {
-    if is_grid {
-      _ = grid.read("a,0.5*\n,[0.1; 0.9]", grid.read_layout("ci"), settings)
-    } else {
-      _ = sheet.read("estimate,lower,upper\n0.5*,0.1,0.9", settings)
-    }
-  } catch Unreadable(e) {
-    return e.problems[0].message
-  }
-
-  none
-}
 
 test "whichever cutoff is missing, a grid is told of its option, and a typed row of its column too" {
   settings = Settings {
@@ -25,6 +10,9 @@ test "whichever cutoff is missing, a grid is told of its option, and a typed row
     freedom: each("", "normal"),
   }
 
+  typed = refusal(() => sheet.read("estimate,lower,upper\n0.5*,0.1,0.9", settings))
+  layout = grid.read_layout("ci")
+  in_grid = refusal(() => grid.read("a,0.5*\n,[0.1; 0.9]", layout, settings))
   has_level = settings.stars == "* p<0.1" or settings.confidence == "95%"
   (option, column) = if has_level and settings.freedom.is_empty() {
     ("--df", "df")
@@ -33,13 +21,13 @@ test "whichever cutoff is missing, a grid is told of its option, and a typed row
   } else if settings.stars.is_empty() {
     ("--stars", "star_cutoffs")
   } else {
-    expect complaint(settings, is_grid: each(true, false)) is none
+    expect typed.is_empty() and in_grid.is_empty()
     return
   }
 
-  typed = complaint(settings, is_grid: false) else panic("a cutoff is missing")
-  expect typed.contains(": give {option} or a {column} column, such as ")
-  expect complaint(settings, is_grid: true) == typed.replace(" or a {column} column", "")
+  [message] = typed else panic("a cutoff is missing")
+  expect message.contains(": give {option} or a {column} column, such as ")
+  expect in_grid == [message.replace("line 2:", "line 1:").replace(" or a {column} column", "")]
 }
 
 // Changes one byte of a valid file, or cuts the file short there.

@@ -1,6 +1,8 @@
 import random
 import ./cutoffs { Settings }
-import ./helpers { Cells, Sample, careless_table, entry_of, ranges_on, read_cells, usual }
+import ./helpers {
+  Cells, Sample, careless_table, entry_of, ranges_on, read_cells, read_samples, usual,
+}
 import ./sheet
 
 fn argued(line: Str, settings: Settings = usual) -> Text {
@@ -129,11 +131,7 @@ test "an entry is possible only if fixed just if every positive error would earn
 }
 
 test "any two entries get a full report, with an exact count" (first: Sample, second: Sample) {
-  reading = sheet.read(
-    "estimate,se,ratio,lower,upper,stars\n{first.line()}\n{second.line()}",
-    first.settings(),
-  )
-  report = check(reading, shows_ranges: true)
+  report = check(read_samples([first, second]), shows_ranges: true)
   expect report.text().count(": impossible\n  Contradiction:\n") == report.impossible_count
 }
 

@@ -1,3 +1,5 @@
+import ./helpers { refusal }
+
 fn figures_of(text: Str) -> Text {
   defaults = Settings { confidence: "none" }
   read(text, defaults).entries
@@ -5,12 +7,8 @@ fn figures_of(text: Str) -> Text {
     .join("; ")
 }
 
-fn refusal(text: Str, defaults: Settings = Settings {}) -> Text {
-  _ = read(text, defaults) catch e {
-    return e.problems.map(problem => "{problem.line}: {problem.message}").join("; ")
-  }
-
-  "accepted"
+fn problems_in(text: Str, defaults: Settings = Settings {}) -> List<Text> {
+  refusal(() => read(text, defaults))
 }
 
 test "columns are found by name, in any order, between commas or tabs" {
@@ -20,8 +18,8 @@ test "columns are found by name, in any order, between commas or tabs" {
 
 test "brackets are dropped where they can't mean a minus sign" {
   expect figures_of("se,ratio,lower,upper\n(0.10),[4.5],[0.25, 0.65]\n") == "0.10 4.5 0.25 0.65"
-  expect refusal("estimate\n(0.45)\n") == "2: the estimate \"(0.45)\" isn't a number"
-  expect refusal("lower\n(0.45)\n") == "2: the lower limit \"(0.45)\" isn't a number"
+  expect problems_in("estimate\n(0.45)\n") == ["line 2: the estimate \"(0.45)\" isn't a number"]
+  expect problems_in("lower\n(0.45)\n") == ["line 2: the lower limit \"(0.45)\" isn't a number"]
 }
 
 test "headings and blank lines aren't entries, but count as lines" {
@@ -30,11 +28,12 @@ test "headings and blank lines aren't entries, but count as lines" {
 }
 
 test "nothing is passed over in silence" {
-  expect refusal("estimate,sd\n1,2\n").starts_with("1: there's no column called \"sd\"")
-  expect refusal("t,ratio\n1,2\n") == "1: the column \"ratio\" repeats an earlier one"
-  expect refusal("estimate,se\n1,234.5,2\n") == "2: this row has 3 cells, but the header has 2"
-  expect refusal("estimate\n1\n\"2\n").starts_with("3: ")
-  expect refusal(each("", "estimate\n")) == "1: the file has no entries"
+  expect problems_in("estimate,sd\n1,2\n")[0].starts_with("line 1: there's no column called \"sd\"")
+  expect problems_in("t,ratio\n1,2\n") == ["line 1: the column \"ratio\" repeats an earlier one"]
+  expect problems_in("estimate,se\n1,234.5,2\n")
+    == ["line 2: this row has 3 cells, but the header has 2"]
+  expect problems_in("estimate\n1\n\"2\n")[0].starts_with("line 3: ")
+  expect problems_in(each("", "estimate\n")) == ["line 1: the file has no entries"]
 }
 
 const two_stars = Settings { stars: "* p<0.1, ** p<0.05", freedom: "normal" }
@@ -46,10 +45,10 @@ fn ranks(text: Str) -> List<Int?> {
 test "a mark may follow a figure or have a column, and a question mark leaves it unknown" {
   expect ranks("estimate,se,stars\n1**,1,\n1,(1)*,\n1,1,**\n1*,1,*\n1,1,\n1,1,?\n")
     == [2, 1, 2, 1, 0, none]
-  expect refusal("estimate,stars\n1*,**\n", two_stars)
-    == "2: this row has two different marks, ** and *"
-  expect refusal("estimate\n1***\n", two_stars)
-    == "2: the mark \"***\" isn't one of the star cutoffs"
+  expect problems_in("estimate,stars\n1*,**\n", two_stars)
+    == ["line 2: this row has two different marks, ** and *"]
+  expect problems_in("estimate\n1***\n", two_stars)
+    == ["line 2: the mark \"***\" isn't one of the star cutoffs"]
 }
 
 test "a coefficient that may be fixed needs no stars, but its lack of them is still recorded" {
@@ -71,10 +70,13 @@ test "a row's cutoffs replace the defaults" {
 }
 
 test "no cutoff is guessed, and a missing one is reported once" {
-  expect refusal("estimate\n1\n1*\n1*\n").starts_with("3: stars need their cutoffs")
-  expect refusal("lower\n1\n1\n").starts_with("2: limits need their cutoff")
-  expect refusal("lower\n1\n1\n", Settings { confidence: "95%" }).count("degrees of freedom") == 1
-  expect refusal("estimate,df\n1,lots\n").starts_with("2: can't read the degrees of freedom")
+  expect problems_in("estimate\n1\n1*\n1*\n")[0].starts_with("line 3: stars need their cutoffs")
+  expect problems_in("lower\n1\n1\n")[0].starts_with("line 2: limits need their cutoff")
+  expect problems_in("lower\n1\n1\n", Settings { confidence: "95%" })
+      .sum(text => text.count("degrees of freedom"))
+    == 1
+  expect problems_in("estimate,df\n1,lots\n")[0]
+    .starts_with("line 2: can't read the degrees of freedom")
 }
 
 test "a row keeps its line number after a cell that has line breaks" {
@@ -122,8 +124,10 @@ test "a cell with a line break and a separator is refused under the line where i
   (separator, ending) = (each(",", "\t"), each("\n", "\r\n"))
   cell = each("{separator}1{ending}b", "{ending}{separator}", "a\r{separator}b")
   rows = ["estimate;table;term", "x;;", "1;\"a", "b\";\"{cell}\"", "y;;"]
-  expect refusal(rows.join(ending).replace(";", separator))
-    == "2: the estimate \"x\" isn't a number; 4: a quoted cell has both a line break and a separator: is its quote a ditto mark?"
+  expect problems_in(rows.join(ending).replace(";", separator)) == [
+    "line 2: the estimate \"x\" isn't a number",
+    "line 4: a quoted cell has both a line break and a separator: is its quote a ditto mark?",
+  ]
 }
 
 test "a cell with a line break may have the separator that the file doesn't use" {
