@@ -1,8 +1,8 @@
 // Reads the figure in one cell, of a typed row or of a grid.
 import unicode
-import ./cutoffs
 import ./entry { FigureKind }
 import ./figure { Figure }
+import ./marks
 
 pub data BadCell { message: Text }
 
@@ -16,7 +16,7 @@ pub fn read_figure(cell: Str, kind: FigureKind) -> Figure? {
 
 // Returns what's in a figure's cell, without its mark and brackets, or none if it's missing.
 pub fn number_in(cell: Str, kind: FigureKind) -> Text? {
-  number = without_brackets(cutoffs.split_mark(cell).0, kind)
+  number = without_brackets(marks.without_mark(cell), kind)
   if number == "." { none } else { number }  // This is how Stata prints a missing number.
 }
 

@@ -4,6 +4,7 @@ import unicode
 import ./critical { Freedom, Level }
 import ./figure { Figure }
 import ./fraction { Fraction, Rational }
+import ./marks
 import ./range { Range }
 
 pub type Basis = level | critical_value
@@ -124,27 +125,10 @@ fn parse_legend(text: Str, freedom: Freedom?) -> List<Grade> {
   grades
 }
 
-// Splits the significance mark, which may be empty, off the end of a cell.
-pub fn split_mark(cell: Str) -> (Str, Text) {
-  size = leading_mark_bytes(cell.char_list().reversed())
-  (unicode.trim(cell[..cell.size - size]), plain_mark(cell[cell.size - size..]))
-}
-
-fn leading_mark_bytes(chars: [Char]) -> Int {
-  count = chars.find_where(c => not is_mark(c)) else chars.size
-  chars[..count].sum(c => c.utf8_size())
-}
-
-pub fn is_mark(c: Char) -> Bool { c is '*' | '\u{2217}' | '+' | '†' | '‡' }
-
-// Text that's copied from a PDF often has the asterisk operator in place of an asterisk.
-pub fn plain_mark(mark: Str) -> Text { mark.replace("\u{2217}", "*") }
-
 fn parse_grade(text: Str, freedom: Freedom?) -> Grade {
-  size = leading_mark_bytes(text.char_list())
-  rule = unicode.trim(text[size..])
-  if size > 0 and parse_rule(rule, freedom) is some(cutoff) {
-    return Grade { mark: plain_mark(text[..size]), cutoff }
+  if marks.split_leading(text) is (:printed(mark), rule)
+      and parse_rule(rule, freedom) is some(cutoff) {
+    return Grade { mark, cutoff }
   }
 
   fail BadCutoff {

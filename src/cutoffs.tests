@@ -58,12 +58,6 @@ test "two numbers aren't run together, and a setting of only spaces isn't taken 
   expect Settings { stars: " None ", freedom: "30 .. 40" }.parse() succeeds
 }
 
-test "a mark is split off the end of a cell" {
-  expect split_mark("0.45 \u{2217}\u{2217}") == ("0.45", "**")
-  expect split_mark("1e+05†") == ("1e+05", "†")
-  expect split_mark("+0.45") == ("+0.45", "")
-}
-
 test "stars at 95% and limits at 5% aren't taken at their word" {
   settings = each(
     Settings { stars: "* 90%, ** 95%, *** 99%", freedom: "normal" },

@@ -5,6 +5,7 @@ import ./cutoffs { BadCutoff, Cutoffs, Settings }
 import ./entry { FigureKind }
 import ./figure { Figure }
 import ./latex { Document }
+import ./marks { Mark }
 import ./printed { PrintedRow }
 import ./reading { PlacedEntry, Problem, Reading, Unchecked, Unreadable }
 
@@ -202,22 +203,22 @@ fn Block.entry(
 
   top = @rows[0]
   figures = @figures(column, layout)
-  Mark { text: mark, line: mark_line } = @mark(column, layout)
+  (own_mark, mark_line) = @own_mark(column, layout)
   if not figures.has(:estimate) {
     if figures.keys().first() is some(kind) {
       row = @row_of(kind, layout) else panic("a figure comes from a row")
       fail problem(row.line, column, "the {kind.quantity.label} is under no estimate")
     }
 
-    if not mark.is_empty() {
-      fail problem(mark_line, column, "the mark {mark} has no estimate")
+    if own_mark != :absent {
+      fail problem(mark_line, column, "the mark {own_mark.text()} has no estimate")
     }
 
     return none
   }
 
-  stated = if @may_have_skipped_mark(column, layout, mark) { reading.unreported } else { mark[..] }
-  entry = reading.with_cutoffs(figures, stated, settings, given) catch BadCell(bad) {
+  mark = @with_skipped_cells(own_mark, column, layout)
+  entry = reading.with_cutoffs(figures, mark, settings, given) catch BadCell(bad) {
     fail problem(mark_line, column, bad.message)
   }
 
@@ -313,7 +314,7 @@ fn part_of(cell: Str, kind: FigureKind) -> Str {
 
 // A comma may mark thousands too, so each one is tried, and just one may leave two limits.
 fn limits_in(cell: Str) -> (Str, Str) {
-  bare = cutoffs.split_mark(cell).0
+  bare = marks.without_mark(cell)
   if bare is "." | "(.)" | "[.]" { return (".", ".") }
   inside = in_brackets(bare) else fail not_limits(cell)
   var found: (Str, Str)? = none
@@ -339,46 +340,30 @@ fn not_limits(cell: Str) -> BadCell {
   BadCell { message: "the limits \"{cell}\" aren't two numbers in brackets" }
 }
 
-// The text is empty for an entry with no mark.
-data Mark { text: Text, line: Int }
-
-fn Block.mark(self, column: Int, layout: [Content]) -> Mark {
-  var mark = Mark { text: "", line: @rows[0].line }
+// Returns the mark on the column's figures, and the first line that has it.
+fn Block.own_mark(self, column: Int, layout: [Content]) -> (Mark, Int) {
+  var mark = Mark.absent, line = @rows[0].line
   for at, row in @rows {
     if layout[at] == :skipped { continue }
-    text = cutoffs.split_mark(row.cells.get(column) else continue).1
-    if text.is_empty() or text == mark.text { continue }
-    if not mark.text.is_empty() {
-      fail problem(row.line, column, "this entry has two different marks, {mark.text} and {text}")
+    cell = row.cells.get(column) else continue
+    joined = mark.with_figure_cell(cell) catch two {
+      fail problem(row.line, column, "this entry has {two.words()}")
     }
 
-    mark = Mark { text, line: row.line }
+    if joined != mark { (mark, line) = (joined, row.line) }
+  }
+
+  (mark, line)
+}
+
+fn Block.with_skipped_cells(self, take mark: Mark, column: Int, layout: [Content]) -> Mark {
+  for at, row in @rows {
+    if layout[at] == :skipped and row.cells.get(column) is some(cell) {
+      mark = mark.with_skipped_cell(cell, row.with_unknown_command.has(column))
+    }
   }
 
   mark
-}
-
-// An unknown command may spell a mark, unless the entry has its own.
-fn Block.may_have_skipped_mark(self, column: Int, layout: [Content], own_mark: Str) -> Bool {
-  for at, row in @rows {
-    if layout[at] != :skipped { continue }
-    if row.cells.get(column) is some(cell) and has_mark(cell) { return true }
-    if own_mark.is_empty() and row.with_unknown_command.has(column) { return true }
-  }
-
-  false
-}
-
-// A skipped cell may have any form, and missing its mark would accuse the author of losing it. But
-// a plus before a number is a sign.
-fn has_mark(cell: Str) -> Bool {
-  chars = cell.char_list()
-  for at, c in chars {
-    is_sign = c == '+' and chars.get(at + 1) is some('0'..='9' | '.')
-    if cutoffs.is_mark(c) and not is_sign { return true }
-  }
-
-  false
 }
 
 fn problem(line: Int, column: Int, message: Str) -> Problem { Problem { line, column, message } }

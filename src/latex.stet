@@ -2,7 +2,7 @@
 // that the cell isn't taken for a number.
 import scan { Scanner }
 import unicode
-import ./cutoffs
+import ./marks
 import ./printed { PrintedRow }
 import ./reading { Problem, Unreadable }
 
@@ -134,7 +134,7 @@ fn as_typeset(cell: Str) -> Text {
   for (markup, typeset) in replacements { text = text.replace(markup, typeset) }
   (base, raised) = text.cut('^')
   mark = (raised else "").split_in(ascii_set(`^{} `)).join("")
-  if not mark.char_list().all(c => cutoffs.is_mark(c)) { return unicode.trim(text) }
+  if not mark.char_list().all(c => marks.is_symbol(c)) { return unicode.trim(text) }
   unicode.trim(base) + mark
 }
 

@@ -143,5 +143,5 @@ test "a cell with other markup isn't a number" {
     `$0.45\times10^{3}$`,
     `0.45$^\daggers$`,
   )
-  expect figure.Figure.parse(cutoffs.split_mark(as_typeset(cell)).0) is none
+  expect figure.Figure.parse(marks.without_mark(as_typeset(cell))) is none
 }

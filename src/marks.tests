@@ -1,5 +1,13 @@
-// Tests which of a grid's entries have unknown stars, because of what's in a skip cell.
 import ./papers { Format, printed_row, read_lines }
+
+test "a mark is split off the end of a cell" {
+  (cell, bare, mark) = each(
+    ("0.45 \u{2217}\u{2217}", "0.45", Mark.printed("**")),
+    ("1e+05†", "1e+05", Mark.printed("†")),
+    ("+0.45", "+0.45", Mark.absent),
+  )
+  expect without_mark(cell) == bare and at_end_of(cell) == mark
+}
 
 // Draws any command. Its q keeps it from being one that's known, or beginning like one.
 data Command { letters: List<Letter>, setting: Setting }

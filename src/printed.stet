@@ -3,8 +3,8 @@ import big { Integer }
 import csv
 import unicode
 import ./cells { between }
-import ./cutoffs
 import ./figure { Figure }
+import ./marks
 import ./reading { Problem, Unreadable }
 import ./separated
 
@@ -126,7 +126,7 @@ fn PrintedRow.is_bracketed(self) -> Bool {
 }
 
 fn PrintedRow.has_number(self) -> Bool {
-  @cells.any((_, cell) => Figure.parse(cutoffs.split_mark(cell).0) is not none)
+  @cells.any((_, cell) => Figure.parse(marks.without_mark(cell)) is not none)
 }
 
 // A row that was pasted with other separators has all its figures in its term.

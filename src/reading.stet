@@ -3,6 +3,7 @@ import ./cells { BadCell }
 import ./cutoffs { BadCutoff, Cutoffs, Settings }
 import ./entry { Entry, FigureKind, Stars }
 import ./figure { Figure }
+import ./marks { Mark }
 
 // Both are in reading order. Only a grid has unchecked rows.
 pub data Reading { entries: List<PlacedEntry>, unchecked: List<Unchecked> = [] }
@@ -42,7 +43,7 @@ pub data Unreadable { problems: List<Problem> }
 // Makes an entry, and fails if it needs a cutoff that wasn't given.
 pub fn with_cutoffs(
   take figures: Map<FigureKind, Figure>,
-  mark: Str,
+  mark: Mark,
   settings: Settings,
   given: Cutoffs,
 ) -> Entry {
@@ -54,11 +55,11 @@ pub fn with_cutoffs(
 
   // Where stars are in use, no mark escapes its test, and nor does the lack of one.
   claim if succeeds {
-    (result.stars is not none) == (given.legend is not none and mark != "?")
+    (result.stars is not none) == (given.legend is not none and mark != :unknown)
   }
 
   claim if succeeds and result.stars is some(stars) {
-    stars.legend == given.legend and stars.is_marked(mark)
+    stars.legend == given.legend and stars.is_marked(mark.text())
   }
 
   var entry = Entry { figures }
@@ -70,16 +71,13 @@ pub fn with_cutoffs(
     entry.confidence = given.confidence
   }
 
-  if mark == unreported { return entry }
+  if mark == :unknown { return entry }
   if given.legend is some(legend) {
-    entry.stars = Stars.marked(legend, mark)
-      else fail BadCell { message: "the mark \"{mark}\" isn't one of the star cutoffs" }
-  } else if settings.stars.is_empty() and not mark.is_empty() {
+    entry.stars = Stars.marked(legend, mark.text())
+      else fail BadCell { message: "the mark \"{mark.text()}\" isn't one of the star cutoffs" }
+  } else if settings.stars.is_empty() and mark != :absent {
     fail BadCutoff { message: "stars need their cutoffs", missing: :stars }
   }
 
   entry
 }
-
-// In the stars column, this says that the paper doesn't report whether the entry is significant.
-pub const unreported = "?"

@@ -4,6 +4,7 @@ import ./cells { BadCell, number_in, read_figure }
 import ./cutoffs { BadCutoff, Cutoffs, Settings }
 import ./entry { FigureKind }
 import ./figure { Figure }
+import ./marks { Mark }
 import ./reading { PlacedEntry, Problem, Reading, Unreadable }
 import ./separated
 
@@ -124,7 +125,7 @@ fn RowReader.read_row(edit self, line: Int, cells: [Text]) -> PlacedEntry? {
   }
 
   (figures, mark) = @read_figures(cells)
-  if figures.is_empty() and mark.is_empty() { return none }
+  if figures.is_empty() and mark == :absent { return none }
   settings = Settings {
     stars: @cell(cells, :star_cutoffs) else @defaults.stars,
     confidence: @cell(cells, :confidence) else @defaults.confidence,
@@ -142,23 +143,19 @@ fn RowReader.read_row(edit self, line: Int, cells: [Text]) -> PlacedEntry? {
 }
 
 // Returns the figures, and the mark that's in the stars column or after one of them.
-fn RowReader.read_figures(self, cells: [Text]) -> (Map<FigureKind, Figure>, Text) {
+fn RowReader.read_figures(self, cells: [Text]) -> (Map<FigureKind, Figure>, Mark) {
   claim if succeeds { @holds_figures(cells, result.0) }
 
-  var figures = Map<FigureKind, Figure>(), mark = cutoffs.plain_mark(@cell(cells, :stars) else "")
+  var figures = Map<FigureKind, Figure>()
+  var mark = marks.in_stars_column(@cell(cells, :stars) else "")
   for at, kind in FigureKind.all {
     invariant every other: FigureKind {
       if Int(other) < at { @holds_figure(cells, figures, other) } else { not figures.has(other) }
     }
 
     written = @cell(cells, :figure(kind)) else continue
-    attached = cutoffs.split_mark(written).1
-    if not attached.is_empty() {
-      if not mark.is_empty() and mark != attached {
-        fail BadCell { message: "this row has two different marks, {mark} and {attached}" }
-      }
-
-      mark = attached
+    mark = mark.with_figure_cell(written) catch two {
+      fail BadCell { message: "this row has {two.words()}" }
     }
 
     if read_figure(written, kind) is some(figure) { figures[kind] = figure }
