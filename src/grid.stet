@@ -259,7 +259,7 @@ fn Block.figures(self, column: Int, layout: [Content]) -> Map<FigureKind, Figure
 
     row = @row_of(kind, layout) else continue
     cell = row.cells.get(column) else continue
-    figure = read_figure(part_of(cell, kind), kind) catch bad {
+    figure = read_figure(part_of(cell.text, kind), kind) catch bad {
       fail problem(row.line, column, bad.message)
     }
 
@@ -291,7 +291,7 @@ spec fn holds_figure(
   if layout.find(content) is some(at)
       and at < block.size
       and block[at].cells.get(column) is some(cell) {
-    number_for(cell, kind) returns number and figures.get(kind)?.text == number
+    number_for(cell.text, kind) returns number and figures.get(kind)?.text == number
   } else {
     not figures.has(kind)
   }
@@ -346,7 +346,7 @@ fn Block.own_mark(self, column: Int, layout: [Content]) -> (Mark, Int) {
   for at, row in @rows {
     if layout[at] == :skipped { continue }
     cell = row.cells.get(column) else continue
-    joined = mark.with_figure_cell(cell) catch two {
+    joined = mark.with_figure_cell(cell.text) catch two {
       fail problem(row.line, column, "this entry has {two.words()}")
     }
 
@@ -359,7 +359,7 @@ fn Block.own_mark(self, column: Int, layout: [Content]) -> (Mark, Int) {
 fn Block.with_skipped_cells(self, take mark: Mark, column: Int, layout: [Content]) -> Mark {
   for at, row in @rows {
     if layout[at] == :skipped and row.cells.get(column) is some(cell) {
-      mark = mark.with_skipped_cell(cell, row.with_unknown_command.has(column))
+      mark = mark.with_skipped_cell(cell.text, cell.has_unknown_command)
     }
   }
 

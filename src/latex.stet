@@ -3,7 +3,7 @@
 import scan { Scanner }
 import unicode
 import ./marks
-import ./printed { PrintedRow }
+import ./printed { PrintedCell, PrintedRow }
 import ./reading { Problem, Unreadable }
 
 const opening = `\begin{tabular}`
@@ -80,14 +80,7 @@ fn read_rows(body: Str, first_line: Int) -> List<PrintedRow> {
 
     while source.eat("&") {
       cell = read_cell(edit source)
-      (column, typeset) = (row.column_count + 1, as_typeset(cell.text))
-      row.fill(column, typeset)
-
-      // A command that's known has been replaced by what it prints.
-      if commands_in(cell.text).any(command => typeset.contains(command)) {
-        row.with_unknown_command.add(column)
-      }
-
+      row.fill(row.column_count + 1, as_printed(cell.text))
       row.column_count += cell.span
     }
 
@@ -124,6 +117,14 @@ fn read_cell(edit source: Scanner) -> Cell {
   }
 
   Cell { text: unicode.trim(text).lines().map(line => line.trim()).join(" "), span }
+}
+
+// Typesetting replaces each known command with what it prints, so any that's left is unknown. The
+// commands are taken from the source, since dropping a $ can make what looks like one, as in \$US5.
+fn as_printed(source: Str) -> PrintedCell {
+  text = as_typeset(source)
+  has_unknown_command = commands_in(source).any(command => text.contains(command))
+  PrintedCell { text, has_unknown_command }
 }
 
 // Takes math mode off a model's cell, and puts a superscript mark on the line. Any other

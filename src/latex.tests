@@ -6,7 +6,7 @@ fn rows_in(body: Str) -> List<Text> {
   read(`\begin{tabular}[t]{@{}l*{2}{p{2cm}}}` + body + closing).tables[0]
     .filter(row => not (row.term.is_empty() and row.cells.is_empty()))
     .map(row => {
-      cells = row.cells.map((column, cell) => " {column}={cell}").join("")
+      cells = row.cells.map((column, cell) => " {column}={cell.text}").join("")
       "{row.line} {row.term}:{cells} of {row.column_count}"
     })
 }
@@ -121,6 +121,11 @@ test "a figure may use math mode and superscript marks" {
   expect as_typeset(each(`$0.45^{\ddagger}$`, `0.45$^\ddag$`)) == "0.45‡"
   expect as_typeset(`[$-$0.1, 0.3]\sym{+}`) == "[-0.1, 0.3]+"
   expect rows_in(`$\beta^*$ & $-$ & $1$`) == [`1 $\beta^*$: 2=1 of 2`]
+}
+
+test "a command is unknown just if typesetting leaves it in the cell" {
+  expect as_printed(each(`0.1\textdagger`, `$0.1^\star$`, `$0.1\ast`)).has_unknown_command
+  expect not as_printed(each(`$0.1^\ast$`, `0.1\sym{}`, `7\%`, `\$US5, \$US7`)).has_unknown_command
 }
 
 test "a cell with other markup isn't a number" {

@@ -13,10 +13,12 @@ pub data PrintedRow {
   line: Int,
   term: Text,
   column_count: Int,
-  cells: Map<Int, Text>,
+  cells: Map<Int, PrintedCell>,
   is_latex: Bool = false,
-  with_unknown_command: Set<Int> = Set(),  // The columns whose cells have one, in LaTeX.
 }
+
+// Only LaTeX has commands. An unknown one is left in the text, and may print anything.
+pub data PrintedCell { text: Text, has_unknown_command: Bool = false }
 
 // Reads a file whose cells are between tabs or commas.
 pub fn read_separated(text: Str) -> List<PrintedRow> {
@@ -32,7 +34,7 @@ pub fn read_separated(text: Str) -> List<PrintedRow> {
         cells: Map(),
       }
 
-      for column in 1..cells.size { row.fill(column, cells[column]) }
+      for column in 1..cells.size { row.fill(column, PrintedCell { text: cells[column] }) }
       rows.push(row)
     }
   } catch Problem(problem) {
@@ -43,8 +45,8 @@ pub fn read_separated(text: Str) -> List<PrintedRow> {
 }
 
 // A cell of only dashes stays empty.
-pub fn PrintedRow.fill(edit self, column: Int, cell: Str) {
-  if not cell.char_list().all(c => c is '-' | '\u{2010}'..='\u{2015}' | '\u{2212}') {
+pub fn PrintedRow.fill(edit self, column: Int, take cell: PrintedCell) {
+  if not cell.text.char_list().all(c => c is '-' | '\u{2010}'..='\u{2015}' | '\u{2212}') {
     @cells[column] = cell
   }
 }
@@ -97,7 +99,8 @@ pub fn arrange(table: [PrintedRow]) -> Arrangement {
 
 // Whether it's blank, or only numbers the models from (1).
 fn PrintedRow.is_ignored(self) -> Bool {
-  @term.is_empty() and @cells.values() == List.filled_by(@cells.size, at => "({at + 1})")
+  @term.is_empty()
+    and @cells.map((_, cell) => cell.text) == List.filled_by(@cells.size, at => "({at + 1})")
 }
 
 // Whether it counts on as a later panel's models do, as in (3), (4). Errors could do that too.
@@ -106,9 +109,9 @@ fn PrintedRow.may_number_models(self) -> Bool {
 
   if not @term.is_empty() or @cells.size < 2 { return false }
   cells = @cells.values()
-  first = whole_number_in(cells[0]) else return false
+  first = whole_number_in(cells[0].text) else return false
   for at, cell in cells {
-    if whole_number_in(cell) != first.add_int(at) { return false }
+    if whole_number_in(cell.text) != first.add_int(at) { return false }
   }
 
   first.compare(Integer.from_int(2)) >= 0
@@ -122,17 +125,18 @@ fn whole_number_in(cell: Str) -> Integer? {
 }
 
 fn PrintedRow.is_bracketed(self) -> Bool {
-  @term.is_empty() and @cells.any((_, cell) => cell.starts_with("(") or cell.starts_with("["))
+  @term.is_empty()
+    and @cells.any((_, cell) => cell.text.starts_with("(") or cell.text.starts_with("["))
 }
 
 fn PrintedRow.has_number(self) -> Bool {
-  @cells.any((_, cell) => Figure.parse(marks.without_mark(cell)) is not none)
+  @cells.any((_, cell) => Figure.parse(marks.without_mark(cell.text)) is not none)
 }
 
 // A row that was pasted with other separators has all its figures in its term.
 fn PrintedRow.may_hold_figure(self) -> Bool {
   if @cells.is_empty() { return not @is_latex and has_digit(@term) }
-  @cells.any((_, cell) => has_digit(cell))
+  @cells.any((_, cell) => has_digit(cell.text))
 }
 
 // Any script's digits count, though only 0 to 9 make a number.

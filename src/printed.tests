@@ -2,7 +2,7 @@ import ./papers { Format, printed_row, read_lines }
 
 fn cells_of(text: Str) -> List<Text> {
   read_separated(text).map(row => {
-    "{row.line} {row.term}:{row.cells.map((column, cell) => " {column}={cell}").join("")}"
+    "{row.line} {row.term}:{row.cells.map((column, cell) => " {column}={cell.text}").join("")}"
   })
 }
 
