@@ -46,52 +46,6 @@ spec fn all_made_by(named: [Statement], entry: Entry) -> Bool {
   every statement in named { statement.is_made_by(entry) }
 }
 
-// The two sides of a contradiction, as a reader sees them.
-pub data Sides { implied: List<Range>, stated: Range }
-
-// Uses as many decimals as it takes for a reader to see the gap, even if that's more than
-// `decimals`.
-pub fn Contradiction.rounded(self, decimals: Size? = none) -> Sides {
-  // Neither side leaves out a value that its figures allow.
-  claim every point: Point {
-    if grants(@premises, @link, point) { @disputed.fact.quantity.is_within(result.implied, point) }
-  }
-
-  claim every x: Rational {
-    if @disputed.fact.range.has(x) { result.stated.has(x) }
-  }
-
-  // There's still a range to show, and the two sides still have no number in common.
-  claim result.implied.size > 0
-  claim every x: Rational { not (covers(result.implied, x) and result.stated.has(x)) }
-
-  // More places never close a gap, and one may take thousands. So this overshoots and then bisects.
-  var fewest = decimals else @disputed.places, places = fewest, step = 1
-  var sides = @sides(places, decimals)
-  while not sides.are_apart() {
-    (fewest, places, step) = (places + 1, places + step, 2 * step)
-    sides = @sides(places, decimals)
-  }
-
-  while fewest < places {
-    middle = (fewest + places) / 2
-    coarser = @sides(middle, decimals)
-    if coarser.are_apart() { (places, sides) = (middle, coarser) } else { fewest = middle + 1 }
-  }
-
-  sides
-}
-
-// The stated range is only rounded if `decimals` were asked for.
-fn Contradiction.sides(self, places: Size, decimals: Size?) -> Sides {
-  Sides {
-    implied: range.all_rounded_outward(@implied, places),
-    stated: @disputed.stated(decimals.map(_ => places)),
-  }
-}
-
-fn Sides.are_apart(self) -> Bool { misses(@implied, @stated) }
-
 // Sets aside as few statements as will make the entry possible, and returns a contradiction for
 // each. So one wrong figure gives one contradiction, however many others it disagrees with.
 pub fn find(entry: Entry) -> List<Contradiction> {
@@ -153,7 +107,7 @@ fn facts_of(premises: [Statement], link: Fact?) -> List<Fact> {
   known
 }
 
-fn misses(ranges: [Range], stated: Range) -> Bool {
+pub fn misses(ranges: [Range], stated: Range) -> Bool {
   claim if result {
     every x: Rational { not (covers(ranges, x) and stated.has(x)) }
   }

@@ -1,10 +1,11 @@
 import ./cutoffs { Settings }
+import ./decimals { Decimals }
 import ./helpers { Sample, entry_of, usual }
 
 fn summary(line: Str, settings: Settings = usual) -> List<Text> {
   find(entry_of(line, settings)).map(found => {
     premises = found.premises.map(premise => premise.which.label()).join(" + ")
-    implied = found.rounded().implied.map(range => range.words()).join(" or ")
+    implied = Decimals.automatic.sides(found).implied.words()
     "{premises} -> {found.disputed.which.label()} {implied}"
   })
 }

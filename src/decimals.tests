@@ -2,18 +2,14 @@
 // exact ones.
 import big { Integer }
 import random
-import ./contradiction
 import ./cutoffs { Settings }
-import ./entry { Entry }
-import ./facts
 import ./fraction { Fraction }
 import ./helpers { Sample, careless_table, ranges_on, read_cells, read_samples, read_typed }
-import ./parts
-import ./range { End, Range }
+import ./range { End }
 import ./reading { Reading }
 import ./report
 
-type Decimals = Int where 0 <= it <= 12
+type PlaceCount = Int where 0 <= it <= 12
 
 // Returns the cells of a line, which have two or more spaces between them.
 fn cells_on(line: Str) -> List<Str> {
@@ -76,10 +72,10 @@ fn expected_ranges(entry: Entry, decimals: Size) -> List<List<Range>> {
 
 fn expect_rounded(reading: Reading, decimals: Size) {
   plain = report.check(reading, shows_ranges: true)
-  rounded = report.check(reading, shows_ranges: true, decimals: decimals)
-  expect without_ranges(rounded.text()) == without_ranges(plain.text())
-  expect rounded.impossible_count == plain.impossible_count
-  for at, section in rounded.sections {
+  fixed = report.check(reading, shows_ranges: true, decimals: :fixed(decimals))
+  expect without_ranges(fixed.text()) == without_ranges(plain.text())
+  expect fixed.impossible_count == plain.impossible_count
+  for at, section in fixed.sections {
     cells = section.lines().flat_map(line => cells_on(line))
     shown = cells.filter_map(cell => ranges_on(cell, try lead_of(cell)))
 
@@ -90,12 +86,12 @@ fn expect_rounded(reading: Reading, decimals: Size) {
   }
 }
 
-test "only a careless table's ranges change, as the model's do" (seed: u64, decimals: Decimals) {
+test "only a careless table's ranges change, as the model's do" (seed: u64, decimals: PlaceCount) {
   var rng = random.new(seed)
   expect_rounded(read_cells(careless_table(edit rng)), decimals)
 }
 
-test "the same goes for small figures, with any ends" (sample: Sample, decimals: Decimals) {
+test "the same goes for small figures, with any ends" (sample: Sample, decimals: PlaceCount) {
   expect_rounded(read_samples([sample]), decimals)
 }
 
@@ -106,6 +102,6 @@ test "a gap of any width gets the fewest places that show it, even past 12" {
 
 test "ranges that only touch at an open end get the places that keep it open" {
   reading = read_typed("0.5,0.10,,0.6,", Settings { confidence: "none" })
-  text = report.check(reading, decimals: each(0, 1, 2)).text()
+  text = report.check(reading, decimals: :fixed(each(0, 1, 2))).text()
   expect text.contains("must be less than 0.55\n") and text.contains("means 0.55 to 0.65\n")
 }

@@ -94,12 +94,11 @@ pub fn Fraction.to_decimal(self, places: Size) -> Text {
   @to_fixed(places).without_trailing_zeros()
 }
 
-// Writes a fraction whose denominator is a power of ten. With `keeps_zeros`, it has that many
-// places, which for a rounded fraction are those that it was rounded to.
-pub fn Fraction.to_exact_decimal(self, keeps_zeros: Bool) -> Text {
+// Writes a fraction whose denominator is a power of ten, without trailing zeros.
+pub fn Fraction.to_exact_decimal(self) -> Text {
   digits = @denominator.decimal()
   if digits.trim_chars("0") != "1" { panic("only a decimal can be written exactly") }
-  if keeps_zeros { @to_fixed(digits.size - 1) } else { @to_decimal(digits.size - 1) }
+  @to_decimal(digits.size - 1)
 }
 
 // Returns the fraction as a count of units in this decimal place.

@@ -7,6 +7,7 @@ import cli
 import io
 import system
 import ./cutoffs { Settings }
+import ./decimals { Decimals }
 import ./grid
 import ./report
 import ./sheet
@@ -19,10 +20,10 @@ data Options {
   confidence: Text = "",  // how the limits were set, as in 95% or 1.96se
   df: Text = "",  // the degrees of freedom behind a level, as in normal, 120, 12..13 or 30+
   ranges: Bool,  // also list the possible entries, with their narrowed ranges
-  decimals: Decimals?,  // show ranges with N decimal places, or more where a gap needs them
+  decimals: PlaceCount?,  // show ranges with N decimal places, or more where a gap needs them
 }
 
-type Decimals = Int where 0 <= it <= 12
+type PlaceCount = Int where 0 <= it <= 12
 
 Options is cli.Cli {
   file as "FILE",
@@ -67,7 +68,8 @@ fn main() -> u8 {
     return 2
   }
 
-  outcome = report.check(reading, shows_ranges: options.ranges, decimals: options.decimals)
+  decimals: Decimals = if options.decimals is some(count) { :fixed(count) } else { :automatic }
+  outcome = report.check(reading, options.ranges, decimals)
   io.with_stdout(print => print(outcome.text())) catch e {
     return complain(3, "the report is incomplete: {e.text()}")
   }

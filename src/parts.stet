@@ -7,9 +7,9 @@ import ./range { Range }
 
 pub type Part = figure(FigureKind) | stars | confidence
 
-// One part of an entry: how it was printed, and the range that it puts on a quantity. `places` is
-// how many decimals it takes to compare another range with that one.
-pub data Statement { which: Part, printed: Text, fact: Fact, places: Size }
+// One part of an entry: how it was printed, and the range that it puts on a quantity. A figure's
+// `last_place` is the power of ten that its last digit stands for.
+pub data Statement { which: Part, printed: Text, fact: Fact, last_place: Int? = none }
 
 // Whether the entry prints this, and it means no more than it should. That can't be put in terms of
 // the values that produce the whole entry, since an impossible one has none.
@@ -37,9 +37,6 @@ spec fn Statement.follows_from(self, entry: Entry) -> Bool {
   }
 }
 
-// A cutoff that's worked out from a level has this many decimals.
-const cutoff_places = 3
-
 pub fn Part.label(self) -> Str {
   match self {
     :figure(kind) => kind.quantity.label
@@ -59,7 +56,6 @@ pub fn statements(entry: Entry) -> List<Statement> {
       which: :confidence,
       printed: cutoff.text,
       fact: Fact { quantity: :multiplier, range, spares_fixed: true },
-      places: cutoff_places,
     })
   }
 
@@ -69,7 +65,7 @@ pub fn statements(entry: Entry) -> List<Statement> {
       which: :figure(kind),
       printed: figure.text,
       fact: Fact { quantity: kind.quantity, range: figure.range() },
-      places: max(1 - figure.exponent, 0),
+      last_place: figure.exponent,
     })
   }
 
@@ -78,32 +74,10 @@ pub fn statements(entry: Entry) -> List<Statement> {
       which: :stars,
       printed: stars.mark() else "(none)",
       fact: Fact { quantity: :absolute_ratio, range: stars.range(), spares_fixed: stars.rank == 0 },
-      places: cutoff_places,
     })
   }
 
   found
-}
-
-// Returns what this statement means, to show a reader. That's exact unless `decimals` is given.
-pub fn Statement.stated(self, decimals: Size?) -> Range {
-  claim every x: Rational {
-    if @fact.range.has(x) { result.has(x) }
-  }
-
-  if decimals is some(places) { @fact.range.rounded_outward(places) } else { @fact.range }
-}
-
-// Returns the values that the whole entry leaves for this statement's quantity, to show a reader.
-pub fn Statement.narrowed(self, entry: Entry, decimals: Size?) -> List<Range> {
-  claim every point: Point {
-    if entry.can_come_from(point) { @fact.quantity.is_within(result, point) }
-  }
-
-  range.all_rounded_outward(
-    facts.narrow(entry.facts(), @fact.quantity),
-    decimals else (@places + 1),
-  )
 }
 
 // Returns the entry as it would be if it made only these statements.

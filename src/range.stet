@@ -135,25 +135,31 @@ fn End.rounded(self, places: Size, rounding: Round) -> End {
   End { value, is_open: @is_open and value.compare(@value) == 0 }
 }
 
-// The ends have to be decimals, as those of a figure or a rounded range are.
-pub fn Range.words(self, keeps_zeros: Bool = false) -> Text {
+// How a range's ends are written. Only `padded` keeps trailing zeros.
+pub type Places = exact | at_most(Size) | padded(Size)
+
+fn End.written(self, places: Places) -> Text {
+  match places {
+    :exact => @value.to_exact_decimal()
+    :at_most(count) => @value.to_decimal(count)
+    :padded(count) => @value.to_fixed(count)
+  }
+}
+
+// The ends have to be decimals that fit in these places, so round the range first.
+pub fn Range.words(self, places: Places = :exact) -> Text {
   if @low is some(low) and @high is some(high) and not low.is_open and not high.is_open {
-    (first, last) =
-      (low.value.to_exact_decimal(keeps_zeros), high.value.to_exact_decimal(keeps_zeros))
+    (first, last) = (low.written(places), high.written(places))
     return if first == last { "exactly {first}" } else { "{first} to {last}" }
   }
 
   var limits = List<Text>()
   if @low is some(low) {
-    limits.push(
-      "{if low.is_open { "more than" } else { "at least" }} {low.value.to_exact_decimal(keeps_zeros)}"
-    )
+    limits.push("{if low.is_open { "more than" } else { "at least" }} {low.written(places)}")
   }
 
   if @high is some(high) {
-    limits.push(
-      "{if high.is_open { "less than" } else { "at most" }} {high.value.to_exact_decimal(keeps_zeros)}"
-    )
+    limits.push("{if high.is_open { "less than" } else { "at most" }} {high.written(places)}")
   }
 
   if limits.is_empty() { "anything" } else { limits.join(" and ") }

@@ -2,13 +2,13 @@
 import big { Integer }
 import printf
 import unicode
-import ./contradiction { Contradiction, Sides }
+import ./contradiction { Contradiction }
 import ./conventions
+import ./decimals { Decimals, Rounded, Sides }
 import ./entry { Entry, FigureKind }
 import ./facts { Quantity }
 import ./figure { Figure }
 import ./parts { Statement }
-import ./range { Range }
 import ./reading { PlacedEntry, Reading, Unchecked }
 import ./slips
 import ./swaps
@@ -19,9 +19,12 @@ pub data Report { sections: List<Text>, not_checked: Text, summary: Text, imposs
 
 pub fn Report.text(self) -> Text { "{@sections.join("")}{@not_checked}{@summary}" }
 
-// With `shows_ranges`, the report lists the possible entries too. `decimals` is how many places
-// its ranges have, which otherwise depends on each figure's precision.
-pub fn check(reading: Reading, shows_ranges: Bool = false, decimals: Size? = none) -> Report {
+// With `shows_ranges`, the report lists the possible entries too.
+pub fn check(
+  reading: Reading,
+  shows_ranges: Bool = false,
+  decimals: Decimals = :automatic,
+) -> Report {
   claim result.impossible_count == reading.entries.count(placed => not placed.entry.is_possible())
   claim every row in reading.unchecked { result.not_checked.contains(mention(row)) }
   claim result.sections.size == reading.entries.size
@@ -156,13 +159,13 @@ fn section(placed: PlacedEntry, verdict: Str, body: Str) -> Text {
   "{first}\n{rest}"
 }
 
-fn narrowed(entry: Entry, decimals: Size?) -> Text {
+fn narrowed(entry: Entry, decimals: Decimals) -> Text {
   figures = parts.statements(entry).filter(statement => statement.which is :figure(_))
   lines = figures.map(statement => {
     line: List<Text> = [
       name(statement),
-      "means {meaning(statement, statement.stated(decimals), decimals)}",
-      "narrowed: {amount(statement.narrowed(entry, decimals), statement.fact.quantity, decimals)}",
+      "means {meaning(statement, decimals.stated(statement))}",
+      "narrowed: {amount(decimals.narrowed(statement, entry), statement.fact.quantity)}",
     ]
     line
   })
@@ -184,7 +187,7 @@ fn labels(placed: PlacedEntry) -> Text {
   if given.is_empty() { "" } else { ", {printf.replace_control_chars(given.join(", "))}" }
 }
 
-fn diagnosis(entry: Entry, decimals: Size?) -> Text {
+fn diagnosis(entry: Entry, decimals: Decimals) -> Text {
   var text = ""
   for found in contradiction.find(entry) {
     text.add("Contradiction:\n{indented(argument(found, decimals))}")
@@ -209,28 +212,26 @@ fn explanations(placed: PlacedEntry, mix_ups: [Text]) -> Text {
   "It would be explained if:\n{lines.join("")}"
 }
 
-fn argument(found: Contradiction, decimals: Size?) -> Text {
+fn argument(found: Contradiction, decimals: Decimals) -> Text {
   Contradiction { premises, link, disputed, .. } = found
-  Sides { implied, stated } = found.rounded(decimals)
-  var lines: List<List<Text>> = premises.map(premise => [
-    name(premise),
-    "means {meaning(premise, premise.stated(decimals), decimals)}",
-  ])
+  Sides { implied, stated } = decimals.sides(found)
+  var lines: List<List<Text>> =
+    premises.map(premise => [name(premise), "means {meaning(premise, decimals.stated(premise))}"])
   if link is some(fact) {
     sense = if fact.range.low is not none { "leave zero out" } else { "include zero" }
     lines.push(["stars and confidence", "mean that the limits {sense}"])
   }
 
   subject = "{if premises.is_empty() { "any" } else { "so the" }} {disputed.fact.quantity.label}"
-  lines.push([subject, "must be {amount(implied, disputed.fact.quantity, decimals)}"])
-  lines.push(["but {name(disputed)}", "means {meaning(disputed, stated, decimals)}"])
+  lines.push([subject, "must be {amount(implied, disputed.fact.quantity)}"])
+  lines.push(["but {name(disputed)}", "means {meaning(disputed, stated)}"])
   unicode.format_table(lines, [])
 }
 
 fn name(statement: Statement) -> Text { "{statement.which.label()} {statement.printed}" }
 
-fn meaning(statement: Statement, shown: Range, decimals: Size?) -> Text {
-  stated = amount([shown], statement.fact.quantity, decimals)
+fn meaning(statement: Statement, shown: Rounded) -> Text {
+  stated = amount(shown, statement.fact.quantity)
   match statement.which {
     :figure(_) => stated
     :stars => "an absolute ratio of {stated}"
@@ -238,9 +239,8 @@ fn meaning(statement: Statement, shown: Range, decimals: Size?) -> Text {
   }
 }
 
-// The ranges have already been rounded.
-fn amount(ranges: [Range], quantity: Quantity, decimals: Size?) -> Text {
-  words = ranges.map(range => range.words(keeps_zeros: decimals is not none)).join(" or ")
+fn amount(shown: Rounded, quantity: Quantity) -> Text {
+  words = shown.words()
   if quantity == :multiplier { "{words} standard errors" } else { words }
 }
 

@@ -6,7 +6,7 @@ import ./helpers {
 import ./sheet
 
 fn argued(line: Str, settings: Settings = usual) -> Text {
-  argument(contradiction.find(entry_of(line, settings))[0], none)
+  argument(contradiction.find(entry_of(line, settings))[0], :automatic)
 }
 
 test "stars are shown as a range of ratios" {
@@ -95,20 +95,20 @@ test "a fixed coefficient's range includes its error of zero, and its stars aren
   reading = sheet.read("estimate,se,stars\n1.00,0.00,\n1.00,0.00,?\n1.00,0.00,***\n", usual)
   expect reading.entries.map(placed => can_clash(placed.entry)) == [false, false, true]
   for at, errors in ["exactly 0", "0 to 0.005", "more than 0 and at most 0.005"] {
-    expect narrowed(reading.entries[at].entry, none).ends_with("narrowed: {errors}\n")
+    expect narrowed(reading.entries[at].entry, :automatic).ends_with("narrowed: {errors}\n")
   }
 }
 
 test "with decimals, one number is still exact, and an open end is closed only if it moves" {
   reading = sheet.read("estimate,se,stars\n1.00,0.00,\n1.00,0.00,***\n", usual)
-  expect narrowed(reading.entries[0].entry, 2).ends_with("narrowed: exactly 0.00\n")
-  expect narrowed(reading.entries[1].entry, 2)
+  expect narrowed(reading.entries[0].entry, :fixed(2)).ends_with("narrowed: exactly 0.00\n")
+  expect narrowed(reading.entries[1].entry, :fixed(2))
     .ends_with("narrowed: more than 0.00 and at most 0.01\n")
 
   // Given an error, the estimate has to be above its lower limit.
   entry = entry_of("0.5,0.10,,0.5,", Settings { confidence: "none" })
-  expect narrowed(entry, 2).ends_with("narrowed: at least 0.45 and less than 0.55\n")
-  expect narrowed(entry, 1).ends_with("narrowed: 0.4 to 0.6\n")
+  expect narrowed(entry, :fixed(2)).ends_with("narrowed: at least 0.45 and less than 0.55\n")
+  expect narrowed(entry, :fixed(1)).ends_with("narrowed: 0.4 to 0.6\n")
 }
 
 test "an entry is possible only if fixed just if every positive error would earn it a star" {
@@ -156,7 +156,7 @@ test "as it's printed, a contradiction quotes enough figures, and ranges that mi
   var rng = random.new(seed)
   for row in careless_table(edit rng) {
     for found in contradiction.find(read_cells([row]).entries[0].entry) {
-      for decimals in [none, some(rng.below(13))] {
+      for decimals in [Decimals.automatic, :fixed(rng.below(13))] {
         text = argument(found, decimals)
         lines = text.lines()
         implied = ranges_on(lines[lines.size - 2], "must be ")
