@@ -102,21 +102,26 @@ pub fn Entry.verdict(self) -> Verdict {
 pub fn Entry.facts(self) -> List<Fact> {
   claim every point: Point { facts.all_fit(result, point) == @can_come_from(point) }
 
-  var known =
-    @figures.map((kind, figure) => Fact { quantity: kind.quantity, range: figure.range() })
-  if @confidence is some(cutoff) {
-    known.push(Fact {
-      quantity: :multiplier,
-      range: Range.between(cutoff.low, cutoff.high),
-      spares_fixed: true,
-    })
-  }
-
-  if @stars is some(stars) { known.append(@star_facts(stars)) }
+  var known = @figures.map((kind, figure) => figure_fact(kind, figure))
+  if @confidence is some(cutoff) { known.push(confidence_fact(cutoff)) }
+  if @stars is some(stars) { known.append(@stars_and_link(stars)) }
   known
 }
 
-fn Entry.star_facts(self, stars: Stars) -> List<Fact> {
+// The verdict and the report's statements both get their facts from these three.
+pub fn figure_fact(kind: FigureKind, figure: Figure) -> Fact {
+  Fact { quantity: kind.quantity, range: figure.range() }
+}
+
+pub fn confidence_fact(cutoff: Cutoff) -> Fact {
+  Fact { quantity: :multiplier, range: Range.between(cutoff.low, cutoff.high), spares_fixed: true }
+}
+
+pub fn stars_fact(stars: Stars) -> Fact {
+  Fact { quantity: :absolute_ratio, range: stars.range(), spares_fixed: stars.rank == 0 }
+}
+
+fn Entry.stars_and_link(self, stars: Stars) -> List<Fact> {
   claim every point: Point {
     if is_estimated(point) { facts.all_fit(result, point) == @has_stars(point, stars) }
   }
@@ -125,14 +130,13 @@ fn Entry.star_facts(self, stars: Stars) -> List<Fact> {
     if is_fixed(point) { facts.all_fit(result, point) == (stars.rank == 0) }
   }
 
-  var known: List<Fact> = [
-    Fact { quantity: :absolute_ratio, range: stars.range(), spares_fixed: stars.rank == 0 },
-  ]
-  if @reach_fact(stars) is some(fact) { known.push(fact) }
+  var known: List<Fact> = [stars_fact(stars)]
+  if @link_of(stars) is some(fact) { known.push(fact) }
   known
 }
 
-// What the stars say about the limits beyond what the two cutoffs' ranges do, if anything.
+// The link is what the stars say about the limits beyond what the two cutoffs' ranges do: that they
+// leave zero out, or that they include it. It's none if the stars say neither.
 pub fn Entry.link(self) -> Fact? {
   claim if result is some(fact) {
     every point: Point {
@@ -140,17 +144,17 @@ pub fn Entry.link(self) -> Fact? {
     }
   }
 
-  @reach_fact(try @stars)
+  @link_of(try @stars)
 }
 
-fn Entry.reach_fact(self, stars: Stars) -> Fact? {
+fn Entry.link_of(self, stars: Stars) -> Fact? {
   own = try @confidence
   one = End { value: Fraction.whole(1) }
-  var reach = Range {}
-  if stars.reached().any(grade => grade.cutoff.is_at_least(own)) { reach.low = one }
-  if stars.missed().any(grade => own.is_at_least(grade.cutoff)) { reach.high = one }
-  if reach.low is none and reach.high is none { return none }
-  Fact { quantity: :reach, range: reach, spares_fixed: stars.rank == 0 }
+  var sizes = Range {}
+  if stars.reached().any(grade => grade.cutoff.is_at_least(own)) { sizes.low = one }
+  if stars.missed().any(grade => own.is_at_least(grade.cutoff)) { sizes.high = one }
+  if sizes.low is none and sizes.high is none { return none }
+  Fact { quantity: :size_in_margins, range: sizes, spares_fixed: stars.rank == 0 }
 }
 
 pub fn Entry.may_be_fixed(self) -> Bool { facts.find_fixed_values(@facts()) is not none }

@@ -7,8 +7,8 @@ import ./fraction { Fraction, Rational }
 import ./linear { Axis, Inequality, Point, Vector, all_hold }
 import ./range { End, Range }
 
-// The multiplier is how many standard errors lie between the estimate and a limit. The reach is the
-// estimate's size in margins, which passes 1 as the limits leave zero out.
+// The multiplier is how many standard errors lie between the estimate and a limit. The estimate's
+// size in margins passes 1 as the limits leave zero out.
 pub table Quantity | label: Str {
   estimate         | "estimate"
   error            | "standard error"
@@ -17,11 +17,11 @@ pub table Quantity | label: Str {
   lower            | "lower limit"
   upper            | "upper limit"
   multiplier       | "margin"
-  reach            | "reach"
+  size_in_margins  | "size in margins"
 }
 
-// A fixed coefficient has no ratio, multiplier or reach, so a fact about one of those rules it out,
-// unless it `spares_fixed`.
+// A fixed coefficient has no ratio, multiplier or size in margins, so a fact about one of those
+// rules it out, unless it `spares_fixed`.
 pub data Fact { quantity: Quantity, range: Range, spares_fixed: Bool = false }
 
 // Whether these could be a regression's unrounded results.
@@ -45,7 +45,7 @@ pub spec fn Quantity.at(self, point: Point) -> Rational {
     :lower => Rational { top: point.estimate - point.margin, bottom: point.unit }
     :upper => Rational { top: point.estimate + point.margin, bottom: point.unit }
     :multiplier => Rational { top: point.margin, bottom: point.error }
-    :reach => Rational { top: max(point.estimate, -point.estimate), bottom: point.margin }
+    :size_in_margins => Rational { top: max(point.estimate, -point.estimate), bottom: point.margin }
   }
 }
 
@@ -209,7 +209,7 @@ fn Quantity.top(self, case: Case) -> Vector {
   match self {
     :estimate | :ratio => Vector.along(:estimate)
     :error => Vector.along(:error)
-    :absolute_ratio | :reach => Vector.of(estimate: case.sign)
+    :absolute_ratio | :size_in_margins => Vector.of(estimate: case.sign)
     :lower => Vector.of(margin: -1, estimate: 1)
     :upper => Vector.of(margin: 1, estimate: 1)
     :multiplier => Vector.along(:margin)
@@ -220,7 +220,7 @@ fn Quantity.bottom(self) -> Axis {
   match self {
     :estimate | :error | :lower | :upper => :unit
     :ratio | :absolute_ratio | :multiplier => :error
-    :reach => :margin
+    :size_in_margins => :margin
   }
 }
 

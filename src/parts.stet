@@ -1,9 +1,8 @@
 // The separate statements that an entry makes, any of which may be the one that's wrong.
-import ./entry { Entry, FigureKind }
-import ./facts { Fact, Quantity }
+import ./entry { Entry, FigureKind, confidence_fact, figure_fact, stars_fact }
+import ./facts { Fact }
 import ./fraction { Rational }
 import ./linear { Point }
-import ./range { Range }
 
 pub type Part = figure(FigureKind) | stars | confidence
 
@@ -51,11 +50,10 @@ pub fn statements(entry: Entry) -> List<Statement> {
 
   var found = List<Statement>()
   if entry.confidence is some(cutoff) {
-    range = Range.between(cutoff.low, cutoff.high)
     found.push(Statement {
       which: :confidence,
       printed: cutoff.text,
-      fact: Fact { quantity: :multiplier, range, spares_fixed: true },
+      fact: confidence_fact(cutoff),
     })
   }
 
@@ -64,7 +62,7 @@ pub fn statements(entry: Entry) -> List<Statement> {
     found.push(Statement {
       which: :figure(kind),
       printed: figure.text,
-      fact: Fact { quantity: kind.quantity, range: figure.range() },
+      fact: figure_fact(kind, figure),
       last_place: figure.exponent,
     })
   }
@@ -73,7 +71,7 @@ pub fn statements(entry: Entry) -> List<Statement> {
     found.push(Statement {
       which: :stars,
       printed: stars.mark() else "(none)",
-      fact: Fact { quantity: :absolute_ratio, range: stars.range(), spares_fixed: stars.rank == 0 },
+      fact: stars_fact(stars),
     })
   }
 

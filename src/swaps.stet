@@ -6,7 +6,7 @@ import ./wording { listed }
 
 // How many impossible entries, on each side of an entry, are tried as its partner in a swap.
 // Further off, a fit is more likely to be chance, and trying every pair would take quadratic time.
-const reach = 10
+const partners_per_side = 10
 
 // The parts that may move together. A swap of all of an entry's parts can't be seen.
 const bundles: List<List<Part>> = [
@@ -82,7 +82,8 @@ pub fn find(entries: [PlacedEntry], is_possible: [Bool]) -> List<List<MixUp>> {
 fn add_partners(edit partners: [List<Partner>], group: [Int], is_possible: [Bool]) {
   places = List.filled_by(group.size, place => place).filter(place => not is_possible[group[place]])
   for index, place in places {
-    nearby = places[max(index - reach, 0)..min(index + reach + 1, places.size)]
+    nearby =
+      places[max(index - partners_per_side, 0)..min(index + partners_per_side + 1, places.size)]
     for other in (nearby + [place - 1, place + 1]).sorted() {
       if other == place or other < 0 or other >= group.size { continue }
       edit known = partners[group[place]]
