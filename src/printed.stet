@@ -62,15 +62,15 @@ spec fn Arrangement.has(self, row: PrintedRow) -> Bool {
 pub fn arrange(table: [PrintedRow]) -> Arrangement {
   // No row that may hold a figure is lost.
   claim every row in table {
-    row.is_ignored() or not row.may_hold_figure() or result.has(row)
+    row.role() is :blank | :first_numbers or not row.may_hold_figure() or result.has(row)
   }
 
   // No block takes a later panel's model numbers for figures.
   claim every block in result.blocks {
-    every row in block { not row.may_number_models() }
+    every row in block { row.role() != :later_numbers }
   }
 
-  rows = table.filter(row => not row.is_ignored())
+  rows = table.filter(row => not row.role().is_ignored)
   var blocks = List<List<PrintedRow>>(), strays = List<PrintedRow>(), start = 0
   while start < rows.size {
     invariant every row in rows[..start] {
@@ -78,14 +78,14 @@ pub fn arrange(table: [PrintedRow]) -> Arrangement {
     }
 
     var end = start + 1
-    while end < rows.size and rows[end].is_bracketed() and not rows[end].may_number_models() {
-      invariant every row in rows[start + 1..end] { not row.may_number_models() }
+    while end < rows.size and rows[end].role().continues_block {
+      invariant every row in rows[start + 1..end] { row.role() != :later_numbers }
 
       end += 1
     }
 
     run = rows[start..end]
-    if run.size > 1 and not run[0].is_bracketed() and run[0].has_number() {
+    if run.size > 1 and run[0].role().may_begin_block and run[0].has_number() {
       blocks.push(run)
     } else {
       strays.append(run.filter(row => row.may_hold_figure()))
@@ -97,24 +97,43 @@ pub fn arrange(table: [PrintedRow]) -> Arrangement {
   Arrangement { blocks, strays }
 }
 
-// Whether it's blank, or only numbers the models from (1).
-fn PrintedRow.is_ignored(self) -> Bool {
-  @term.is_empty()
-    and @cells.map((_, cell) => cell.text) == List.filled_by(@cells.size, at => "({at + 1})")
+// What a row is to the blocks around it. A later panel's model numbers, such as (3), (4), could be
+// errors instead, so they're listed and not ignored. But as figures they could accuse an author, so
+// they're in no block: they end the one above, and aren't estimates for the rows below.
+table Role      | is_ignored: Bool | may_begin_block: Bool | continues_block: Bool {
+  blank         | true             | false                 | false
+  first_numbers | true             | false                 | false
+  later_numbers | false            | false                 | false
+  bracketed     | false            | false                 | true
+  other         | false            | true                  | false
 }
 
-// Whether it counts on as a later panel's models do, as in (3), (4). Errors could do that too.
-fn PrintedRow.may_number_models(self) -> Bool {
-  claim if result { @is_bracketed() }
+fn PrintedRow.role(self) -> Role {
+  if not @term.is_empty() { return :other }
+  if @cells.is_empty() { return :blank }
+  if @numbering() is some(role) { return role }
+  is_bracketed = @cells.any((_, cell) => cell.text.starts_with("(") or cell.text.starts_with("["))
+  if is_bracketed { :bracketed } else { :other }
+}
 
-  if not @term.is_empty() or @cells.size < 2 { return false }
-  cells = @cells.values()
-  first = whole_number_in(cells[0].text) else return false
-  for at, cell in cells {
-    if whole_number_in(cell.text) != first.add_int(at) { return false }
+// The models' numbers count up by one. The first panel's are dropped without a word, so they have
+// to be exactly (1), (2) and so on. A later panel's may be spelled in any way, but it takes two.
+fn PrintedRow.numbering(self) -> Role? {
+  texts = @cells.map((_, cell) => cell.text[..])
+  first = try whole_number_in(try texts.first())
+  for at, text in texts {
+    if whole_number_in(text) != first.add_int(at) { return none }
   }
 
-  first.compare(Integer.from_int(2)) >= 0
+  if first.compare(Integer.from_int(2)) >= 0 {
+    return if texts.size >= 2 { :later_numbers } else { none }
+  }
+
+  for at, text in texts {
+    if text != "({at + 1})" { return none }
+  }
+
+  :first_numbers
 }
 
 // Returns none unless the cell is a whole number in round brackets.
@@ -122,11 +141,6 @@ fn whole_number_in(cell: Str) -> Integer? {
   inside = unicode.trim(try between(cell, "(", ")"))
   if not inside.bytes.all(c => c.is_digit() or c == ',') { return none }
   Figure.parse(inside)?.units
-}
-
-fn PrintedRow.is_bracketed(self) -> Bool {
-  @term.is_empty()
-    and @cells.any((_, cell) => cell.text.starts_with("(") or cell.text.starts_with("["))
 }
 
 fn PrintedRow.has_number(self) -> Bool {

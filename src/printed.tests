@@ -67,6 +67,11 @@ test "a row that counts on from 2 or more is a stray, and ends a block" {
   expect lines_of(["a,15,25", ",[5],[6]", numbers, ",[5],[6]"]) == ([[1, 2]], [3, 4])
 }
 
+test "the numbers from (1) have to be spelled exactly, and one of them is enough" {
+  expect lines_of(["a,15,25", ",(1),"]) == ([], [1])
+  expect lines_of(["a,15,25", each(",(01),(02)", ",(1),( 2 )", ",(0),(1)")]) == ([[1, 2]], [])
+}
+
 test "a row that only nearly counts on is in its block" {
   errors =
     each(",[3],[4]", ",(3.0),(4.0)", ",(0.3),(0.4)", ",(3),(4)*", ",(3),(4),(.)", ",(3e1),(4e1)")
