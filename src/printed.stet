@@ -70,22 +70,25 @@ pub fn arrange(table: [PrintedRow]) -> Arrangement {
     every row in block { row.role() != :later_numbers }
   }
 
-  rows = table.filter(row => not row.role().is_ignored)
+  rows =
+    table.map(row => Classified { row, role: row.role() }).filter(one => not one.role.is_ignored)
   var blocks = List<List<PrintedRow>>(), strays = List<PrintedRow>(), start = 0
   while start < rows.size {
-    invariant every row in rows[..start] {
-      not row.may_hold_figure() or strays.has(row) or any block in blocks { block.has(row) }
+    invariant every one in rows[..start] {
+      not one.row.may_hold_figure()
+        or strays.has(one.row)
+        or any block in blocks { block.has(one.row) }
     }
 
     var end = start + 1
-    while end < rows.size and rows[end].role().continues_block {
-      invariant every row in rows[start + 1..end] { row.role() != :later_numbers }
+    while end < rows.size and rows[end].role.continues_block {
+      invariant every one in rows[start + 1..end] { one.role != :later_numbers }
 
       end += 1
     }
 
-    run = rows[start..end]
-    if run.size > 1 and run[0].role().may_begin_block and run[0].has_number() {
+    run = rows[start..end].map(one => copy one.row)
+    if run.size > 1 and rows[start].role.may_begin_block and run[0].has_number() {
       blocks.push(run)
     } else {
       strays.append(run.filter(row => row.may_hold_figure()))
@@ -108,6 +111,8 @@ table Role      | is_ignored: Bool | may_begin_block: Bool | continues_block: Bo
   other         | false            | true                  | false
 }
 
+data Classified { row: read PrintedRow, role: Role }
+
 fn PrintedRow.role(self) -> Role {
   if not @term.is_empty() { return :other }
   if @cells.is_empty() { return :blank }
@@ -121,19 +126,19 @@ fn PrintedRow.role(self) -> Role {
 fn PrintedRow.numbering(self) -> Role? {
   texts = @cells.map((_, cell) => cell.text[..])
   first = try whole_number_in(try texts.first())
+  is_from_one = texts[0] == "(1)"
   for at, text in texts {
-    if whole_number_in(text) != first.add_int(at) { return none }
+    is_next = if is_from_one {
+      text == "({at + 1})"
+    } else {
+      whole_number_in(text) == first.add_int(at)
+    }
+
+    if not is_next { return none }
   }
 
-  if first.compare(Integer.from_int(2)) >= 0 {
-    return if texts.size >= 2 { :later_numbers } else { none }
-  }
-
-  for at, text in texts {
-    if text != "({at + 1})" { return none }
-  }
-
-  :first_numbers
+  if is_from_one { return :first_numbers }
+  if texts.size >= 2 and first.compare(Integer.from_int(2)) >= 0 { :later_numbers } else { none }
 }
 
 // Returns none unless the cell is a whole number in round brackets.
