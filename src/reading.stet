@@ -59,7 +59,8 @@ pub fn with_cutoffs(
   }
 
   claim if succeeds and result.stars is some(stars) {
-    stars.legend == given.legend and stars.is_marked(mark.text())
+    stars.legend == given.legend
+      and stars.is_marked(if mark is :printed(text) { text.bytes } else { [] })
   }
 
   var entry = Entry { figures }
