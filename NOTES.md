@@ -42,26 +42,17 @@
   or one of -0.00. The ranges in the report allow for it, and such a row takes any estimate in a swap.
 
 ### Cutoffs
-- A level's degrees of freedom are never guessed, since assuming the normal would accuse an author
-  who had a small sample.
-- Given a range of degrees of freedom, a verdict lets each cutoff vary separately, in each entry. So
-  `0.2700** (0.1000) [0.0740, 0.4660]` passes at 95% with `--df 20+`, though its stars need about 40
-  at most and its limits need hundreds.
-- A level is exact. So `p<0.017` for 0.05/3, or limits of 2.58 errors for 99%, can make a precise
-  entry impossible, and are better given as `t>2.39` and `2.58se`.
 - A level's critical value is widened to the three-place decimals on each side, so 95% allows both
   1.959964 and a textbook's 1.96, and `--decimals 6` shows it as 1.959000 to 1.960000. A level has to
   be at least 1e-12.
 - A mark has to reach the cutoffs of the weaker marks too, and stay within all the stronger ones.
-- Where the stars and the limits share a distribution or a critical value, the mark has to agree with
-  the limits both ways. So 95% limits have to include zero if p>0.05 or p>0.1.
-- Stars from Student's t beside limits of 1.96 errors may be impossible at 95%, and need
-  `--confidence 1.96se`.
+- Where the stars and the limits are both set by levels, or give one critical value to the same
+  precision, the mark has to agree with whether the limits include zero. So 95% limits have to include
+  it if p>0.05 or p>0.1.
 - A star's percentage of over 50% is refused, as is a confidence of under 50%, since `** 95%` most
   likely means p<0.05. A level that large can still be written as `p<0.6`.
 - Spaces in a cutoff are ignored, except between digits, so `--df '30 40'` is refused. So is an
   option of only spaces.
-- An option that's given twice takes its last value.
 
 ### Reading a file
 - If any row can't be read, no entry gets a verdict. Each such row is listed, or in a grid the first
@@ -69,7 +60,6 @@
   cutoff, broken quoting, or an unclosed or nested tabular stops the reading there.
 - A quoted cell with a line break and the separator is refused under the line where it opens. A lone
   CR in a quoted cell is a line break, though it doesn't add to the lines' numbers.
-- A typed row with no figures and no mark is a heading. It isn't counted, and its cutoffs are ignored.
 - A grid that lacks a cutoff is told only of the option. A typed row is told of its column too.
 - In `--grid ROWS`, spaces around a name are ignored, and `t,z` is a repeat.
 - A row numbers the models only if it has no term, so `Model (1) (2)` is listed as not checked. From
@@ -78,8 +68,6 @@
   spaces, leading zeros or commas. Such a later row ends a block, as a heading does, so the bracketed
   rows under it are listed too.
 - Within a block, a mark with no estimate is refused, unless it's in a `skip` cell.
-- A mark anywhere in a `skip` cell, as in `[0.04**]`, leaves the stars unknown, even if the estimate
-  has a mark of its own.
 - In LaTeX, `\\` or `\tabularnewline` inside braces, as in `\shortstack{a\\b}`, doesn't end the row.
   Square brackets after a row's end or a rule are dropped only if they hold a length. A line break in
   a cell is a space, and a cell whose math mode isn't closed isn't a number.
@@ -92,6 +80,5 @@
 - A swap is looked for within a table, in the same model or the same term: with the next entry on
   each side, and with the nearest ten impossible ones on each side. It has to leave both possible.
 - A decimal point is tried up to three places away, and transposed digits in a figure's first 30
-  characters, but not across its point or a comma. Added zeros are looked for only after the point.
-- The two ranges that `--decimals` would make meet may get more than 12 places. Ranges that are
-  joined by "or" are rounded separately, and may then overlap.
+  characters, but not across its point or a comma.
+- Ranges that are joined by "or" are rounded separately, and may then overlap.

@@ -65,18 +65,40 @@ test "a reader that goes away ends the tool with 141" with scenarios {
   })
 }
 
+const readme: [u8] = embed "../README.md"
 const wages: [u8] = embed "../examples/wages.csv"
+const wages_grid: [u8] = embed "../examples/wages_grid.csv"
 
-test "the README's example finds a swap and a wrong mark" with scenarios {
+fn is_in_readme(text: Str) -> Bool {
+  readme.contains(
+    text.lines().map(line => if line.is_empty() { "\n" } else { "    {line}\n" }).join("")
+  )
+}
+
+// Runs one of the README's examples, which has to show the file and the command.
+fn run_example(path: Str, table: [u8], options: Str) -> CommandResult {
+  expect is_in_readme(table.utf8_lossy()) and is_in_readme("tmp/main {path} {options}")
+  write_file(path, table)
+  run_command("{path} {options}")
+}
+
+test "the README's typed rows have a swap and a wrong mark" with scenarios {
   with_tool(() => {
-    write_file("wages.csv", wages)
-    outcome = run_command("wages.csv {usual_options}")
-    expect outcome.exit_code == 1
+    outcome = run_example("examples/wages.csv", wages, usual_options)
+    expect outcome.exit_code == 1 and is_in_readme(outcome.stdout.cut_text("\n\n").0)
     expect outcome.stdout.lines().filter(line => line.starts_with("    - ")) == [
       "    - this line and line 4 (union) have swapped the standard error",
       "    - this line and line 3 (experience) have swapped the standard error",
       "    - the stars should be **",
     ]
     expect outcome.stdout.ends_with("6 entries: 3 impossible, 3 possible.\n")
+  })
+}
+
+test "the README's grid gets the report that it shows" with scenarios {
+  with_tool(() => {
+    outcome = run_example("examples/wages_grid.csv", wages_grid, "--grid se,t {star_options}")
+    expect outcome.exit_code == 1 and is_in_readme(outcome.stdout)
+    expect outcome.stdout.ends_with("3 entries: 1 impossible, 2 possible.\n")
   })
 }
